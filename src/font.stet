@@ -1,0 +1,54 @@
+// The letters that a game can draw, and how wide each one is.
+import unicode
+
+// A number that an author writes has to fit in the 32-bit integers that game engines use.
+pub const max_number = 2_147_483_647
+
+pub type Pixels = Int where 0 <= it <= max_number
+
+// One character as a reader sees it, such as a letter with its accents.
+pub data Letter { text: Text, width: Pixels }
+
+// `default_width` is the width of any letter that isn't listed. Without it, there are no others.
+pub data Font { widths: Map<Text, Pixels>, default_width: Pixels? = none }
+
+// Splits text into letters. They're normalized, so that it doesn't matter how an editor saved "é".
+pub fn split_letters(text: Str) -> List<Text> {
+  unicode.graphemes(text).map(letter => unicode.nfc(letter))
+}
+
+// Returns none if the font can't draw this letter.
+pub fn Font.letter(self, text: Str) -> Letter? {
+  claim if result is some(letter) { letter.text == text and letter.width <= @widest() }
+
+  if text.chars.any(is_control) { return none }
+  Letter { text, width: try (@widths.get(text) else @default_width) }
+}
+
+pub fn Font.widest(self) -> Pixels {
+  claim every _, width in @widths { width <= result }
+  claim if @default_width is some(width) { width <= result }
+
+  max(@widths.values().max() else 0, @default_width else 0)
+}
+
+fn is_control(c: Char) -> Bool { c is '\u{0}'..='\u{1f}' | '\u{7f}'..='\u{9f}' }
+
+// Names a letter in a message. Its code points tell apart letters that look alike or are invisible.
+pub fn describe(letter: Str) -> Text {
+  codes = letter.char_list().map(c => "U+{Int(c).hex(4).upper_ascii()}").join(" ")
+  if letter.chars.any(c => c.is_unsafe_to_print()) { codes } else { "\"{letter}\" ({codes})" }
+}
+
+expect split_letters("ae\u{301}🇫🇷") == ["a", "é", "🇫🇷"]
+expect describe("é") == "\"é\" (U+00E9)"
+expect describe("\u{7}") == "U+0007"
+
+test "the default width covers unlisted letters, but no control characters" {
+  font = Font { widths: Map.of_pairs([("i", 2)]), default_width: 8 }
+  expect font.letter("i") == Letter { text: "i", width: 2 }
+  expect font.letter("あ") == Letter { text: "あ", width: 8 }
+  expect font.letter("\r") is none
+  expect font.widest() == 8
+  expect Font { ..font, default_width: none }.letter("あ") is none
+}

@@ -1,0 +1,90 @@
+// The box that dialogue is shown in, and the JSON file that describes it.
+import json { Json }
+import ./font { Font, Pixels, max_number }
+
+pub type Frames = Int where 0 <= it <= max_number
+pub type Count = Int where 1 <= it <= max_number
+
+// The measurements that layout and timing depend on.
+pub data TextBox {
+  width: Pixels,
+  lines: Count,
+  frames_per_letter: Frames,
+  space_width: Pixels,
+  name_room: Pixels,  // the width of the longest player name
+}
+
+// The names that a player may choose. `font` has only the letters that are allowed in one.
+pub data NameRules { max_letters: Count, font: Font }
+
+// All that a box file says. `name_rules` is none in a game whose player has no name.
+pub data Setup { box: TextBox, font: Font, name_rules: NameRules? }
+
+pub data BadBox { message: Text }
+
+data BoxFile is Json {
+  width: Count,
+  lines: Count,
+  frames_per_letter: Frames,
+  widths: Map<Text, Pixels>,  // Each key lists letters that share a width.
+  default_width: Pixels?,
+  name: NameEntry?,
+}
+
+data NameEntry is Json { max_letters: Count, letters: Text? }
+
+pub fn parse(source: Str) -> Setup {
+  file = json.decode_strict<BoxFile>(source.trim_prefix("\u{feff}")) catch e {
+    fail BadBox { message: "{e}" }
+  }
+
+  typeface = Font { widths: widths_by_letter(file.widths), default_width: file.default_width }
+  space = typeface.letter(" ") else fail BadBox { message: "the space has no width" }
+  name_rules: NameRules? = if file.name is some(entry) { rules_for(entry, typeface) } else { none }
+  name_room = if name_rules is some(rules) { rules.longest_width() } else { 0 }
+  if name_room > file.width {
+    fail BadBox { message: "the longest name is {name_room} wide, but the box is {file.width}" }
+  }
+
+  box = TextBox {
+    width: file.width,
+    lines: file.lines,
+    frames_per_letter: file.frames_per_letter,
+    space_width: space.width,
+    name_room,
+  }
+
+  Setup { box, font: typeface, name_rules }
+}
+
+fn NameRules.longest_width(self) -> Int { @max_letters * @font.widest() }
+
+fn widths_by_letter(groups: Map<Text, Pixels>) -> Map<Text, Pixels> {
+  var widths = Map<Text, Pixels>()
+  for group, width in groups {
+    for letter in font.split_letters(group) {
+      if widths.get_or_insert(letter, width) != width {
+        fail BadBox { message: "{font.describe(letter)} has two widths" }
+      }
+    }
+  }
+
+  widths
+}
+
+fn rules_for(entry: NameEntry, typeface: Font) -> NameRules {
+  allowed = entry.letters else return NameRules { max_letters: entry.max_letters, font: typeface }
+  if allowed.is_empty() {
+    fail BadBox { message: "a name needs some letters to choose from" }
+  }
+
+  var widths = Map<Text, Pixels>()
+  for text in font.split_letters(allowed) {
+    letter = typeface.letter(text)
+      else fail BadBox { message: "{font.describe(text)} is allowed in a name, but has no width" }
+
+    widths[text] = letter.width
+  }
+
+  NameRules { max_letters: entry.max_letters, font: Font { widths } }
+}

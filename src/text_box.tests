@@ -1,0 +1,38 @@
+const usual_widths = `"widths": {" ": 3, "il": 2, "ab": 5, "W": 9}`
+
+fn parse_with(fields: Str) -> Setup {
+  parse(`{"width": 40, "lines": 2, "frames_per_letter": 3, ` + fields + "}")
+}
+
+fn refusal(fields: Str) -> Text {
+  _ = parse_with(fields) catch e { return e.message }
+  "accepted"
+}
+
+test "a box file gives the box's size and each letter's width" {
+  setup = parse_with(usual_widths)
+  expect setup.box
+    == TextBox { width: 40, lines: 2, frames_per_letter: 3, space_width: 3, name_room: 0 }
+  expect setup.font.letter("l")?.width == 2
+  expect setup.name_rules is none
+}
+
+fn name_room(fields: Str) -> Int { parse_with("{usual_widths}, {fields}").box.name_room }
+
+test "the longest name is made of the widest letter that a name may have" {
+  expect name_room(`"name": {"max_letters": 4}`) == 36
+  expect name_room(`"name": {"max_letters": 8, "letters": "ia"}`) == 40
+  expect name_room(`"name": {"max_letters": 3}, "default_width": 11`) == 33
+  expect name_room(`"name": {"max_letters": 3, "letters": "i"}, "default_width": 11`) == 6
+}
+
+test refusal {
+  `"widths": {"a": 1}`                             => "the space has no width"
+  `"widths": {" a": 1, "ba": 2}`                   => `"a" (U+0061) has two widths`
+  `"widths": {" ": -1}`                            => `"widths.*": must be 0 to 2147483647`
+  `"widths": {" ": 1}, "hieght": 2`                => "line 1: the name at column 71 isn't allowed here"
+  `"widths": {" ": 9}, "name": {"max_letters": 5}` => "the longest name is 45 wide, but the box is 40"
+  `"widths": {" ": 2147483647}, "name": {"max_letters": 2147483647}` => "the longest name is 4611686014132420609 wide, but the box is 40"
+  `"widths": {" ": 1}, "name": {"max_letters": 5, "letters": "z"}` => `"z" (U+007A) is allowed in a name, but has no width`
+  `"widths": {" ": 1}, "name": {"max_letters": 5, "letters": ""}` => "a name needs some letters to choose from"
+}
