@@ -1,0 +1,32 @@
+// What a script says, before it's laid out or timed.
+import ./font { Letter }
+import ./text_box { Frames }
+
+// Something that happens in the story, such as handing over an item. The game gives it its meaning.
+pub data Event { name: Text, arguments: List<Text> }
+
+// The smallest part of a message. Letters and the name are drawn, and the rest are effects.
+pub type Item =
+  | letter(Letter)
+  | name
+  | pause(Frames)
+  | speed(Frames)
+  | sound(Text)
+  | portrait(Text)
+  | color(Text)
+  | event(Event)
+
+pub fn Item.is_drawn(self) -> Bool { self is :letter(_) | :name }
+
+// What comes between a word and the one before it. At `wrap`, a line may end, but there's no space.
+pub table Joint | starts_line: Bool {
+  wrap          | false
+  space         | false
+  line          | true
+  page          | true
+}
+
+// Letters that stay on one line, with the effects among them. A blank line is a word with none.
+pub data Word { joint: Joint, items: List<Item> }
+
+pub data Message { id: Text, words: List<Word> }

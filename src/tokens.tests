@@ -1,0 +1,53 @@
+import ./samples { small_setup, written }
+
+fn show(line: Str, setup: Setup = small_setup()) -> Text {
+  split(line, setup)
+    .map(token => match token.meaning {
+      :item(item) => "{token.column}:{written(item)}"
+      :gap(joint) => "{token.column}:{joint.name}"
+      :unknown_letter(text) => "{token.column}:no {text}"
+      :mistake(message) => "{token.column}:{message}"
+    })
+    .join("|")
+}
+
+test "letters, gaps and escapes" {
+  expect show("a \t b") == "1:a|2:space|5:b"
+  expect show("e\u{301}az") == "1:é|3:a|4:no z"
+  expect show(`\[\]\\\#\=#`) == `1:[|3:]|5:\|7:#|9:=|11:#`
+  expect show("[wrap][line][page]") == "1:wrap|7:line|13:page"
+}
+
+test "a tag reads back as it was written" {
+  tag = each(
+    "[name]",
+    "[pause 0]",
+    "[pause 2147483647]",
+    "[speed 7]",
+    "[sound bell]",
+    "[portrait elder]",
+    "[color red]",
+    "[event leave]",
+    "[event give potion 2]",
+  )
+
+  expect show(tag) == "1:{tag}"
+}
+
+expect show("[ speed  default ]") == "1:[speed 2]"
+
+test "a malformed tag is a mistake" {
+  expect show("[pause {each("", "-1", "1.5", "2147483648", "99999999999999999999", "1 2")}]")
+    == "1:expected [pause FRAMES], from 0 to 2147483647"
+  expect show("[speed fast]")
+    == "1:expected [speed default] or [speed FRAMES], from 0 to 2147483647"
+  expect show("[color dark red]") == "1:expected [color NAME], where NAME is one word"
+  expect show("[event]") == "1:expected [event NAME], with any arguments after NAME"
+  expect show("[line 2]") == "1:expected [line], with nothing else in it"
+  expect show("[evnet x][]") == "1:there's no tag [evnet]|10:there's no tag []"
+  expect show("[event a[name]") == "1:this tag isn't closed with ]|9:[name]"
+  expect show("a]") == `1:a|2:this ] closes no tag. To show one, write \]`
+  expect show(`\`) == `1:a backslash has to come before one of [ ] \ # =`
+  expect show("[name]", Setup { ..small_setup(), name_rules: none })
+    == `1:[name] needs a "name" in the box file`
+}
