@@ -18,10 +18,10 @@ pub fn width(item: Item, box: TextBox) -> Pixels {
 
 pub spec fn total_width(items: [Item], box: TextBox) -> Int { items.sum(item => width(item, box)) }
 
-pub fn word_width(word: Word, box: TextBox) -> Int {
-  claim result == total_width(word.items, box)
+pub fn measure(items: [Item], box: TextBox) -> Int {
+  claim result == total_width(items, box)
 
-  word.items.sum(item => Int(width(item, box)))
+  items.sum(item => Int(width(item, box)))
 }
 
 // What a line of these words shows. A space is only kept between two of them.
@@ -99,13 +99,13 @@ fn words_on_line(words: [Word], box: TextBox) -> Int {
     or words[result].joint.starts_line
     or not fits(words[..result + 1], box)
 
-  var used = word_width(words[0], box)
+  var used = measure(words[0].items, box)
   for at in 1..words.size {
     invariant used == total_width(joined(words[..at], box), box) and used <= box.width
 
     word = words[at]
     if word.joint.starts_line { return at }
-    used += word_width(word, box) + if word.joint is :space { box.space_width } else { 0 }
+    used += measure(word.items, box) + if word.joint is :space { box.space_width } else { 0 }
     if used > box.width { return at }
   }
 

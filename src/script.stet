@@ -1,0 +1,117 @@
+// Reads a script into messages, and finds all of its mistakes in one pass.
+import ./dialogue { Message }
+import ./font
+import ./layout
+import ./text_box { Setup, TextBox }
+import ./tokens { Token }
+import ./word_builder { WordBuilder }
+
+pub data Place { line: Int, column: Int }
+pub data Problem { place: Place, message: Text }
+pub data BadScript { problems: List<Problem> }
+
+type Reader {
+  problems: List<Problem> = [],
+  ids: Set<Text> = Set(),
+  unknown_letters: Set<Text> = Set(),  // Each is reported only where it first appears.
+}
+
+// Every word in the result fits on a line of the box.
+pub fn parse(source: Str, setup: Setup) -> List<Message> {
+  lines = source.lines()
+  var reader = Reader {}, messages = List<Message>(), start = next_heading(lines, 0)
+  if lines[..start].find_where(is_dialogue) is some(at) {
+    reader.report(Place { line: at + 1, column: 1 }, `expected "== ID" before any dialogue`)
+  }
+
+  while start < lines.size {
+    end = next_heading(lines, start + 1)
+    messages.push(reader.read_message(lines[start], lines[start + 1..end], start + 1, setup))
+    start = end
+  }
+
+  if reader.problems.is_empty() { return messages }
+  reader.problems.sort_by(problem => (problem.place.line, problem.place.column))
+  fail BadScript { problems: reader.problems }
+}
+
+// Returns the number of lines if there are no more headings.
+fn next_heading(lines: [Str], from: Int) -> Int {
+  at = lines[from..].find_where(line => line.trim().starts_with("==")) else return lines.size
+  from + at
+}
+
+fn is_dialogue(line: Str) -> Bool { not line.is_blank() and not line.trim().starts_with("#") }
+
+fn Reader.report(edit self, place: Place, take message: Text) {
+  @problems.push(Problem { place, message })
+}
+
+fn Reader.read_message(
+  edit self,
+  heading: Str,
+  body: [Str],
+  line_number: Int,
+  setup: Setup,
+) -> Message {
+  place = Place { line: line_number, column: 1 }
+  id = heading.trim().trim_prefix("==").trim()
+  if id.words().count() != 1 {
+    @report(place, `expected "== ID", where ID is one word`)
+  } else if @ids.has(id) {
+    @report(place, "there's already a message called {id}")
+  }
+
+  @ids.add(id)
+  var builder = WordBuilder.new(), is_empty = true
+  for at, line in body {
+    if line.is_blank() { builder.add_gap(:page) }
+    if not is_dialogue(line) { continue }
+    found = tokens.split(line, setup)
+    if found.any(token => token.meaning is not :gap(_)) { is_empty = false }
+    @read_line(found, line_number + 1 + at, setup.box, edit builder)
+  }
+
+  if is_empty { @report(place, "this message is empty") }
+  Message { id, words: builder.finish() }
+}
+
+fn Reader.read_line(
+  edit self,
+  take found: List<Token>,
+  line_number: Int,
+  box: TextBox,
+  edit builder: WordBuilder,
+) {
+  var word_start = Place { line: line_number, column: 1 }
+  for token in take found {
+    place = Place { line: line_number, column: token.column }
+    match token.meaning {
+      :item(item) => {
+        if not builder.has_text { word_start = place }
+        builder.add_item(item)
+      }
+      :gap(gap) => {
+        @check_width(builder, word_start, box)
+        builder.add_gap(gap)
+      }
+      :unknown_letter(letter) => if not @unknown_letters.has(letter) {
+        @unknown_letters.add(letter)
+        @report(place, "the box file has no width for {font.describe(letter)}")
+      }
+      :mistake(message) => @report(place, message)
+    }
+  }
+
+  @check_width(builder, word_start, box)
+  builder.add_gap(:space)
+}
+
+// Checks the word that's about to end.
+fn Reader.check_width(edit self, builder: WordBuilder, start: Place, box: TextBox) {
+  if not builder.has_text { return }
+  width = layout.measure(builder.unfinished, box)
+  if width > box.width {
+    @report(start, "this word is {width} wide, but the box is {box.width}. Split it with [wrap]")
+  }
+}

@@ -1,0 +1,66 @@
+import ./samples { small_setup, written }
+
+// Shows each word with the joint that comes before it.
+fn words_of(body: Str) -> Text {
+  parse("== test\n{body}", small_setup())[0].words
+    .map(word => {
+      "{word.joint.name}:{word.items.map(item => written(item)).join("")}"
+    })
+    .join(" ")
+}
+
+fn problems_in(source: Str) -> List<Text> {
+  _ = parse(source, small_setup()) catch BadScript(e) {
+    return e.problems.map(each => "{each.place.line}:{each.place.column}: {each.message}")
+  }
+
+  []
+}
+
+test "a script has messages, comments and any line endings" {
+  messages =
+    parse("\u{feff}# about\r\n\r\n== one\r\na\r\n # b\r\nc\r\n  ==two \r\nd", small_setup())
+  expect messages.map(message => "{message.id} {message.words.size}") == ["one 2", "two 1"]
+  expect parse("", small_setup()).is_empty()
+}
+
+test "gaps between words" {
+  expect words_of("  a  b\nc \n") == "page:a space:b space:c"
+  expect words_of("\na\n\n\nb[page]\n\nc\n\n") == "page:a page:b page:c"
+  expect words_of("a[wrap]b [wrap]c [line]\nd[line]") == "page:a wrap:b space:c line:d"
+  expect words_of("[line]a[line][line]b[line]\n\nc") == "page: line:a line: line:b page:c"
+}
+
+test "a tag joins the word that it touches, or else the nearest on its side of a break" {
+  expect words_of("a[pause 1] [pause 2] [pause 3]b[pause 4]c")
+    == "page:a[pause 1][pause 2] space:[pause 3]b[pause 4]c"
+  expect words_of("[portrait x]\n\na [sound y]\n\n[event z]\n\nb")
+    == "page:[portrait x]a[sound y] page:[event z]b"
+  expect words_of("a[line][color red] b") == "page:a line:[color red]b"
+}
+
+test "a story event isn't lost when no word follows it" {
+  expect words_of("a\n\n[event leave]\n\n") == "page:a[event leave]"
+  expect words_of("[event leave] [event return]") == "page:[event leave][event return]"
+}
+
+test "a word has to fit on a line, with the longest name and across its tags" {
+  expect problems_in("== a\naaaaa[pause 1]aaaaa [name]aaaaaaa aaaaaaaaaa[wrap]a").is_empty()
+  expect problems_in("== a\nb [sound x]aaaaa[pause 1]aaaaai\n[name]aaaaaaaa b") == [
+    "2:12: this word is 21 wide, but the box is 20. Split it with [wrap]",
+    "3:1: this word is 22 wide, but the box is 20. Split it with [wrap]",
+  ]
+}
+
+test "every mistake is reported, in order" {
+  expect problems_in("\nab\n== a\nzaz [nod]\n== a\nz\n== b c\na\n== d\n# nothing\n== e\n[page]")
+    == [
+      `2:1: expected "== ID" before any dialogue`,
+      `4:1: the box file has no width for "z" (U+007A)`,
+      "4:5: there's no tag [nod]",
+      "5:1: there's already a message called a",
+      `7:1: expected "== ID", where ID is one word`,
+      "9:1: this message is empty",
+      "11:1: this message is empty",
+    ]
+}

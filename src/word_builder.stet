@@ -1,0 +1,65 @@
+// Groups a message's items into words.
+//
+// A tag that touches a word belongs to it. One that stands alone joins the word before it, or the
+// word after it if it follows a line or page break. So tags never take up a space, a line or a
+// page.
+import ./dialogue { Item, Joint, Word }
+
+pub type WordBuilder {
+  words: List<Word> = [],
+  joint: Joint = :page,                      // what comes before the next word
+  pub readonly unfinished: List<Item> = [],  // the next word, so far
+  pub readonly has_text: Bool = false,       // whether anything in `unfinished` is drawn
+}
+
+// All that has been added. The claims below say that none of it is lost, repeated or reordered.
+pub spec fn WordBuilder.items(self) -> [Item] { @words.flat_map(word => word.items) + @unfinished }
+
+pub fn WordBuilder.new() -> WordBuilder {
+  claim result.items().size == 0
+
+  WordBuilder {}
+}
+
+pub fn WordBuilder.add_item(edit self, take item: Item) {
+  claim @items() == (old self).items() + [old item]
+
+  if item.is_drawn() { @has_text = true }
+  @unfinished.push(item)
+}
+
+pub fn WordBuilder.add_gap(edit self, gap: Joint) {
+  claim @items() == (old self).items()
+
+  is_blank_line = gap is :line and @joint.starts_line
+  if @has_text or is_blank_line {
+    @end_word()
+    @joint = gap
+  } else {
+    if not @joint.starts_line { @join_last_word() }
+    if Int(gap) > Int(@joint) { @joint = gap }
+  }
+}
+
+pub fn WordBuilder.finish(take self) -> List<Word> {
+  claim result.flat_map(word => word.items) == (old self).items()
+
+  if @has_text { @end_word() } else if not @unfinished.is_empty() { @join_last_word() }
+  @words
+}
+
+fn WordBuilder.end_word(edit self) {
+  claim @items() == (old self).items() and @unfinished.is_empty()
+
+  @words.push(Word { joint: @joint, items: replace(edit @unfinished, []) })
+  @has_text = false
+}
+
+// In a message that has only tags, they become a word of their own.
+fn WordBuilder.join_last_word(edit self) {
+  claim @items() == (old self).items() and @unfinished.is_empty()
+
+  var last = @words.pop() else return @end_word()
+  last.items.append(replace(edit @unfinished, []))
+  @words.push(last)
+}
