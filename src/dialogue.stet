@@ -18,6 +18,8 @@ pub type Item =
 
 pub fn Item.is_drawn(self) -> Bool { self is :letter(_) | :name }
 
+pub spec fn effects(items: [Item]) -> [Item] { items.filter(item => not item.is_drawn()) }
+
 // What comes between a word and the one before it. At `wrap`, a line may end, but there's no space.
 // Where several gaps meet, the one that's lowest in this table counts.
 pub table Joint | starts_line: Bool {

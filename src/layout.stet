@@ -1,5 +1,5 @@
 // Decides which line and page each word goes on, before any letter is revealed.
-import ./dialogue { Item, Word }
+import ./dialogue { Item, Word, effects }
 import ./font { Letter, Pixels }
 import ./text_box { TextBox }
 
@@ -26,6 +26,8 @@ pub fn measure(items: [Item], box: TextBox) -> Int {
 
 // What a line of these words shows. A space is only kept between two of them.
 pub spec fn joined(words: [Word], box: TextBox) -> [Item] {
+  claim effects(result) == words.flat_map(word => effects(word.items))
+
   last = words.last() else return []
   before = joined(words[..words.size - 1], box)
   if words.size > 1 and last.joint is :space {

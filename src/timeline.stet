@@ -1,0 +1,78 @@
+// Gives each item on a page its frame and its position.
+import ./dialogue { Item }
+import ./layout { total_width }
+import ./text_box { Frames, TextBox }
+
+// Frames, lines and x all count from 0 on each page. Cues that share a frame run in list order.
+pub data Cue { frame: Int, line: Int, x: Int, item: Item }
+
+// At `end_frame` the page is complete, and waits for the player.
+pub type Page { pub readonly cues: List<Cue> = [], pub readonly end_frame: Int = 0 }
+  claim is_in_order(@cues)
+  claim @end_frame >= 0 and every cue in @cues { 0 <= cue.frame <= @end_frame }
+
+pub spec fn is_in_order(cues: [Cue]) -> Bool {
+  every i in 0..cues.size {
+    every j in i..cues.size { cues[i].frame <= cues[j].frame }
+  }
+}
+
+pub spec fn items_of(cues: [Cue]) -> [Item] { cues.map(cue => cue.item) }
+
+pub spec fn is_inside(cue: Cue, box: TextBox) -> Bool {
+  0 <= cue.line < box.lines and 0 <= cue.x and cue.x + layout.width(cue.item, box) <= box.width
+}
+
+// `speed` is the frames that each letter takes. It's left as the page ends, for the next one.
+pub fn time_page(lines: [List<Item>], box: TextBox, edit speed: Frames) -> Page {
+  proved require lines.size <= box.lines
+  proved require every line in lines { total_width(line, box) <= box.width }
+
+  claim items_of(result.cues) == lines.flat_map(line => line)
+  claim every at, line in lines { items_of(result.cues.filter(cue => cue.line == at)) == line }
+  claim every cue in result.cues { cue.line < lines.size and is_inside(cue, box) }
+
+  var page = Page {}
+  for at, line in lines {
+    invariant items_of(page.cues) == lines[..at].flat_map(each => each)
+    invariant every cue in page.cues { cue.line < at and is_inside(cue, box) }
+    invariant every done in 0..at {
+      items_of(page.cues.filter(cue => cue.line == done)) == lines[done]
+    }
+
+    page.add_line(at, line, box, edit speed)
+  }
+
+  page
+}
+
+fn Page.add_line(edit self, line: Int, items: [Item], box: TextBox, edit speed: Frames) {
+  proved require 0 <= line < box.lines and total_width(items, box) <= box.width
+
+  spec before = old @cues
+  claim before.is_prefix_of(@cues) and items_of(@cues[before.size..]) == items
+  claim every cue in @cues[before.size..] { cue.line == line and is_inside(cue, box) }
+
+  var x = 0
+  for at, item in items {
+    invariant x == total_width(items[..at], box)
+    invariant before.is_prefix_of(@cues) and items_of(@cues[before.size..]) == items[..at]
+    invariant every cue in @cues[before.size..] { cue.line == line and is_inside(cue, box) }
+    invariant is_in_order(@cues) and @end_frame >= 0
+    invariant every cue in @cues { 0 <= cue.frame <= @end_frame }
+
+    @cues.push(Cue { frame: @end_frame, line, x, item })
+    x += layout.width(item, box)
+    @end_frame += duration(item, speed)
+    if item is :speed(frames) { speed = frames }
+  }
+}
+
+// Returns how many frames pass between an item and the next one.
+fn duration(item: Item, speed: Frames) -> Frames {
+  match item {
+    :letter(_) | :name => speed
+    :pause(frames) => frames
+    :speed(_) | :sound(_) | :portrait(_) | :color(_) | :event(_) => 0
+  }
+}
