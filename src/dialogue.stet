@@ -33,3 +33,11 @@ pub table Joint | starts_line: Bool {
 pub data Word { joint: Joint, items: List<Item> }
 
 pub data Message { id: Text, words: List<Word> }
+
+// The portrait and the color in effect. Games show messages in any order, so each starts afresh.
+pub data Look { portrait: Text = "none", color: Text = "default" }
+
+pub fn Look.apply(edit self, item: Item) {
+  if item is :portrait(name) { @portrait = name }
+  if item is :color(name) { @color = name }
+}
