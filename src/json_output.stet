@@ -1,6 +1,7 @@
 // Writes pages as JSON for a game to load. Each cue has its own line, so that diffs are readable.
 import json
 import ./dialogue { Look }
+import ./skipping
 import ./text_box { TextBox }
 import ./timeline { Cue, Page }
 
@@ -16,14 +17,18 @@ pub fn message(id: Str, pages: [Page]) -> Text {
     out.add("\n    \{\"page\":{at + 1},\"end_frame\":{page.end_frame},")
     out.add("\"portrait\":{json.quote(look.portrait)},\"color\":{json.quote(look.color)},")
     out.add("\"cues\":")
-    add_cues(edit out, page.cues, edit look)
+    add_cues(edit out, page.cues, look)
+    out.add(",\"owed_on_skip\":")
+    add_cues(edit out, skipping.owed(page, 0), look)
+    for cue in page.cues { look.apply(cue.item) }
     out.add("}")
   }
 
   out + "\n  ]}"
 }
 
-fn add_cues(edit out: Text, cues: [Cue], edit look: Look) {
+fn add_cues(edit out: Text, cues: [Cue], opening_look: Look) {
+  var look = copy opening_look
   out.add("[")
   for at, cue in cues {
     look.apply(cue.item)

@@ -10,6 +10,10 @@
       {"frame":8,"type":"sound","name":"bell"},
       {"frame":8,"type":"pause","frames":9},
       {"frame":17,"type":"event","name":"give","arguments":["key","1"]}
+    ],"owed_on_skip":[
+      {"frame":0,"type":"portrait","name":"elder"},
+      {"frame":4,"type":"color","name":"red"},
+      {"frame":17,"type":"event","name":"give","arguments":["key","1"]}
     ]},
     {"page":2,"end_frame":10,"portrait":"elder","color":"red","cues":[
       {"frame":0,"type":"speed","frames":5},
@@ -17,11 +21,13 @@
       {"frame":5,"type":"portrait","name":"cat"},
       {"frame":5,"type":"portrait","name":"dog"},
       {"frame":5,"type":"letter","text":"!","line":0,"x":5,"color":"red"}
+    ],"owed_on_skip":[
+      {"frame":5,"type":"portrait","name":"dog"}
     ]}
   ]},
   {"id":"second","pages":[
     {"page":1,"end_frame":2,"portrait":"none","color":"default","cues":[
       {"frame":0,"type":"letter","text":"B","line":0,"x":0,"color":"default"}
-    ]}
+    ],"owed_on_skip":[]}
   ]}
 ]}

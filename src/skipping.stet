@@ -1,0 +1,78 @@
+// Works out what a game still has to do when the player skips.
+//
+// A skip at a frame takes the place of that frame: the cues before it have played, and no others.
+part skipping_proofs
+
+import ./dialogue { Item }
+import ./timeline { Cue, Page, is_in_order, items_of }
+
+// Whether two runs fire the same story events in the same order, and leave the same portrait and
+// color in effect.
+pub spec fn same_outcome(a: [Item], b: [Item]) -> Bool {
+  events(a) == events(b)
+    and portraits(a).last() == portraits(b).last()
+    and colors(a).last() == colors(b).last()
+}
+
+pub spec fn events(items: [Item]) -> [Item] { items.filter(item => item is :event(_)) }
+pub spec fn portraits(items: [Item]) -> [Item] { items.filter(item => item is :portrait(_)) }
+pub spec fn colors(items: [Item]) -> [Item] { items.filter(item => item is :color(_)) }
+
+pub spec fn played_before(page: Page, frame: Int) -> [Cue] {
+  page.cues.filter(cue => cue.frame < frame)
+}
+
+pub spec fn is_instant(cue: Cue) -> Bool { cue.item is :event(_) | :portrait(_) | :color(_) }
+
+// Returns what's owed to a player who skips to the end of the page.
+pub fn owed(page: Page, frame: Int) -> List<Cue> {
+  claim same_outcome(items_of(played_before(page, frame) + result), items_of(page.cues))
+  claim every cue in result { is_instant(cue) and cue.frame >= frame }
+
+  kept = lasting(page.cues)
+  proof events_survive(page.cues, kept, frame, item => item is :event(_))
+  proof last_survives(page.cues, kept, frame, item => item is :portrait(_))
+  proof last_survives(page.cues, kept, frame, item => item is :color(_))
+  kept.filter(cue => cue.frame >= frame)
+}
+
+// The list for frame 0 serves for every frame, so it's the only one that a game has to be given.
+pub proof fn one_list_is_enough(page: Page, frame: Int) {
+  claim owed(page, frame) == owed(page, 0).filter(cue => cue.frame >= frame)
+
+  if lasting(page.cues) returns kept { filter_all(kept, cue => cue.frame >= 0) }
+}
+
+// Returns the cues that no skip may drop: every story event, the last portrait and the last color.
+fn lasting(cues: [Cue]) -> List<Cue> {
+  claim result.filter(cue => cue.item is :event(_)) == cues.filter(cue => cue.item is :event(_))
+  claim result.filter(cue => cue.item is :portrait(_))
+    == cues.filter(cue => cue.item is :portrait(_)).last_items(1)
+  claim result.filter(cue => cue.item is :color(_))
+    == cues.filter(cue => cue.item is :color(_)).last_items(1)
+  claim every cue in result { is_instant(cue) and cues.has(cue) }
+
+  last_portrait = cues.find_last_where(cue => cue.item is :portrait(_))
+  last_color = cues.find_last_where(cue => cue.item is :color(_))
+  var kept = List<Cue>()
+  for at, cue in cues {
+    invariant kept.filter(each => each.item is :event(_))
+      == cues[..at].filter(each => each.item is :event(_))
+    invariant kept.filter(each => each.item is :portrait(_))
+      == if last_portrait is some(last) and last < at { [cues[last]] } else { [] }
+    invariant kept.filter(each => each.item is :color(_))
+      == if last_color is some(last) and last < at { [cues[last]] } else { [] }
+    invariant every each in kept { is_instant(each) and cues.has(each) }
+
+    is_kept = match cue.item {
+      :event(_) => true
+      :portrait(_) => at == last_portrait
+      :color(_) => at == last_color
+      :letter(_) | :name | :pause(_) | :speed(_) | :sound(_) => false
+    }
+
+    if is_kept { kept.push(cue) }
+  }
+
+  kept
+}

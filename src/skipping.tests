@@ -1,0 +1,27 @@
+import ./compiler
+import ./samples { small_setup, written }
+import ./script
+
+fn pages_of(body: Str) -> List<Page> {
+  setup = small_setup()
+  compiler.compile(script.parse("== test\n{body}", setup)[0].words, setup.box)
+}
+
+fn shown(cues: [Cue]) -> Text { cues.map(cue => written(cue.item)).join("") }
+
+test "a skip owes the events that haven't fired, and the last portrait and color" {
+  page = pages_of(
+    "[event one][portrait x]a[color red][sound bell]b[portrait y][pause 10][event two]c[color blue]"
+  )[0]
+
+  expect shown(owed(page, 0)) == "[event one][portrait y][event two][color blue]"
+  expect shown(owed(page, each(1..=4))) == "[portrait y][event two][color blue]"
+  expect shown(owed(page, each(5..=14))) == "[event two][color blue]"
+  expect shown(owed(page, each(15..=16))) == "[color blue]"
+  expect shown(owed(page, each(17, Int.max_value()))) == ""
+}
+
+test "an event that's written twice is owed twice" {
+  page = pages_of("[event coin][event coin]a[event coin]")[0]
+  expect shown(owed(page, 0)) == "[event coin][event coin][event coin]"
+}
