@@ -1,11 +1,11 @@
-import ./samples { small_setup, written }
+import ./samples { small_setup }
 import ./script
 
 // Lists each page's cues as FRAME:ITEM, and then its end frame.
 fn timing(body: Str, width: Int = 20) -> Text {
   pages_of(body, width)
     .map(page => {
-      (page.cues.map(cue => "{cue.frame}:{written(cue.item)}") + ["{page.end_frame}"]).join("|")
+      (page.cues.map(cue => "{cue.frame}:{cue.item.written()}") + ["{page.end_frame}"]).join("|")
     })
     .join(" // ")
 }
@@ -34,6 +34,6 @@ test "a space at a line break takes no time, and the speed carries over to the n
 
 test "a word that won't fit starts on the next line from its first letter" {
   cues = pages_of("Wi a[pause 9][name]b", 14)[0].cues
-  expect cues.map(cue => "{cue.line},{cue.x}:{written(cue.item)}").join(" ")
+  expect cues.map(cue => "{cue.line},{cue.x}:{cue.item.written()}").join(" ")
     == "0,0:W 0,3:i 1,0:a 1,2:[pause 9] 1,2:[name] 1,8:b"
 }

@@ -18,6 +18,20 @@ pub type Item =
 
 pub fn Item.is_drawn(self) -> Bool { self is :letter(_) | :name }
 
+// Writes the item as a script does, but without escapes.
+pub fn Item.written(self) -> Text {
+  match self {
+    :letter(letter) => letter.text
+    :name => "[name]"
+    :pause(frames) => "[pause {frames}]"
+    :speed(frames) => "[speed {frames}]"
+    :sound(name) => "[sound {name}]"
+    :portrait(name) => "[portrait {name}]"
+    :color(name) => "[color {name}]"
+    :event(event) => "[event {([event.name] + event.arguments).join(" ")}]"
+  }
+}
+
 pub spec fn effects(items: [Item]) -> [Item] { items.filter(item => not item.is_drawn()) }
 
 // What comes between a word and the one before it. At `wrap`, a line may end, but there's no space.

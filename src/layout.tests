@@ -1,5 +1,5 @@
 import ./dialogue { Joint }
-import ./samples { small_setup, written }
+import ./samples { small_setup }
 
 // Each letter is 2 wide, as a space is, and N is the player's name, which needs 6.
 fn word(joint: Joint, text: Str) -> Word {
@@ -15,7 +15,7 @@ fn shown(words: [Word], box_width: Int) -> Text {
   box = small_setup(box_width).box
   lay_out(words, box)
     .map(sheet => {
-      sheet.lines.map(line => line.items(box).map(item => written(item)).join("")).join("/")
+      sheet.lines.map(line => line.items(box).map(item => item.written()).join("")).join("/")
     })
     .join("|")
 }

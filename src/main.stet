@@ -5,19 +5,35 @@ import ./compiler
 import ./dialogue { Message }
 import ./json_output
 import ./script
+import ./skipping
 import ./text_box { Setup }
 
 // Turns game dialogue into timed text boxes.
 type Command =
-  | compile(Source)  // print every message's pages and cues as JSON
+  | compile(Source)     // print every message's pages and cues as JSON
+  | skip(Source, Skip)  // list the effects that are still owed when the player skips
 
 data Source {
   script: cli.File,
   box: cli.File,  // the JSON file that gives the box's size and the letters' widths
 }
 
+data Skip {
+  message: Text,         // the message's ID
+  page: PageNumber = 1,  // counted from 1
+  frame: FrameNumber,    // the page's first frame that doesn't play, counted from 0
+  all: Bool,             // leave the whole message, instead of finishing the page
+}
+
+type PageNumber = Int where it >= 1, "is counted from 1"
+type FrameNumber = Int where it >= 0, "can't be negative"
+
 Command is cli.Cli
 Source is cli.Cli { script as "SCRIPT", box as "-b --box FILE" }
+
+Skip is cli.Cli {
+  message as "-m --message ID", page as "-p --page N", frame as "-f --frame N"
+}
 
 table Exit    | code: u8 {
   bad_file    | 1
@@ -26,6 +42,10 @@ table Exit    | code: u8 {
 }
 
 data Failure { exit: Exit, message: Text }
+
+fn bad_request(reason: Str) -> Failure {
+  Failure { exit: :bad_request, message: "dialogue: {reason}" }
+}
 
 fn main() -> u8 {
   command = cli.read<Command>("dialogue") catch e { return cli.report(e) }
@@ -40,6 +60,7 @@ fn main() -> u8 {
 fn run(command: Command) {
   match command {
     :compile(source) => print_json(load(source))
+    :skip(source, skip) => print_owed(load(source), skip)
   } catch io.Error(e) {
     fail Failure { exit: :lost_output, message: "dialogue: the output is incomplete: {e}" }
   }
@@ -65,9 +86,7 @@ fn load(source: Source) -> Project {
 }
 
 fn read(file: cli.File) -> Text {
-  io.read_text(file.path()) catch e {
-    fail Failure { exit: :bad_request, message: "dialogue: {e}" }
-  }
+  io.read_text(file.path()) catch e { fail bad_request("{e}") }
 }
 
 fn print_json(project: Project) {
@@ -80,4 +99,21 @@ fn print_json(project: Project) {
 
     add(json_output.closing)
   })
+}
+
+fn print_owed(project: Project, skip: Skip) {
+  message = project.messages.first_where(each => each.id == skip.message)
+    else fail bad_request("there's no message called {skip.message}")
+
+  pages = compiler.compile(message.words, project.setup.box)
+  page = pages.get(skip.page - 1)
+    else fail bad_request("{message.id} has only {pages.size.with_noun("page", "pages")}")
+
+  owed = if skip.all {
+    skipping.owed_on_leaving(page, skip.frame, pages[skip.page..])
+  } else {
+    skipping.owed(page, skip.frame).map(cue => cue.item)
+  }
+
+  io.with_stdout(add => for item in owed { add("{item.written()}\n") })
 }

@@ -51,3 +51,33 @@ test "a reader that goes away ends the tool with 141" with scenarios {
     expect process.wait_for_exit(1m) == 141
   })
 }
+
+fn skip_gift(options: Str) -> CommandResult { run_command("skip village -b box -m gift {options}") }
+
+// On the first page, "Ah, [name]. The road is" takes 18 × 2 + 20 frames, and "dark, so take Mira's
+// key" takes 24 × 2. So the color goes back at frame 104, and the key is given at 106.
+test "skip lists what's owed on the page, or in the whole message" with scenarios {
+  key = "[event give key 1]\n"
+  second_page = "[portrait elder_sad]\n[event start_quest find_mira]\n"
+  with_tool(() => {
+    expect skip_gift("-f 0") == CommandResult { stdout: "[portrait elder]\n[color default]\n{key}" }
+    expect skip_gift("-f 104") == CommandResult { stdout: "[color default]\n{key}" }
+    expect skip_gift("-f 106") == CommandResult { stdout: key }
+    expect skip_gift("-f 107") == CommandResult {}
+    expect skip_gift("-p 2 -f 0") == CommandResult { stdout: second_page }
+    expect skip_gift("-f 0 --all")
+      == CommandResult { stdout: "[color default]\n{key}{second_page}" }
+    expect skip_gift("-f 999 --all") == CommandResult { stdout: second_page }
+    expect skip_gift("-p 2 -f 999 --all") == CommandResult {}
+  })
+}
+
+test "skip refuses a moment that doesn't exist" with scenarios {
+  with_tool(() => {
+    expect skip_gift("-p 3 -f 0") == refused(2, "dialogue: gift has only 2 pages")
+    expect skip_gift("-p 0 -f 0").exit_code == 2
+    expect skip_gift("-f -1").exit_code == 2
+    expect run_command("skip village -b box -m bye -f 0")
+      == refused(2, "dialogue: there's no message called bye")
+  })
+}

@@ -1,5 +1,4 @@
 // Helpers that several modules' tests share.
-import ./dialogue { Item }
 import ./text_box { Setup }
 
 // In this font, "i" is 1 wide, "W" is 3, and a space and most other letters are 2. A name is at
@@ -9,18 +8,4 @@ pub fn small_setup(width: Int = 20, lines: Int = 2) -> Setup {
     \{"width": {width}, "lines": {lines}, "frames_per_letter": 2, "name": \{"max_letters": 2},
       "widths": \{"i": 1, "W": 3, " abcdefghé.#=[]\\\\": 2}}
     """)
-}
-
-// Writes an item as a script would.
-pub fn written(item: Item) -> Text {
-  match item {
-    :letter(letter) => letter.text
-    :name => "[name]"
-    :pause(frames) => "[pause {frames}]"
-    :speed(frames) => "[speed {frames}]"
-    :sound(name) => "[sound {name}]"
-    :portrait(name) => "[portrait {name}]"
-    :color(name) => "[color {name}]"
-    :event(event) => "[event {([event.name] + event.arguments).join(" ")}]"
-  }
 }

@@ -1,10 +1,10 @@
-import ./samples { small_setup, written }
+import ./samples { small_setup }
 
 // Shows each word with the joint that comes before it.
 fn words_of(body: Str) -> Text {
   parse("== test\n{body}", small_setup())[0].words
     .map(word => {
-      "{word.joint.name}:{word.items.map(item => written(item)).join("")}"
+      "{word.joint.name}:{word.items.map(item => item.written()).join("")}"
     })
     .join(" ")
 }

@@ -36,6 +36,23 @@ pub fn owed(page: Page, frame: Int) -> List<Cue> {
   kept.filter(cue => cue.frame >= frame)
 }
 
+// Returns what's owed to a player who leaves the message at this page, and never sees `later`.
+pub fn owed_on_leaving(page: Page, frame: Int, later: [Page]) -> List<Item> {
+  claim same_outcome(
+    items_of(played_before(page, frame)) + result,
+    items_of(page.cues) + later.flat_map(each => items_of(each.cues)),
+  )
+
+  claim every item in result { item is :event(_) | :portrait(_) | :color(_) }
+
+  var unplayed = owed(page, frame)
+  spec on_this_page = unplayed
+  unplayed.append(later.flat_map(each => each.cues))
+  kept = lasting(unplayed)
+  proof leaving_keeps_outcome(page, frame, later, on_this_page, kept)
+  kept.map(cue => cue.item)
+}
+
 // The list for frame 0 serves for every frame, so it's the only one that a game has to be given.
 pub proof fn one_list_is_enough(page: Page, frame: Int) {
   claim owed(page, frame) == owed(page, 0).filter(cue => cue.frame >= frame)
@@ -45,11 +62,7 @@ pub proof fn one_list_is_enough(page: Page, frame: Int) {
 
 // Returns the cues that no skip may drop: every story event, the last portrait and the last color.
 fn lasting(cues: [Cue]) -> List<Cue> {
-  claim result.filter(cue => cue.item is :event(_)) == cues.filter(cue => cue.item is :event(_))
-  claim result.filter(cue => cue.item is :portrait(_))
-    == cues.filter(cue => cue.item is :portrait(_)).last_items(1)
-  claim result.filter(cue => cue.item is :color(_))
-    == cues.filter(cue => cue.item is :color(_)).last_items(1)
+  claim is_lasting_part(result, cues)
   claim every cue in result { is_instant(cue) and cues.has(cue) }
 
   last_portrait = cues.find_last_where(cue => cue.item is :portrait(_))

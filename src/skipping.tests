@@ -1,5 +1,5 @@
 import ./compiler
-import ./samples { small_setup, written }
+import ./samples { small_setup }
 import ./script
 
 fn pages_of(body: Str) -> List<Page> {
@@ -7,7 +7,7 @@ fn pages_of(body: Str) -> List<Page> {
   compiler.compile(script.parse("== test\n{body}", setup)[0].words, setup.box)
 }
 
-fn shown(cues: [Cue]) -> Text { cues.map(cue => written(cue.item)).join("") }
+fn shown(cues: [Cue]) -> Text { cues.map(cue => cue.item.written()).join("") }
 
 test "a skip owes the events that haven't fired, and the last portrait and color" {
   page = pages_of(
@@ -24,4 +24,10 @@ test "a skip owes the events that haven't fired, and the last portrait and color
 test "an event that's written twice is owed twice" {
   page = pages_of("[event coin][event coin]a[event coin]")[0]
   expect shown(owed(page, 0)) == "[event coin][event coin][event coin]"
+}
+
+test "leaving owes the later pages' events too, and only the final portrait" {
+  pages = pages_of("a[portrait x][event one][page][sound bell]b[portrait y][page]c[event two]")
+  expect owed_on_leaving(pages[0], 2, pages[1..]).map(item => item.written())
+    == ["[event one]", "[portrait y]", "[event two]"]
 }

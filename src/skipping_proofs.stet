@@ -54,3 +54,51 @@ proof fn filter_items(cues: [Cue], is_wanted: fn(Item) -> Bool) {
 proof fn filters_commute(cues: [Cue], f: fn(Cue) -> Bool, g: fn(Cue) -> Bool) {
   claim cues.filter(f).filter(g) == cues.filter(g).filter(f)
 }
+
+pub proof fn outcomes_join(a: [Item], b: [Item], c: [Item], d: [Item]) {
+  require same_outcome(a, b), same_outcome(c, d)
+  claim same_outcome(a + c, b + d)
+}
+
+spec fn is_lasting_part(kept: [Cue], cues: [Cue]) -> Bool {
+  kept.filter(cue => cue.item is :event(_)) == cues.filter(cue => cue.item is :event(_))
+    and kept.filter(cue => cue.item is :portrait(_))
+      == cues.filter(cue => cue.item is :portrait(_)).last_items(1)
+    and kept.filter(cue => cue.item is :color(_))
+      == cues.filter(cue => cue.item is :color(_)).last_items(1)
+}
+
+proof fn lasting_keeps_outcome(kept: [Cue], cues: [Cue]) {
+  require is_lasting_part(kept, cues)
+  claim same_outcome(items_of(kept), items_of(cues))
+
+  filter_items(kept, item => item is :event(_))
+  filter_items(cues, item => item is :event(_))
+  filter_items(kept, item => item is :portrait(_))
+  filter_items(cues, item => item is :portrait(_))
+  filter_items(kept, item => item is :color(_))
+  filter_items(cues, item => item is :color(_))
+}
+
+proof fn items_of_pages(pages: [Page]) {
+  claim items_of(pages.flat_map(page => page.cues)) == pages.flat_map(page => items_of(page.cues))
+}
+
+proof fn leaving_keeps_outcome(page: Page, frame: Int, later: [Page], on_page: [Cue], kept: [Cue]) {
+  require same_outcome(items_of(played_before(page, frame) + on_page), items_of(page.cues))
+  require is_lasting_part(kept, on_page + later.flat_map(each => each.cues))
+  claim same_outcome(
+    items_of(played_before(page, frame)) + items_of(kept),
+    items_of(page.cues) + later.flat_map(each => items_of(each.cues)),
+  )
+
+  spec played = items_of(played_before(page, frame))
+  spec rest = later.flat_map(each => items_of(each.cues))
+  items_of_pages(later)
+  lasting_keeps_outcome(kept, on_page + later.flat_map(each => each.cues))
+  prove items_of(on_page + later.flat_map(each => each.cues)) == items_of(on_page) + rest
+  prove items_of(played_before(page, frame) + on_page) == played + items_of(on_page)
+  outcomes_join(played, played, items_of(kept), items_of(on_page) + rest)
+  outcomes_join(played + items_of(on_page), items_of(page.cues), rest, rest)
+  prove played + (items_of(on_page) + rest) == (played + items_of(on_page)) + rest
+}

@@ -1,9 +1,9 @@
-import ./samples { small_setup, written }
+import ./samples { small_setup }
 
 fn show(line: Str, setup: Setup = small_setup()) -> Text {
   split(line, setup)
     .map(token => match token.meaning {
-      :item(item) => "{token.column}:{written(item)}"
+      :item(item) => "{token.column}:{item.written()}"
       :gap(joint) => "{token.column}:{joint.name}"
       :unknown_letter(text) => "{token.column}:no {text}"
       :mistake(message) => "{token.column}:{message}"
