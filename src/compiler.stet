@@ -1,14 +1,19 @@
 // Turns a message's words into timed pages.
 import ./dialogue { Item, Word, effects }
 import ./layout { Line, Sheet, joined }
+import ./player_name { PlayerName, spelled }
 import ./text_box { Frames, TextBox }
 import ./timeline { Page, is_inside, items_of }
 
 // Each word has to fit on a line, as those from `script.parse` do.
-pub fn compile(words: [Word], box: TextBox) -> List<Page> {
+pub fn compile(words: [Word], box: TextBox, name: PlayerName) -> List<Page> {
+  proved require name.fits(box)
+
   // Each line shows exactly the words that layout gave it, so no word changes lines partway.
+  // Layout isn't told the name, so every name has the same lines and pages.
   spec sheets = layout.lay_out(words, box)
-  claim result.size == sheets.size and every at, page in result { shows(page, sheets[at], box) }
+  claim result.size == sheets.size
+    and every at, page in result { shows(page, sheets[at], box, name) }
 
   // Nothing is drawn outside the box.
   claim every page in result {
@@ -22,7 +27,8 @@ pub fn compile(words: [Word], box: TextBox) -> List<Page> {
   var pages = List<Page>(), speed: Frames = box.frames_per_letter
   laid_out = layout.lay_out(words, box)
   for at, sheet in laid_out {
-    invariant pages.size == at and every done, page in pages { shows(page, laid_out[done], box) }
+    invariant pages.size == at
+      and every done, page in pages { shows(page, laid_out[done], box, name) }
     invariant every page in pages {
       every cue in page.cues { is_inside(cue, box) }
     }
@@ -33,34 +39,37 @@ pub fn compile(words: [Word], box: TextBox) -> List<Page> {
         .flat_map(line => line.words)
         .flat_map(word => effects(word.items))
 
-    pages.push(compile_page(sheet, box, edit speed))
+    pages.push(compile_page(sheet, box, name, edit speed))
   }
 
   pages
 }
 
-spec fn shows(page: Page, sheet: Sheet, box: TextBox) -> Bool {
+spec fn shows(page: Page, sheet: Sheet, box: TextBox, name: PlayerName) -> Bool {
   every cue in page.cues { 0 <= cue.line < sheet.lines.size } and every at, line in sheet.lines {
-    items_of(page.cues.filter(cue => cue.line == at)) == joined(line.words, box)
+    items_of(page.cues.filter(cue => cue.line == at)) == spelled(joined(line.words, box), name)
   }
 }
 
-fn compile_page(sheet: Sheet, box: TextBox, edit speed: Frames) -> Page {
-  proved require sheet.lines.size <= box.lines
+fn compile_page(sheet: Sheet, box: TextBox, name: PlayerName, edit speed: Frames) -> Page {
+  proved require name.fits(box) and sheet.lines.size <= box.lines
   proved require every line in sheet.lines { layout.fits(line.words, box) }
 
-  claim shows(result, sheet, box) and every cue in result.cues { is_inside(cue, box) }
+  claim shows(result, sheet, box, name) and every cue in result.cues { is_inside(cue, box) }
   claim effects(items_of(result.cues))
     == sheet.lines.flat_map(line => line.words).flat_map(word => effects(word.items))
 
   var lines = List<List<Item>>()
   for at, line in sheet.lines {
-    invariant lines.size == at
-      and every done in 0..at { lines[done] == joined(sheet.lines[done].words, box) }
+    invariant lines.size == at and every done in 0..at {
+      lines[done] == spelled(joined(sheet.lines[done].words, box), name)
+    }
+
+    invariant every each in lines { layout.total_width(each, box) <= box.width }
     invariant effects(lines.flat_map(each => each))
       == sheet.lines[..at].flat_map(each => each.words).flat_map(word => effects(word.items))
 
-    lines.push(line.items(box))
+    lines.push(name.spell_in(line.items(box), box))
   }
 
   timeline.time_page(lines, box, edit speed)

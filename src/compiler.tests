@@ -12,7 +12,7 @@ fn timing(body: Str, width: Int = 20) -> Text {
 
 fn pages_of(body: Str, width: Int) -> List<Page> {
   setup = small_setup(width)
-  compile(script.parse("== test\n{body}", setup)[0].words, setup.box)
+  compile(script.parse("== test\n{body}", setup)[0].words, setup.box, PlayerName.unknown())
 }
 
 test "letters, spaces and the name each take the speed's frames" {
@@ -36,4 +36,16 @@ test "a word that won't fit starts on the next line from its first letter" {
   cues = pages_of("Wi a[pause 9][name]b", 14)[0].cues
   expect cues.map(cue => "{cue.line},{cue.x}:{cue.item.written()}").join(" ")
     == "0,0:W 0,3:i 1,0:a 1,2:[pause 9] 1,2:[name] 1,8:b"
+}
+
+fn placed_with_name(text: Str) -> Text {
+  setup = small_setup(12)
+  name = PlayerName.parse(text, setup.name_rules else panic("the sample has a name"), setup.box)
+  page = compile(script.parse("== test\n[name]. ab", setup)[0].words, setup.box, name)[0]
+  page.cues.map(cue => "{cue.frame},{cue.line},{cue.x}:{cue.item.written()}").join(" ")
+}
+
+test "a short name closes up the line, but doesn't move any word to another" {
+  expect placed_with_name("WW") == "0,0,0:W 2,0,3:W 4,0,6:. 6,1,0:a 8,1,2:b"
+  expect placed_with_name("i") == "0,0,0:i 2,0,1:. 4,1,0:a 6,1,2:b"
 }

@@ -4,9 +4,11 @@ import io
 import ./compiler
 import ./dialogue { Message }
 import ./json_output
+import ./player_name { PlayerName }
 import ./script
 import ./skipping
-import ./text_box { Setup }
+import ./text_box { Setup, TextBox }
+import ./timeline { Page }
 
 // Turns game dialogue into timed text boxes.
 type Command =
@@ -16,6 +18,7 @@ type Command =
 data Source {
   script: cli.File,
   box: cli.File,  // the JSON file that gives the box's size and the letters' widths
+  name: Text?,    // spell out this player name, instead of leaving it to the game
 }
 
 data Skip {
@@ -29,7 +32,10 @@ type PageNumber = Int where it >= 1, "is counted from 1"
 type FrameNumber = Int where it >= 0, "can't be negative"
 
 Command is cli.Cli
-Source is cli.Cli { script as "SCRIPT", box as "-b --box FILE" }
+
+Source is cli.Cli {
+  script as "SCRIPT", box as "-b --box FILE", name as "-n --name NAME"
+}
 
 Skip is cli.Cli {
   message as "-m --message ID", page as "-p --page N", frame as "-f --frame N"
@@ -66,7 +72,12 @@ fn run(command: Command) {
   }
 }
 
-data Project { setup: Setup, messages: List<Message> }
+type Project { box: TextBox, name: PlayerName, messages: List<Message> }
+  claim @name.fits(@box)
+
+fn Project.pages(self, message: Message) -> List<Page> {
+  compiler.compile(message.words, @box, @name)
+}
 
 // Finds every mistake before anything is printed.
 fn load(source: Source) -> Project {
@@ -82,7 +93,15 @@ fn load(source: Source) -> Project {
     fail Failure { exit: :bad_file, message: lines.join("\n") }
   }
 
-  Project { setup, messages }
+  Project { box: setup.box, name: choose_name(source.name, setup), messages }
+}
+
+fn choose_name(given: Text?, setup: Setup) -> PlayerName {
+  claim if succeeds { result.fits(setup.box) }
+
+  text = given else return PlayerName.unknown()
+  rules = setup.name_rules else fail bad_request(`--name needs a "name" in the box file`)
+  PlayerName.parse(text, rules, setup.box) catch e { fail bad_request(e.message) }
 }
 
 fn read(file: cli.File) -> Text {
@@ -91,10 +110,10 @@ fn read(file: cli.File) -> Text {
 
 fn print_json(project: Project) {
   io.with_stdout(add => {
-    add(json_output.opening(project.setup.box))
+    add(json_output.opening(project.box))
     for at, message in project.messages {
       if at > 0 { add(",") }
-      add(json_output.message(message.id, compiler.compile(message.words, project.setup.box)))
+      add(json_output.message(message.id, project.pages(message)))
     }
 
     add(json_output.closing)
@@ -105,7 +124,7 @@ fn print_owed(project: Project, skip: Skip) {
   message = project.messages.first_where(each => each.id == skip.message)
     else fail bad_request("there's no message called {skip.message}")
 
-  pages = compiler.compile(message.words, project.setup.box)
+  pages = project.pages(message)
   page = pages.get(skip.page - 1)
     else fail bad_request("{message.id} has only {pages.size.with_noun("page", "pages")}")
 

@@ -81,3 +81,21 @@ test "skip refuses a moment that doesn't exist" with scenarios {
       == refused(2, "dialogue: there's no message called bye")
   })
 }
+
+test "a name is spelled out a letter at a time, if a player could choose it" with scenarios {
+  with_tool(() => {
+    // Three letters take four frames more than the one cue for an unknown name.
+    expect skip_gift("-f 110 --name Zoe\u{301}") == CommandResult { stdout: "[event give key 1]\n" }
+    expect skip_gift("-f 111 --name Zoé") == CommandResult {}
+    expect skip_gift("-f 0 --name WWWWWW").exit_code == 0
+    expect skip_gift("-f 0 --name iiiiiii")
+      == refused(2, "dialogue: a name has from 1 to 6 letters")
+    expect skip_gift("-f 0 --name ''") == refused(2, "dialogue: a name has from 1 to 6 letters")
+    expect skip_gift("-f 0 --name R2") == refused(2, `dialogue: a name can't have "2" (U+0032)`)
+
+    write_file("nameless", `{"width": 9, "lines": 1, "frames_per_letter": 1, "widths": {" a": 1}}`)
+    write_file("script", "== a\na")
+    expect run_command("compile script -b nameless --name a")
+      == refused(2, `dialogue: --name needs a "name" in the box file`)
+  })
+}

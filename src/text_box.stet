@@ -57,7 +57,7 @@ pub fn parse(source: Str) -> Setup {
   Setup { box, font: typeface, name_rules }
 }
 
-fn NameRules.longest_width(self) -> Int { @max_letters * @font.widest() }
+pub fn NameRules.longest_width(self) -> Int { @max_letters * @font.widest() }
 
 fn widths_by_letter(groups: Map<Text, Pixels>) -> Map<Text, Pixels> {
   var widths = Map<Text, Pixels>()
