@@ -1,0 +1,85 @@
+// States the rules about skipping for a whole message, from the words that the writer wrote to what
+// the game does. The command doesn't call this. It's here to be proved.
+import ./compiler
+import ./dialogue { Item, Word, effects }
+import ./player_name { PlayerName }
+import ./skipping { played_before, same_outcome }
+import ./text_box { TextBox }
+import ./timeline { Page, items_of }
+
+// What a player does on one page. A frame after the page's end means that they watched all of it.
+pub data Choice { skips_at: Int, leaves: Bool }
+
+// Returns all that a game does, given what the player does on each page. They watch any page that
+// has no choice.
+pub fn play(words: [Word], box: TextBox, name: PlayerName, choices: [Choice]) -> List<Item> {
+  proved require name.fits(box)
+  claim same_outcome(result, words.flat_map(word => word.items))
+
+  pages = compiler.compile(words, box, name)
+  proof only_effects_matter(pages, words)
+  play_pages(pages, choices)
+}
+
+fn play_pages(pages: [Page], choices: [Choice]) -> List<Item> {
+  claim same_outcome(result, all_items(pages))
+
+  var done = List<Item>()
+  for at, page in pages {
+    invariant same_outcome(done, all_items(pages[..at]))
+
+    choice = choices.get(at) else Choice { skips_at: page.end_frame + 1, leaves: false }
+    played = page.cues.filter(cue => cue.frame < choice.skips_at)
+    if choice.leaves {
+      rest = played.map(cue => cue.item)
+        + skipping.owed_on_leaving(page, choice.skips_at, pages[at + 1..])
+      proof skipping.outcomes_join(
+        done,
+        all_items(pages[..at]),
+        rest,
+        items_of(page.cues) + all_items(pages[at + 1..]),
+      )
+      return done + rest
+    }
+
+    on_page = (played + skipping.owed(page, choice.skips_at)).map(cue => cue.item)
+    proof skipping.outcomes_join(done, all_items(pages[..at]), on_page, items_of(page.cues))
+    done.append(on_page)
+  }
+
+  done
+}
+
+spec fn all_items(pages: [Page]) -> [Item] { pages.flat_map(page => items_of(page.cues)) }
+
+proof fn only_effects_matter(pages: [Page], words: [Word]) {
+  require pages.flat_map(page => effects(items_of(page.cues)))
+    == words.flat_map(word => effects(word.items))
+  claim same_outcome(all_items(pages), words.flat_map(word => word.items))
+
+  effects_of_pages(pages)
+  effects_of_words(words)
+  letters_are_ignored(all_items(pages))
+  letters_are_ignored(words.flat_map(word => word.items))
+}
+
+proof fn effects_of_pages(pages: [Page]) {
+  claim effects(all_items(pages)) == pages.flat_map(page => effects(items_of(page.cues)))
+}
+
+proof fn effects_of_words(words: [Word]) {
+  claim effects(words.flat_map(word => word.items)) == words.flat_map(word => effects(word.items))
+}
+
+proof fn letters_are_ignored(items: [Item]) {
+  claim same_outcome(effects(items), items)
+
+  filter_of_effects(items, item => item is :event(_))
+  filter_of_effects(items, item => item is :portrait(_))
+  filter_of_effects(items, item => item is :color(_))
+}
+
+proof fn filter_of_effects(items: [Item], is_wanted: fn(Item) -> Bool) {
+  require every item in items { not (item.is_drawn() and is_wanted(item)) }
+  claim effects(items).filter(is_wanted) == items.filter(is_wanted)
+}
