@@ -5,6 +5,7 @@ import ./compiler
 import ./dialogue { Message }
 import ./json_output
 import ./player_name { PlayerName }
+import ./preview
 import ./script
 import ./skipping
 import ./text_box { Setup, TextBox }
@@ -12,13 +13,18 @@ import ./timeline { Page }
 
 // Turns game dialogue into timed text boxes.
 type Command =
-  | compile(Source)     // print every message's pages and cues as JSON
-  | skip(Source, Skip)  // list the effects that are still owed when the player skips
+  | compile(Source)           // print every message's pages and cues as JSON
+  | preview(Source, Preview)  // draw each page, with its timing
+  | skip(Source, Skip)        // list the effects that are still owed when the player skips
 
 data Source {
   script: cli.File,
   box: cli.File,  // the JSON file that gives the box's size and the letters' widths
   name: Text?,    // spell out this player name, instead of leaving it to the game
+}
+
+data Preview {
+  message: Text?,  // show only the message with this ID
 }
 
 data Skip {
@@ -28,7 +34,7 @@ data Skip {
   all: Bool,             // leave the whole message, instead of finishing the page
 }
 
-type PageNumber = Int where it >= 1, "is counted from 1"
+type PageNumber = Int where it >= 1, "has to be 1 or more"
 type FrameNumber = Int where it >= 0, "can't be negative"
 
 Command is cli.Cli
@@ -36,6 +42,8 @@ Command is cli.Cli
 Source is cli.Cli {
   script as "SCRIPT", box as "-b --box FILE", name as "-n --name NAME"
 }
+
+Preview is cli.Cli { message as "-m --message ID" }
 
 Skip is cli.Cli {
   message as "-m --message ID", page as "-p --page N", frame as "-f --frame N"
@@ -66,6 +74,7 @@ fn main() -> u8 {
 fn run(command: Command) {
   match command {
     :compile(source) => print_json(load(source))
+    :preview(source, options) => print_preview(load(source), options)
     :skip(source, skip) => print_owed(load(source), skip)
   } catch io.Error(e) {
     fail Failure { exit: :lost_output, message: "dialogue: the output is incomplete: {e}" }
@@ -74,6 +83,11 @@ fn run(command: Command) {
 
 type Project { box: TextBox, name: PlayerName, messages: List<Message> }
   claim @name.fits(@box)
+
+fn Project.find(self, id: Str) -> read Message {
+  @messages.first_where(each => each.id == id)
+    else fail bad_request("there's no message called {id}")
+}
 
 fn Project.pages(self, message: Message) -> List<Page> {
   compiler.compile(message.words, @box, @name)
@@ -120,10 +134,21 @@ fn print_json(project: Project) {
   })
 }
 
-fn print_owed(project: Project, skip: Skip) {
-  message = project.messages.first_where(each => each.id == skip.message)
-    else fail bad_request("there's no message called {skip.message}")
+fn print_preview(project: Project, options: Preview) {
+  io.with_stdout(add => {
+    if options.message is some(id) {
+      return add(preview.message(id, project.pages(project.find(id)), project.box))
+    }
 
+    for at, message in project.messages {
+      if at > 0 { add("\n") }
+      add(preview.message(message.id, project.pages(message), project.box))
+    }
+  })
+}
+
+fn print_owed(project: Project, skip: Skip) {
+  message = project.find(skip.message)
   pages = project.pages(message)
   page = pages.get(skip.page - 1)
     else fail bad_request("{message.id} has only {pages.size.with_noun("page", "pages")}")

@@ -99,3 +99,20 @@ test "a name is spelled out a letter at a time, if a player could choose it" wit
       == refused(2, `dialogue: --name needs a "name" in the box file`)
   })
 }
+
+const village_preview: [u8] = embed "../test/golden/village_preview.txt"
+
+test "preview draws every message, or the one that's named" with scenarios {
+  everything = village_preview.utf8_lossy()
+  with_tool(() => {
+    expect run_command("preview village -b box") == CommandResult { stdout: everything }
+    hello = run_command("preview village -b box -m hello").stdout
+    expect hello.starts_with("hello, page 1 of 1\n") and everything.ends_with(hello)
+    expect run_command("preview village -b box -m bye")
+      == refused(2, "dialogue: there's no message called bye")
+
+    write_file("script", "== quiet\n[line][line]")
+    expect run_command("preview script -b box").stdout
+      .ends_with("0  waits for the player\nA skip owes nothing.\n")
+  })
+}
