@@ -21,7 +21,7 @@ pub fn split_letters(text: Str) -> List<Text> {
 pub fn Font.letter(self, text: Str) -> Letter? {
   claim if result is some(letter) { letter.text == text and letter.width <= @widest() }
 
-  if text.chars.any(is_control) { return none }
+  if has_control(text) { return none }
   Letter { text, width: try (@widths.get(text) else @default_width) }
 }
 
@@ -32,7 +32,9 @@ pub fn Font.widest(self) -> Pixels {
   max(@widths.values().max() else 0, @default_width else 0)
 }
 
-fn is_control(c: Char) -> Bool { c is '\u{0}'..='\u{1f}' | '\u{7f}'..='\u{9f}' }
+pub fn has_control(text: Str) -> Bool {
+  text.chars.any(c => c is '\u{0}'..='\u{1f}' | '\u{7f}'..='\u{9f}')
+}
 
 // Names a letter in a message. Its code points tell apart letters that look alike or are invisible.
 pub fn describe(letter: Str) -> Text {

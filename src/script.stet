@@ -56,7 +56,7 @@ fn Reader.read_message(
 ) -> Message {
   place = Place { line: line_number, column: 1 }
   id = heading.trim().trim_prefix("==").trim()
-  if id.words().count() != 1 {
+  if id.words().count() != 1 or font.has_control(id) {
     @report(place, `expected "== ID", where ID is one word`)
   } else if @ids.has(id) {
     @report(place, "there's already a message called {id}")

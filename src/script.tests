@@ -64,3 +64,5 @@ test "every mistake is reported, in order" {
       "11:1: this message is empty",
     ]
 }
+
+expect problems_in("== a\u{1b}\na") == [`1:1: expected "== ID", where ID is one word`]

@@ -72,6 +72,8 @@ fn read_special(edit scanner: scan.Scanner, setup: Setup) -> Meaning {
 
 fn tag_meaning(tag: Str, setup: Setup) -> Meaning {
   words = tag.words().list()
+  if words.any(font.has_control) { return :mistake("this tag has a control character") }
+
   match words {
     ["name"] if setup.name_rules is none => :mistake(`[name] needs a "name" in the box file`)
     ["name"] => :item(:name)
