@@ -111,8 +111,8 @@ test "preview draws every message, or the one that's named" with scenarios {
     expect run_command("preview village -b box -m bye")
       == refused(2, "dialogue: there's no message called bye")
 
-    write_file("script", "== quiet\n[line][line]")
+    write_file("script", "== quiet\n[pause 5]")
     expect run_command("preview script -b box").stdout
-      .ends_with("0  waits for the player\nA skip owes nothing.\n")
+      .ends_with("5  waits for the player\nA skip owes nothing.\n")
   })
 }
