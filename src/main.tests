@@ -1,5 +1,7 @@
 // These tests run the real main on a simulated machine.
+import json
 import server/scenarios { CommandResult, run_command, start_command, write_file }
+import ./model { Lines, Piece, Width }
 
 const box_file: [u8] = embed "../examples/box.json"
 const village: [u8] = embed "../examples/village.txt"
@@ -114,5 +116,59 @@ test "preview draws every message, or the one that's named" with scenarios {
     write_file("script", "== quiet\n[pause 5]")
     expect run_command("preview script -b box").stdout
       .ends_with("5  waits for the player\nA skip owes nothing.\n")
+  })
+}
+
+// Returns none if the script is refused.
+fn compile_generated(pieces: [Piece], width: Int, lines: Int) -> List<model.Page>? {
+  write_file("small", model.box_file(width, lines))
+  write_file("script", model.script_file(pieces))
+  ran = run_command("compile script -b small")
+  expect ran.exit_code == if model.is_refused(pieces, width) { 1 } else { 0 }
+  if ran.exit_code != 0 { return none }
+  json.decode_strict<model.Output>(ran.stdout).messages[0].pages
+}
+
+type Words = List<model.Word> where it.size <= 24
+
+test "the output matches a simple model" (words: Words, width: Width, lines: Lines) with scenarios {
+  with_tool(() => {
+    pages = compile_generated(model.pieces_of(words), width, lines) else return
+    expect pages == model.expected_pages(words, width, lines)
+  })
+}
+
+type Pieces = List<Piece> where it.size <= 60
+
+// Unlike the model's words, these scripts have tags that stand alone, and several gaps in a row.
+test "any script is played whole, and no word is split" (pieces: Pieces, width: Width, lines: Lines)
+    with scenarios {
+  with_tool(() => {
+    pages = compile_generated(pieces, width, lines) else return
+    var played = List<(Int, model.Cue)>()
+    for page in pages {
+      for cue in page.cues.filter(each => each.text != " ") { played.push((page.page, cue)) }
+    }
+
+    var next = 0, word_line: (Int, Int?)? = none
+    for piece in pieces {
+      if piece is :gap(_) {
+        word_line = none
+        continue
+      }
+
+      (page_number, cue) = played[next]
+      next += 1
+      expect cue.written() == piece.text()
+      :letter(letter) = piece else continue
+      expect word_line is none or word_line == (page_number, cue.line)
+      expect cue.line is some(line)
+        and line < lines
+        and cue.x is some(x)
+        and x + letter.width <= width
+      word_line = (page_number, cue.line)
+    }
+
+    expect next == played.size
   })
 }

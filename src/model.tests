@@ -1,0 +1,191 @@
+// Generated scripts, and a slow model of what they should compile to. The model follows README.md,
+// and calls none of the program's functions.
+import json { Json }
+
+// The box file allows a name of two letters, so the longest is 6 wide.
+pub table Letter | text: Str | width: Int {
+  narrow         | "i"       | 1
+  wide           | "W"       | 3
+  player         | "[name]"  | 6
+}
+
+pub table Tag | kind: Str  | value: Str {
+  pause       | "pause"    | "3"
+  slow        | "speed"    | "4"
+  instant     | "speed"    | "0"
+  sound       | "sound"    | "bell"
+  cat         | "portrait" | "cat"
+  dog         | "portrait" | "dog"
+  red         | "color"    | "red"
+  blue        | "color"    | "blue"
+  give        | "event"    | "give"
+  leave       | "event"    | "leave"
+}
+
+pub table Gap | text: Str | width: Int {
+  space       | " "       | 2
+  newline     | "\n"      | 2
+  wrap        | "[wrap]"  | 0
+  line        | "[line]"  | 0
+  page        | "[page]"  | 0
+  blank_line  | "\n\n"    | 0
+}
+
+pub type Piece = letter(Letter) | tag(Tag) | gap(Gap)
+pub type Width = Int where 6 <= it <= 24
+pub type Lines = Int where 1 <= it <= 3
+
+pub fn box_file(width: Int, lines: Int) -> Text {
+  `{"frames_per_letter": 2, "name": {"max_letters": 2}, "widths": {"i": 1, " ": 2, "W": 3}, `
+    + "\"width\": {width}, \"lines\": {lines}}"
+}
+
+pub fn Piece.text(self) -> Text {
+  match self {
+    :letter(letter) => letter.text
+    :tag(tag) => "[{tag.kind} {tag.value}]"
+    :gap(gap) => gap.text
+  }
+}
+
+pub fn script_file(pieces: [Piece]) -> Text {
+  "== test\n" + pieces.map(piece => piece.text()).join("")
+}
+
+pub fn is_refused(pieces: [Piece], width: Int) -> Bool {
+  pieces.all(piece => piece is :gap(_))
+    or pieces.split_where(piece => piece is :gap(_)).any(word => word_width(word) > width)
+}
+
+fn word_width(word: [Piece]) -> Int {
+  word.sum(piece => if piece is :letter(letter) { letter.width } else { 0 })
+}
+
+// The output, as a game reads it.
+pub data Output is Json { name_room: Int, messages: List<Message> }
+pub data Message is Json { id: Text, pages: List<Page> }
+
+pub data Page is Json {
+  page: Int,
+  end_frame: Int,
+  portrait: Text,
+  color: Text,
+  cues: List<Cue>,
+  owed_on_skip: List<Cue>,
+}
+
+pub data Cue {
+  frame: Int,
+  kind: Text,
+  text: Text? = none,
+  line: Int? = none,
+  x: Int? = none,
+  color: Text? = none,
+  name: Text? = none,
+  frames: Int? = none,
+  arguments: List<Text>? = none,
+}
+
+Cue is Json { kind as "type" }
+
+pub fn Cue.written(self) -> Text {
+  if @text is some(text) { return text }
+  if @frames is some(frames) { return "[{@kind} {frames}]" }
+  if @name is some(name) { "[{@kind} {name}]" } else { "[{@kind}]" }
+}
+
+// A word with at least one letter, and the single gap that comes before it.
+pub data Word { gap: Gap, before: Tag?, first: Letter, after: Tag?, second: Letter?, last: Tag? }
+
+fn Word.pieces(self) -> List<Piece> {
+  maybe: List<Piece?> = [
+    @before.map(tag => Piece.tag(tag)),
+    Piece.letter(@first),
+    @after.map(tag => Piece.tag(tag)),
+    @second.map(letter => Piece.letter(letter)),
+    @last.map(tag => Piece.tag(tag)),
+  ]
+
+  maybe.filter_map(piece => piece)
+}
+
+pub fn pieces_of(words: [Word]) -> List<Piece> {
+  var pieces = List<Piece>()
+  for at, word in words {
+    if at > 0 { pieces.push(:gap(word.gap)) }
+    pieces.append(word.pieces())
+  }
+
+  pieces
+}
+
+type Pen {
+  pages: List<Page> = [],
+  line: Int = 0,
+  x: Int = 0,
+  speed: Int = 2,
+  portrait: Text = "none",
+  color: Text = "default",
+}
+
+pub fn expected_pages(words: [Word], width: Int, lines: Int) -> List<Page> {
+  var pen = Pen {}
+  for at, word in words {
+    if at == 0 or word.gap is :page | :blank_line {
+      pen.turn_page()
+    } else if word.gap is :line or pen.x + word.gap.width + word_width(word.pieces()) > width {
+      pen.line += 1
+      pen.x = 0
+      if pen.line == lines { pen.turn_page() }
+    } else if word.gap is not :wrap {
+      pen.draw(" ", 2)
+    }
+
+    for piece in word.pieces() {
+      if piece is :letter(letter) { pen.draw(letter.text, letter.width) }
+      if piece is :tag(tag) { pen.perform(tag) }
+    }
+  }
+
+  pen.pages
+}
+
+fn Pen.turn_page(edit self) {
+  @pages.push(Page {
+    page: @pages.size + 1,
+    end_frame: 0,
+    portrait: @portrait,
+    color: @color,
+    cues: [],
+    owed_on_skip: [],
+  })
+
+  @line = 0
+  @x = 0
+}
+
+fn Pen.draw(edit self, text: Str, width: Int) {
+  edit page = @pages[@pages.size - 1]
+  cue = Cue { frame: page.end_frame, kind: "name", line: @line, x: @x, color: @color }
+  page.cues.push(if text == "[name]" { cue } else { Cue { ..cue, kind: "letter", text } })
+  page.end_frame += @speed
+  @x += width
+}
+
+fn Pen.perform(edit self, tag: Tag) {
+  edit page = @pages[@pages.size - 1]
+  var cue = Cue { frame: page.end_frame, kind: tag.kind }
+  if tag.value.to_int() is some(frames) {
+    cue.frames = frames
+    if tag is :pause { page.end_frame += frames } else { @speed = frames }
+  } else {
+    cue.name = tag.value
+  }
+
+  if tag.kind == "event" { cue.arguments = [] }
+  if tag.kind == "portrait" { @portrait = tag.value }
+  if tag.kind == "color" { @color = tag.value }
+  if tag.kind is "portrait" | "color" { page.owed_on_skip.retain(owed => owed.kind != tag.kind) }
+  if tag.kind is "portrait" | "color" | "event" { page.owed_on_skip.push(cue) }
+  page.cues.push(cue)
+}
