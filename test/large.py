@@ -1,0 +1,40 @@
+#!/usr/bin/env python3
+"""Runs each command on scripts that are larger than a long game's, in several shapes."""
+import json
+import os
+import subprocess
+
+BOX = os.path.join(os.path.dirname(__file__), "..", "examples", "box.json")
+COUNT = 20_000
+
+
+def run(*arguments):
+    command = [os.environ["PROGRAM"], *arguments, "script", "--box", BOX]
+    return subprocess.run(command, check=True, stdout=subprocess.PIPE, text=True).stdout
+
+
+def event_numbers(cues):
+    return [int(cue["arguments"][0]) for cue in cues if cue["type"] == "event"]
+
+
+sentences = [f"[portrait p{n}]Take this, [name].[pause 9][event give {n}]" for n in range(COUNT)]
+scripts = {
+    "many messages": "".join(f"== m{n}\n{text}\n" for n, text in enumerate(sentences)),
+    "one message on one line": "== m0\n" + " ".join(sentences),
+    "one page of events": "== m0\na" + "".join(f" [pause 1][event give {n}]" for n in range(COUNT)),
+}
+
+for shape, script in scripts.items():
+    with open("script", "w") as file:
+        file.write(script)
+
+    messages = json.loads(run("compile"))["messages"]
+    pages = [page for message in messages for page in message["pages"]]
+    for key in ["cues", "owed_on_skip"]:
+        fired = event_numbers(cue for page in pages for cue in page[key])
+        assert fired == list(range(COUNT)), (shape, key)
+
+    assert run("preview").count("waits for the player") == len(pages), shape
+
+    owed = run("skip", "--message", "m0", "--frame", "0", "--all")
+    assert owed.count("[event ") == COUNT // len(messages), shape
