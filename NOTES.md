@@ -17,3 +17,21 @@
 4. Skipping leaves the same portrait and color in effect as watching does.
 5. Skipping drops pauses and sounds.
 6. Every letter and tag that the writer wrote is played, once and in order.
+
+## Other rules
+- Each message starts at the box file's speed, with the portrait "none" and the color "default".
+  Within a message, all three carry over from page to page.
+- A letter appears on its frame, and the speed's frames pass after it. So an effect that follows a
+  letter comes one beat later. A space takes a beat too, unless the line breaks there.
+- Several spaces count as one, even with tags among them. So do several page breaks.
+- A tag that touches a word stays on that word's page. One that stands alone goes with the word
+  before it, or with the next word if it follows a line or page break and there is a next word.
+- A `[line]` at the start of a line leaves that line blank.
+- A message with only tags has one page with no letters. One with no letters or effects is refused.
+- A letter is what a reader sees as one character, however its accents are encoded. A no-break space
+  is a letter, so it needs a width and keeps its neighbors together. Control characters are refused.
+- A letter with no width is reported once, where it first appears.
+- A box file is refused if its longest name is wider than the box, or if its space has no width.
+- Numbers in the two files are whole, and at most 2,147,483,647, to fit a game's 32-bit integers.
+- A skip after a page's last frame is allowed, and owes nothing for that page.
+- The names of sounds, portraits, colors and events belong to the game, and aren't checked.
