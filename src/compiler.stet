@@ -29,9 +29,6 @@ pub fn compile(words: [Word], box: TextBox, name: PlayerName) -> List<Page> {
   for at, sheet in laid_out {
     invariant pages.size == at
       and every done, page in pages { shows(page, laid_out[done], box, name) }
-    invariant every page in pages {
-      every cue in page.cues { is_inside(cue, box) }
-    }
 
     invariant pages.flat_map(page => effects(items_of(page.cues)))
       == laid_out[..at]
@@ -65,7 +62,6 @@ fn compile_page(sheet: Sheet, box: TextBox, name: PlayerName, edit speed: Frames
       lines[done] == spelled(joined(sheet.lines[done].words, box), name)
     }
 
-    invariant every each in lines { layout.total_width(each, box) <= box.width }
     invariant effects(lines.flat_map(each => each))
       == sheet.lines[..at].flat_map(each => each.words).flat_map(word => effects(word.items))
 

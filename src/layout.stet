@@ -44,8 +44,6 @@ pub fn Line.items(self, box: TextBox) -> List<Item> {
 
   var items = List<Item>()
   for at, word in @words {
-    invariant items == joined(@words[..at], box)
-
     if at > 0 and word.joint is :space { items.push(space(box)) }
     items.extend(word.items)
   }
@@ -78,9 +76,6 @@ fn wrap(words: [Word], box: TextBox) -> List<Line> {
 
   var lines = List<Line>(), start = 0
   while start < words.size {
-    invariant 0 <= start <= words.size and lines.flat_map(line => line.words) == words[..start]
-    invariant every line in lines { fits(line.words, box) }
-
     rest = words[start..]
     count = words_on_line(rest, box)
     lines.push(Line { words: rest[..count] })

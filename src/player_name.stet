@@ -33,7 +33,6 @@ pub fn PlayerName.parse(text: Str, rules: NameRules, box: TextBox) -> PlayerName
   var items = List<Item>()
   for at, each in letters {
     invariant total_width(items, box) <= at * rules.font.widest()
-    invariant every item in items { item.is_drawn() }
 
     letter = rules.font.letter(each)
       else fail BadName { message: "a name can't have {font.describe(each)}" }

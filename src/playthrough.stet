@@ -60,7 +60,7 @@ proof fn only_effects_matter(pages: [Page], words: [Word]) {
   effects_of_pages(pages)
   effects_of_words(words)
   letters_are_ignored(all_items(pages))
-  letters_are_ignored(words.flat_map(word => word.items))
+  letters_are_ignored(words.flat_map(word => word.items))  // Both sides come down to their effects.
 }
 
 proof fn effects_of_pages(pages: [Page]) {

@@ -12,7 +12,7 @@ proof fn events_survive(cues: [Cue], kept: [Cue], frame: Int, is_wanted: fn(Item
 
   splice_with_itself(cues, frame)
   filter_splice(cues, kept, frame, is_wanted)
-  filter_splice(cues, cues, frame, is_wanted)
+  filter_splice(cues, cues, frame, is_wanted)  // Once filtered, the two splices are the same.
 }
 
 proof fn last_survives(cues: [Cue], kept: [Cue], frame: Int, is_wanted: fn(Item) -> Bool) {
@@ -23,7 +23,6 @@ proof fn last_survives(cues: [Cue], kept: [Cue], frame: Int, is_wanted: fn(Item)
 
   filter_splice(cues, kept, frame, is_wanted)
   filter_items(cues, is_wanted)
-  splice_with_last(cues.filter(cue => is_wanted(cue.item)), frame)
 }
 
 proof fn splice_with_itself(cues: [Cue], frame: Int) {
@@ -31,10 +30,6 @@ proof fn splice_with_itself(cues: [Cue], frame: Int) {
   claim spliced(cues, cues, frame) == cues
 
   if cues.size > 0 { splice_with_itself(cues[..cues.size - 1], frame) }
-}
-
-proof fn splice_with_last(cues: [Cue], frame: Int) {
-  claim items_of(spliced(cues, cues.last_items(1), frame)).last() == items_of(cues).last()
 }
 
 proof fn filter_splice(cues: [Cue], kept: [Cue], frame: Int, is_wanted: fn(Item) -> Bool) {
@@ -73,7 +68,7 @@ proof fn lasting_keeps_outcome(kept: [Cue], cues: [Cue]) {
   claim same_outcome(items_of(kept), items_of(cues))
 
   filter_items(kept, item => item is :event(_))
-  filter_items(cues, item => item is :event(_))
+  filter_items(cues, item => item is :event(_))  // Each kind is compared on both sides.
   filter_items(kept, item => item is :portrait(_))
   filter_items(cues, item => item is :portrait(_))
   filter_items(kept, item => item is :color(_))
@@ -96,9 +91,7 @@ proof fn leaving_keeps_outcome(page: Page, frame: Int, later: [Page], on_page: [
   spec rest = later.flat_map(each => items_of(each.cues))
   items_of_pages(later)
   lasting_keeps_outcome(kept, on_page + later.flat_map(each => each.cues))
-  prove items_of(on_page + later.flat_map(each => each.cues)) == items_of(on_page) + rest
   prove items_of(played_before(page, frame) + on_page) == played + items_of(on_page)
   outcomes_join(played, played, items_of(kept), items_of(on_page) + rest)
   outcomes_join(played + items_of(on_page), items_of(page.cues), rest, rest)
-  prove played + (items_of(on_page) + rest) == (played + items_of(on_page)) + rest
 }

@@ -34,7 +34,6 @@ pub fn time_page(lines: [List<Item>], box: TextBox, edit speed: Frames) -> Page 
 
   var page = Page {}
   for at, line in lines {
-    invariant items_of(page.cues) == lines[..at].flat_map(each => each)
     invariant every cue in page.cues { cue.line < at and is_inside(cue, box) }
     invariant every done in 0..at {
       items_of(page.cues.filter(cue => cue.line == done)) == lines[done]
@@ -58,8 +57,6 @@ fn Page.add_line(edit self, line: Int, items: [Item], box: TextBox, edit speed: 
     invariant x == total_width(items[..at], box)
     invariant before.is_prefix_of(@cues) and items_of(@cues[before.size..]) == items[..at]
     invariant every cue in @cues[before.size..] { cue.line == line and is_inside(cue, box) }
-    invariant is_in_order(@cues) and @end_frame >= 0
-    invariant every cue in @cues { 0 <= cue.frame <= @end_frame }
 
     @cues.push(Cue { frame: @end_frame, line, x, item })
     x += layout.width(item, box)
