@@ -26,7 +26,7 @@
 - Several spaces count as one, even with tags among them. So do several page breaks.
 - A tag that touches a word stays on that word's page. One that stands alone goes with the word
   before it, or with the next word if it follows a line or page break and there is a next word.
-- A `[line]` at the start of a line leaves that line blank.
+- A `[line]` at the top of a page, or right after another, leaves a blank line in the box.
 - A message with only tags has one page with no letters. One with no letters or effects is refused.
 - A letter is what a reader sees as one character, however its accents are encoded. A no-break space
   is a letter, so it needs a width and keeps its neighbors together. Control characters are refused.
