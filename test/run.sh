@@ -14,3 +14,11 @@ code=0
 "$PROGRAM" compile missing --box "$box" 2> err || code=$?
 [ "$code" = 2 ]
 grep -q 'no such file or folder' err
+
+# A full disk mustn't pass for a finished compile.
+if [ -w /dev/full ]; then
+  code=0
+  "$PROGRAM" compile "$project/examples/village.txt" --box "$box" > /dev/full 2> err || code=$?
+  [ "$code" = 3 ]
+  grep -q 'the output is incomplete' err
+fi
