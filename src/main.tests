@@ -133,8 +133,9 @@ type Words = List<model.Word> where it.size <= 24
 
 test "the output matches a simple model" (words: Words, width: Width, lines: Lines) with scenarios {
   with_tool(() => {
-    pages = compile_generated(model.pieces_of(words), width, lines) else return
-    expect pages == model.expected_pages(words, width, lines)
+    pieces = model.pieces_of(words)
+    pages = compile_generated(pieces, width, lines) else return
+    expect pages == model.expected_pages(pieces, width, lines)
   })
 }
 
@@ -145,6 +146,8 @@ test "any script is played whole, and no word is split" (pieces: Pieces, width: 
     with scenarios {
   with_tool(() => {
     pages = compile_generated(pieces, width, lines) else return
+    expect pages == model.expected_pages(pieces, width, lines)
+
     var played = List<(Int, model.Cue)>()
     for page in pages {
       for cue in page.cues.filter(each => each.text != " ") { played.push((page.page, cue)) }
@@ -170,5 +173,37 @@ test "any script is played whole, and no word is split" (pieces: Pieces, width: 
     }
 
     expect next == played.size
+  })
+}
+
+// Two of these letters fit on a line. With a space between them, they only fit in the wider box.
+test "every short mix of letters, tags and gaps matches the model" with scenarios {
+  kinds: List<Piece> = [
+    :letter(:wide),
+    :tag(:give),
+    :gap(:space),
+    :gap(:wrap),
+    :gap(:line),
+    :gap(:page),
+  ]
+  (width, lines) = each((6, 1), (8, 2))
+  var mixes: List<List<Piece>> = [[]]
+  for _ in 0..5 {
+    mixes = [List<Piece>()] + mixes.flat_map(mix => kinds.map(kind => mix + [kind]))
+  }
+
+  mixes.retain(mix => not model.is_refused(mix, width))
+  var source = ""
+  for at, mix in mixes {
+    source.add("== m{at}\n{mix.map(piece => piece.text()).join("")}\n")
+  }
+
+  with_tool(() => {
+    write_file("small", model.box_file(width, lines))
+    write_file("script", source)
+    output = json.decode_strict<model.Output>(run_command("compile script -b small").stdout)
+    for at, mix in mixes {
+      expect (mix, output.messages[at].pages) == (mix, model.expected_pages(mix, width, lines))
+    }
   })
 }

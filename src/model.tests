@@ -119,6 +119,58 @@ pub fn pieces_of(words: [Word]) -> List<Piece> {
   pieces
 }
 
+// What's put on a line in one go: a word or a blank line, with the lone tags that go with it.
+// `start` and `end` are its own place among the script's pieces.
+data Block { start: Int, end: Int, pieces: List<Piece> = [] }
+
+fn Piece.is_page_break(self) -> Bool { self is :gap(:page | :blank_line) }
+fn Piece.is_break(self) -> Bool { self is :gap(:line) or @is_page_break() }
+
+// Two newlines with only spaces between them make a blank line too.
+fn with_blank_lines(pieces: [Piece]) -> List<Piece> {
+  List.filled_by(pieces.size, at => {
+    is_blank = pieces[at] is :gap(:newline)
+      and pieces[..at].last_where(piece => piece is not :gap(:space)) is some(:gap(:newline))
+    if is_blank { Piece.gap(:blank_line) } else { pieces[at] }
+  })
+}
+
+// Whether no letter has come since the last break, or since the message began.
+fn follows_break(pieces: [Piece], at: Int) -> Bool {
+  letter = pieces[..at].find_last_where(piece => piece is :letter(_)) else return true
+  pieces[letter..at].any(piece => piece.is_break())
+}
+
+fn blocks_of(pieces: [Piece]) -> List<Block> {
+  var blocks = List<Block>(), start = 0
+  for run in pieces.split_where(piece => piece is :gap(_)) {
+    end = start + run.size
+    if run.any(piece => piece is :letter(_)) {
+      blocks.push(Block { start, end })
+    } else if pieces.get(end) == :gap(:line) and follows_break(pieces, end) {
+      blocks.push(Block { start: end, end })
+    }
+
+    start = end + 1
+  }
+
+  if blocks.is_empty() { blocks.push(Block { start: 0, end: 0 }) }
+  for at, piece in pieces {
+    if piece is :gap(_) { continue }
+    own = blocks.find_where(block => block.start <= at < block.end)
+    before = blocks.find_last_where(block => block.end <= at)
+    after = if follows_break(pieces, at) {
+      blocks.find_where(block => at < block.start)
+    } else {
+      none
+    }
+
+    blocks[own else after else before else panic("there's at least one block")].pieces.push(piece)
+  }
+
+  blocks
+}
+
 type Pen {
   pages: List<Page> = [],
   line: Int = 0,
@@ -128,20 +180,25 @@ type Pen {
   color: Text = "default",
 }
 
-pub fn expected_pages(words: [Word], width: Int, lines: Int) -> List<Page> {
+pub fn expected_pages(written: [Piece], width: Int, lines: Int) -> List<Page> {
   var pen = Pen {}
-  for at, word in words {
-    if at == 0 or word.gap is :page | :blank_line {
+  pieces = with_blank_lines(written)
+  blocks = blocks_of(pieces)
+  for at, block in blocks {
+    between = pieces[if at == 0 { 0 } else { blocks[at - 1].end }..block.start]
+    space =
+      between.filter_map(piece => if piece is :gap(gap) { gap.width } else { none }).max() else 0
+    if at == 0 or between.any(piece => piece.is_page_break()) {
       pen.turn_page()
-    } else if word.gap is :line or pen.x + word.gap.width + word_width(word.pieces()) > width {
+    } else if between.has(:gap(:line)) or pen.x + space + word_width(block.pieces) > width {
       pen.line += 1
       pen.x = 0
       if pen.line == lines { pen.turn_page() }
-    } else if word.gap is not :wrap {
-      pen.draw(" ", 2)
+    } else if space > 0 {
+      pen.draw(" ", space)
     }
 
-    for piece in word.pieces() {
+    for piece in block.pieces {
       if piece is :letter(letter) { pen.draw(letter.text, letter.width) }
       if piece is :tag(tag) { pen.perform(tag) }
     }
