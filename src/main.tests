@@ -1,7 +1,7 @@
 // These tests run the real main on a simulated machine.
 import json
 import server/scenarios { CommandResult, run_command, start_command, write_file }
-import ./model { Lines, Piece, Width }
+import ./model { Lines, Name, Piece, Width }
 
 const box_file: [u8] = embed "../examples/box.json"
 const village: [u8] = embed "../examples/village.txt"
@@ -122,7 +122,7 @@ test "preview draws every message, or the one that's named" with scenarios {
 // Returns none if the script is refused.
 fn compile_generated(pieces: [Piece], width: Int, lines: Int) -> List<model.Page>? {
   write_file("small", model.box_file(width, lines))
-  write_file("script", model.script_file(pieces))
+  write_file("script", model.script_file([pieces]))
   ran = run_command("compile script -b small")
   expect ran.exit_code == if model.is_refused(pieces, width) { 1 } else { 0 }
   if ran.exit_code != 0 { return none }
@@ -193,17 +193,43 @@ test "every short mix of letters, tags and gaps matches the model" with scenario
   }
 
   mixes.retain(mix => not model.is_refused(mix, width))
-  var source = ""
-  for at, mix in mixes {
-    source.add("== m{at}\n{mix.map(piece => piece.text()).join("")}\n")
-  }
-
   with_tool(() => {
     write_file("small", model.box_file(width, lines))
-    write_file("script", source)
+    write_file("script", model.script_file(mixes))
     output = json.decode_strict<model.Output>(run_command("compile script -b small").stdout)
     for at, mix in mixes {
       expect (mix, output.messages[at].pages) == (mix, model.expected_pages(mix, width, lines))
     }
+  })
+}
+
+type Parts = List<model.Part> where it.size <= 20
+type Messages = List<Parts> where it.size <= 4
+type RoomyWidth = Int where 12 <= it <= 24
+
+// A script of several messages, with the box and the name to run it with.
+data Job { parts: Messages, width: RoomyWidth, lines: Lines, name: Name }
+
+// Leaves out any empty message, since the whole script would be refused for it.
+fn Job.messages(self) -> List<List<Piece>> {
+  @parts
+    .map(parts => parts.flat_map(part => part.pieces()))
+    .filter(pieces => pieces.any(piece => piece is not :gap(_)))
+}
+
+fn Job.expected(self) -> model.Output { model.expected_output(@messages(), @width, @lines, @name) }
+
+// Returns what the command prints.
+fn Job.run(self, command: Str) -> Text {
+  write_file("small", model.box_file(@width, @lines))
+  write_file("script", model.script_file(@messages()))
+  ran = run_command("{command} script -b small {@name.option()}")
+  expect ran.exit_code == 0 and ran.stderr == ""
+  ran.stdout
+}
+
+test "several messages match the model, with any name" (job: Job) with scenarios {
+  with_tool(() => {
+    expect json.decode_strict<model.Output>(job.run("compile")) == job.expected()
   })
 }

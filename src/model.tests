@@ -19,6 +19,8 @@ pub table Tag | kind: Str  | value: Str {
   red         | "color"    | "red"
   blue        | "color"    | "blue"
   give        | "event"    | "give"
+  give_key    | "event"    | "give key 1"
+  quoted      | "event"    | `say "é" \`
   leave       | "event"    | "leave"
 }
 
@@ -32,6 +34,19 @@ pub table Gap | text: Str | width: Int {
 }
 
 pub type Piece = letter(Letter) | tag(Tag) | gap(Gap)
+
+// What's given to --name.
+pub table Name | letters: List<Letter> {
+  unknown      | [:player]
+  shortest     | [:narrow]
+  mixed        | [:wide, :narrow]
+  longest      | [:wide, :wide]
+}
+
+pub fn Name.option(self) -> Text {
+  if self is :unknown { "" } else { "--name {@letters.map(letter => letter.text).join("")}" }
+}
+
 pub type Width = Int where 6 <= it <= 24
 pub type Lines = Int where 1 <= it <= 3
 
@@ -48,8 +63,15 @@ pub fn Piece.text(self) -> Text {
   }
 }
 
-pub fn script_file(pieces: [Piece]) -> Text {
-  "== test\n" + pieces.map(piece => piece.text()).join("")
+// The messages are called m0, m1 and so on.
+pub fn script_file(messages: [List<Piece>]) -> Text {
+  var source = ""
+  for at, pieces in messages {
+    source.add("== m{at}\n{pieces.map(piece => piece.text()).join("")}")
+    if at + 1 < messages.size { source.add("\n") }
+  }
+
+  source
 }
 
 pub fn is_refused(pieces: [Piece], width: Int) -> Bool {
@@ -91,7 +113,8 @@ Cue is Json { kind as "type" }
 pub fn Cue.written(self) -> Text {
   if @text is some(text) { return text }
   if @frames is some(frames) { return "[{@kind} {frames}]" }
-  if @name is some(name) { "[{@kind} {name}]" } else { "[{@kind}]" }
+  name = @name else return "[{@kind}]"
+  "[{([@kind, name] + (@arguments else [])).join(" ")}]"
 }
 
 // A word with at least one letter, and the single gap that comes before it.
@@ -117,6 +140,17 @@ pub fn pieces_of(words: [Word]) -> List<Piece> {
   }
 
   pieces
+}
+
+// Unlike loose pieces, these never make a word that's more than 12 wide.
+pub type Part = word(Word) | tag(Tag) | gap(Gap)
+
+pub fn Part.pieces(self) -> List<Piece> {
+  match self {
+    :word(word) => [Piece.gap(word.gap)] + word.pieces()
+    :tag(tag) => [:tag(tag)]
+    :gap(gap) => [:gap(gap)]
+  }
 }
 
 // What's put on a line in one go: a word or a blank line, with the lone tags that go with it.
@@ -175,12 +209,27 @@ type Pen {
   pages: List<Page> = [],
   line: Int = 0,
   x: Int = 0,
+  reserved: Int = 0,  // what `x` would be with the longest name
   speed: Int = 2,
   portrait: Text = "none",
   color: Text = "default",
 }
 
-pub fn expected_pages(written: [Piece], width: Int, lines: Int) -> List<Page> {
+pub fn expected_output(messages: [List<Piece>], width: Int, lines: Int, name: Name) -> Output {
+  Output {
+    name_room: 6,
+    messages: List.filled_by(messages.size, at => {
+      Message { id: "m{at}", pages: expected_pages(messages[at], width, lines, name) }
+    }),
+  }
+}
+
+pub fn expected_pages(
+  written: [Piece],
+  width: Int,
+  lines: Int,
+  name: Name = :unknown,
+) -> List<Page> {
   var pen = Pen {}
   pieces = with_blank_lines(written)
   blocks = blocks_of(pieces)
@@ -190,17 +239,24 @@ pub fn expected_pages(written: [Piece], width: Int, lines: Int) -> List<Page> {
       between.filter_map(piece => if piece is :gap(gap) { gap.width } else { none }).max() else 0
     if at == 0 or between.any(piece => piece.is_page_break()) {
       pen.turn_page()
-    } else if between.has(:gap(:line)) or pen.x + space + word_width(block.pieces) > width {
+    } else if between.has(:gap(:line)) or pen.reserved + space + word_width(block.pieces) > width {
       pen.line += 1
       pen.x = 0
+      pen.reserved = 0
       if pen.line == lines { pen.turn_page() }
     } else if space > 0 {
       pen.draw(" ", space)
+      pen.reserved += space
     }
 
+    pen.reserved += word_width(block.pieces)
     for piece in block.pieces {
-      if piece is :letter(letter) { pen.draw(letter.text, letter.width) }
-      if piece is :tag(tag) { pen.perform(tag) }
+      match piece {
+        :letter(:player) => for letter in name.letters { pen.draw(letter.text, letter.width) }
+        :letter(letter) => pen.draw(letter.text, letter.width)
+        :tag(tag) => pen.perform(tag)
+        :gap(_) => panic("a block has no gaps")
+      }
     }
   }
 
@@ -219,6 +275,7 @@ fn Pen.turn_page(edit self) {
 
   @line = 0
   @x = 0
+  @reserved = 0
 }
 
 fn Pen.draw(edit self, text: Str, width: Int) {
@@ -236,10 +293,13 @@ fn Pen.perform(edit self, tag: Tag) {
     cue.frames = frames
     if tag is :pause { page.end_frame += frames } else { @speed = frames }
   } else {
-    cue.name = tag.value
+    cue.name = tag.value.cut(' ').0
   }
 
-  if tag.kind == "event" { cue.arguments = [] }
+  if tag.kind == "event" {
+    cue.arguments = tag.value.words().list()[1..].map(word => Text(word))
+  }
+
   if tag.kind == "portrait" { @portrait = tag.value }
   if tag.kind == "color" { @color = tag.value }
   if tag.kind is "portrait" | "color" { page.owed_on_skip.retain(owed => owed.kind != tag.kind) }
