@@ -233,3 +233,33 @@ test "several messages match the model, with any name" (job: Job) with scenarios
     expect json.decode_strict<model.Output>(job.run("compile")) == job.expected()
   })
 }
+
+// It skips on a cue's frame and on the next, where an off-by-one would show.
+test "skip matches the model, with and without --all" (job: Job, page_pick: u8, cue_pick: u8)
+    with scenarios {
+  with_tool(
+    () => for message in job.expected().messages {
+      at = Int(page_pick) % message.pages.size
+      page = message.pages[at]
+      frames = page.cues.map(cue => cue.frame) + [page.end_frame]
+      picked = frames[Int(cue_pick) % frames.size]
+      for frame in picked..=picked + 1 {
+        command = "skip -m {message.id} -p {page.page} -f {frame}"
+        expect job.run(command) == model.expected_skip([page], frame)
+        expect job.run("{command} --all") == model.expected_skip(message.pages[at..], frame)
+      }
+    }
+  )
+}
+
+test "preview matches the model, for every message and for one" (job: Job) with scenarios {
+  with_tool(() => {
+    var previews = List<Text>()
+    for at, pieces in job.messages() {
+      previews.push(model.expected_preview("m{at}", pieces, job.width, job.lines, job.name))
+      expect job.run("preview -m m{at}") == previews[at]
+    }
+
+    expect job.run("preview") == previews.join("\n")
+  })
+}

@@ -207,6 +207,7 @@ fn blocks_of(pieces: [Piece]) -> List<Block> {
 
 type Pen {
   pages: List<Page> = [],
+  heights: List<Int> = [],  // each page's number of lines, as far as its last cue
   line: Int = 0,
   x: Int = 0,
   reserved: Int = 0,  // what `x` would be with the longest name
@@ -230,6 +231,10 @@ pub fn expected_pages(
   lines: Int,
   name: Name = :unknown,
 ) -> List<Page> {
+  write_out(written, width, lines, name).pages
+}
+
+fn write_out(written: [Piece], width: Int, lines: Int, name: Name) -> Pen {
   var pen = Pen {}
   pieces = with_blank_lines(written)
   blocks = blocks_of(pieces)
@@ -250,6 +255,7 @@ pub fn expected_pages(
     }
 
     pen.reserved += word_width(block.pieces)
+    if not block.pieces.is_empty() { pen.heights[pen.pages.size - 1] = pen.line + 1 }
     for piece in block.pieces {
       match piece {
         :letter(:player) => for letter in name.letters { pen.draw(letter.text, letter.width) }
@@ -260,7 +266,7 @@ pub fn expected_pages(
     }
   }
 
-  pen.pages
+  pen
 }
 
 fn Pen.turn_page(edit self) {
@@ -273,6 +279,7 @@ fn Pen.turn_page(edit self) {
     owed_on_skip: [],
   })
 
+  @heights.push(0)
   @line = 0
   @x = 0
   @reserved = 0
@@ -305,4 +312,66 @@ fn Pen.perform(edit self, tag: Tag) {
   if tag.kind is "portrait" | "color" { page.owed_on_skip.retain(owed => owed.kind != tag.kind) }
   if tag.kind is "portrait" | "color" | "event" { page.owed_on_skip.push(cue) }
   page.cues.push(cue)
+}
+
+// What `skip` prints, if the player gives up the rest of the first of these pages and all the
+// others.
+pub fn expected_skip(pages: [Page], frame: Int) -> Text {
+  missed = pages[0].cues.filter(cue => cue.frame >= frame) + pages[1..].flat_map(page => page.cues)
+  var out = ""
+  for at, cue in missed {
+    is_last_of_kind = missed[at + 1..].all(later => later.kind != cue.kind)
+    if cue.kind == "event" or (cue.kind is "portrait" | "color" and is_last_of_kind) {
+      out.add("{cue.written()}\n")
+    }
+  }
+
+  out
+}
+
+pub fn expected_preview(id: Str, pieces: [Piece], width: Int, lines: Int, name: Name) -> Text {
+  pen = write_out(pieces, width, lines, name)
+  pen.pages
+    .map(page => {
+      "{id}, page {page.page} of {pen.pages.size}\n"
+        + page.picture(pen.heights[page.page - 1], width)
+        + page.schedule()
+    })
+    .join("\n")
+}
+
+fn Page.picture(self, height: Int, width: Int) -> Text {
+  texts = List.filled_by(height, line => {
+    @cues.filter(cue => cue.line == line).map(cue => cue.written()).join("")
+  })
+
+  columns = texts.map(text => text.size).max() else 0
+  edge = "─".repeat(columns + 2)
+  rows = texts.map(text => {
+    pixels = 2 * text.count(" ") + Letter.all.sum(letter => letter.width * text.count(letter.text))
+    "│ {text.pad_end(columns)} │ {pixels}/{width}\n"
+  })
+
+  "┌{edge}┐\n{rows.join("")}└{edge}┘\n"
+}
+
+fn Page.schedule(self) -> Text {
+  var out = "   frames  cue\n"
+  for run in @cues.chunks_by(cue => cue.line) {
+    if run[0].line is none {
+      for cue in run { out.add(row(cue.frame, cue.frame, cue.written())) }
+    } else {
+      text = run.map(cue => cue.written()).join("")
+      out.add(row(run[0].frame, run[run.size - 1].frame, "\"{text}\""))
+    }
+  }
+
+  out.add(row(@end_frame, @end_frame, "waits for the player"))
+  out.add(if @owed_on_skip.is_empty() { "A skip owes nothing.\n" } else { "a skip at  owes\n" })
+  out + @owed_on_skip.map(cue => row(0, cue.frame, cue.written())).join("")
+}
+
+fn row(first: Int, last: Int, what: Str) -> Text {
+  frames = if first < last { "{first}-{last}" } else { "{last}" }
+  "{frames.pad_start(9)}  {what}\n"
 }
