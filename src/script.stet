@@ -41,7 +41,10 @@ fn next_heading(lines: [Str], from: Int) -> Int {
   from + at
 }
 
-fn is_dialogue(line: Str) -> Bool { not line.is_blank() and not line.trim().starts_with("#") }
+// Unlike Str.is_blank, this doesn't pass over a no-break space, which is a letter.
+fn is_blank(line: Str) -> Bool { line.trim().is_empty() }
+
+fn is_dialogue(line: Str) -> Bool { not is_blank(line) and not line.trim().starts_with("#") }
 
 fn Reader.report(edit self, place: Place, take message: Text) {
   @problems.push(Problem { place, message })
@@ -65,7 +68,7 @@ fn Reader.read_message(
   @ids.add(id)
   var builder = WordBuilder.new(), is_empty = true
   for at, line in body {
-    if line.is_blank() { builder.add_gap(:page) }
+    if is_blank(line) { builder.add_gap(:page) }
     if not is_dialogue(line) { continue }
     found = tokens.split(line, setup)
     if found.any(token => token.meaning is not :gap(_)) { is_empty = false }

@@ -66,3 +66,16 @@ test "every mistake is reported, in order" {
 }
 
 expect problems_in("== a\u{1b}\na") == [`1:1: expected "== ID", where ID is one word`]
+
+test "a line that only looks blank isn't taken for a page break" {
+  expect problems_in("== a\na\n\u{a0}\nb\n\u{b}\nc") == [
+    "3:1: the box file has no width for \"\u{a0}\" (U+00A0)",
+    "5:1: the box file has no width for U+000B",
+  ]
+
+  var setup = small_setup()
+  setup.font.default_width = 2
+  expect parse("== a\na\n\u{a0}\nb", setup)[0].words.map(word => word.joint)
+    == [:page, :space, :space]
+  expect words_of("a\n \t\nb") == "page:a page:b"
+}
