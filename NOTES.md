@@ -30,6 +30,7 @@
 - A message with only tags has one page with no letters. One with no letters or effects is refused.
 - A letter is what a reader sees as one character, however its accents are encoded. A no-break space
   is a letter, so it needs a width and keeps its neighbors together. Control characters are refused.
+- Lines end with LF or CR LF. A comment with a lone CR inside is refused, as it could hide dialogue.
 - A letter with no width is reported once, where it first appears.
 - A box file is refused if its longest name is wider than the box, or if its space has no width.
 - Numbers in the two files are whole, and at most 2,147,483,647, to fit a game's 32-bit integers.

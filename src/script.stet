@@ -44,7 +44,11 @@ fn next_heading(lines: [Str], from: Int) -> Int {
 // Unlike Str.is_blank, this doesn't pass over a no-break space, which is a letter.
 fn is_blank(line: Str) -> Bool { line.trim().is_empty() }
 
-fn is_dialogue(line: Str) -> Bool { not is_blank(line) and not line.trim().starts_with("#") }
+// An editor may show what follows a lone CR as a new line, so a comment mustn't swallow it. Such a
+// line is read as dialogue, and refused for its control character.
+fn is_comment(line: Str) -> Bool { line.trim().starts_with("#") and not line.trim().has('\r') }
+
+fn is_dialogue(line: Str) -> Bool { not is_blank(line) and not is_comment(line) }
 
 fn Reader.report(edit self, place: Place, take message: Text) {
   @problems.push(Problem { place, message })

@@ -79,3 +79,9 @@ test "a line that only looks blank isn't taken for a page break" {
     == [:page, :space, :space]
   expect words_of("a\n \t\nb") == "page:a page:b"
 }
+
+test "a comment can't hide what follows a lone carriage return" {
+  expect problems_in("== a\na\n# b\r[event give]") == ["3:4: the box file has no width for U+000D"]
+  expect problems_in("# about\r== a\ra[event give]\r")
+    == [`1:1: expected "== ID" before any dialogue`]
+}
