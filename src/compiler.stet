@@ -3,7 +3,7 @@ import ./dialogue { Item, Word, effects }
 import ./layout { Line, Sheet, joined }
 import ./player_name { PlayerName, spelled }
 import ./text_box { Frames, TextBox }
-import ./timeline { Page, is_inside, items_of }
+import ./timeline { Page, has_no_overlap, is_inside, is_packed, items_of }
 
 // Each word has to fit on a line, as those from `script.parse` do.
 pub fn compile(words: [Word], box: TextBox, name: PlayerName) -> List<Page> {
@@ -19,6 +19,9 @@ pub fn compile(words: [Word], box: TextBox, name: PlayerName) -> List<Page> {
   claim every page in result {
     every cue in page.cues { is_inside(cue, box) }
   }
+
+  // Letters stand side by side, with no holes and none on top of another.
+  claim every page in result { is_packed(page.cues, box) and has_no_overlap(page.cues, box) }
 
   // Every effect is played once, in the order that it was written.
   claim result.flat_map(page => effects(items_of(page.cues)))
@@ -53,6 +56,7 @@ fn compile_page(sheet: Sheet, box: TextBox, name: PlayerName, edit speed: Frames
   proved require every line in sheet.lines { layout.fits(line.words, box) }
 
   claim shows(result, sheet, box, name) and every cue in result.cues { is_inside(cue, box) }
+  claim is_packed(result.cues, box) and has_no_overlap(result.cues, box)
   claim effects(items_of(result.cues))
     == sheet.lines.flat_map(line => line.words).flat_map(word => effects(word.items))
 

@@ -9,6 +9,11 @@ pub data Line { words: List<Word> }
 pub data Sheet { lines: List<Line> }
 
 pub fn width(item: Item, box: TextBox) -> Pixels {
+  // Every claim about fitting or overlapping measures with this function.
+  claim if item is :letter(letter) { result == letter.width }
+  claim if item is :name { result == box.name_room }
+  claim if not item.is_drawn() { result == 0 }
+
   match item {
     :letter(letter) => letter.width
     :name => box.name_room

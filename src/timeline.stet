@@ -19,8 +19,28 @@ pub spec fn is_in_order(cues: [Cue]) -> Bool {
 
 pub spec fn items_of(cues: [Cue]) -> [Item] { cues.map(cue => cue.item) }
 
+pub spec fn right_edge(cue: Cue, box: TextBox) -> Int { cue.x + layout.width(cue.item, box) }
+
 pub spec fn is_inside(cue: Cue, box: TextBox) -> Bool {
-  0 <= cue.line < box.lines and 0 <= cue.x and cue.x + layout.width(cue.item, box) <= box.width
+  0 <= cue.line < box.lines and 0 <= cue.x and right_edge(cue, box) <= box.width
+}
+
+// Each line starts at x 0, and each cue starts just where the one before it ends.
+pub spec fn is_packed(cues: [Cue], box: TextBox) -> Bool {
+  every at, cue in cues {
+    cue.x
+      == if at > 0 and cues[at - 1].line == cue.line { right_edge(cues[at - 1], box) } else { 0 }
+  }
+}
+
+// Text is revealed in reading order, and no letter is drawn over another.
+pub spec fn has_no_overlap(cues: [Cue], box: TextBox) -> Bool {
+  every j, later in cues {
+    every i in 0..j {
+      cues[i].line < later.line
+        or (cues[i].line == later.line and right_edge(cues[i], box) <= later.x)
+    }
+  }
 }
 
 // `speed` is the frames that each letter takes. It's left as the page ends, for the next one.
@@ -31,10 +51,12 @@ pub fn time_page(lines: [List<Item>], box: TextBox, edit speed: Frames) -> Page 
   claim items_of(result.cues) == lines.flat_map(line => line)
   claim every at, line in lines { items_of(result.cues.filter(cue => cue.line == at)) == line }
   claim every cue in result.cues { cue.line < lines.size and is_inside(cue, box) }
+  claim is_packed(result.cues, box) and has_no_overlap(result.cues, box)
 
   var page = Page {}
   for at, line in lines {
     invariant every cue in page.cues { cue.line < at and is_inside(cue, box) }
+    invariant is_packed(page.cues, box) and has_no_overlap(page.cues, box)
     invariant every done in 0..at {
       items_of(page.cues.filter(cue => cue.line == done)) == lines[done]
     }
@@ -47,16 +69,26 @@ pub fn time_page(lines: [List<Item>], box: TextBox, edit speed: Frames) -> Page 
 
 fn Page.add_line(edit self, line: Int, items: [Item], box: TextBox, edit speed: Frames) {
   proved require 0 <= line < box.lines and total_width(items, box) <= box.width
+  proved require every cue in @cues { cue.line < line }
+  proved require is_packed(@cues, box) and has_no_overlap(@cues, box)
 
   spec before = old @cues
   claim before.is_prefix_of(@cues) and items_of(@cues[before.size..]) == items
   claim every cue in @cues[before.size..] { cue.line == line and is_inside(cue, box) }
+  claim is_packed(@cues, box) and has_no_overlap(@cues, box)
 
   var x = 0
   for at, item in items {
     invariant x == total_width(items[..at], box)
     invariant before.is_prefix_of(@cues) and items_of(@cues[before.size..]) == items[..at]
     invariant every cue in @cues[before.size..] { cue.line == line and is_inside(cue, box) }
+    invariant is_packed(@cues, box) and has_no_overlap(@cues, box)
+    invariant every cue in @cues {
+      cue.line < line or (cue.line == line and right_edge(cue, box) <= x)
+    }
+
+    invariant x
+      == if @cues.last() is some(last) and last.line == line { right_edge(last, box) } else { 0 }
 
     @cues.push(Cue { frame: @end_frame, line, x, item })
     x += layout.width(item, box)
