@@ -3,7 +3,10 @@ import ./dialogue { Item, Word, effects }
 import ./layout { Line, Sheet, joined }
 import ./player_name { PlayerName, spelled }
 import ./text_box { Frames, TextBox }
-import ./timeline { Page, has_no_overlap, is_inside, is_packed, items_of }
+import ./timeline {
+  Page, all_items, has_no_overlap, is_inside, is_packed, is_timed, items_of, speed_after,
+  waits_out_pauses,
+}
 
 // Each word has to fit on a line, as those from `script.parse` do.
 pub fn compile(words: [Word], box: TextBox, name: PlayerName) -> List<Page> {
@@ -23,6 +26,13 @@ pub fn compile(words: [Word], box: TextBox, name: PlayerName) -> List<Page> {
   // Letters stand side by side, with no holes and none on top of another.
   claim every page in result { is_packed(page.cues, box) and has_no_overlap(page.cues, box) }
 
+  // Each cue has its exact frame, and the speed carries over from page to page.
+  claim every at, page in result {
+    is_timed(page, speed_after(all_items(result[..at]), box.frames_per_letter))
+  }
+
+  claim every page in result { waits_out_pauses(page) }
+
   // Every effect is played once, in the order that it was written.
   claim result.flat_map(page => effects(items_of(page.cues)))
     == words.flat_map(word => effects(word.items))
@@ -38,6 +48,11 @@ pub fn compile(words: [Word], box: TextBox, name: PlayerName) -> List<Page> {
         .flat_map(each => each.lines)
         .flat_map(line => line.words)
         .flat_map(word => effects(word.items))
+
+    invariant speed == speed_after(all_items(pages), box.frames_per_letter)
+    invariant every done, page in pages {
+      is_timed(page, speed_after(all_items(pages[..done]), box.frames_per_letter))
+    }
 
     pages.push(compile_page(sheet, box, name, edit speed))
   }
@@ -57,6 +72,8 @@ fn compile_page(sheet: Sheet, box: TextBox, name: PlayerName, edit speed: Frames
 
   claim shows(result, sheet, box, name) and every cue in result.cues { is_inside(cue, box) }
   claim is_packed(result.cues, box) and has_no_overlap(result.cues, box)
+  claim is_timed(result, old speed) and waits_out_pauses(result)
+  claim speed == speed_after(items_of(result.cues), old speed)
   claim effects(items_of(result.cues))
     == sheet.lines.flat_map(line => line.words).flat_map(word => effects(word.items))
 

@@ -5,7 +5,7 @@ import ./dialogue { Item, Word, effects }
 import ./player_name { PlayerName }
 import ./skipping { played_before, same_outcome }
 import ./text_box { TextBox }
-import ./timeline { Page, items_of }
+import ./timeline { Page, all_items, items_of }
 
 // What a player does on one page. A frame after the page's end means that they watched all of it.
 pub data Choice { skips_at: Int, leaves: Bool }
@@ -49,8 +49,6 @@ fn play_pages(pages: [Page], choices: [Choice]) -> List<Item> {
 
   done
 }
-
-spec fn all_items(pages: [Page]) -> [Item] { pages.flat_map(page => items_of(page.cues)) }
 
 proof fn only_effects_matter(pages: [Page], words: [Word]) {
   require pages.flat_map(page => effects(items_of(page.cues)))

@@ -19,6 +19,8 @@ pub spec fn is_in_order(cues: [Cue]) -> Bool {
 
 pub spec fn items_of(cues: [Cue]) -> [Item] { cues.map(cue => cue.item) }
 
+pub spec fn all_items(pages: [Page]) -> [Item] { pages.flat_map(page => items_of(page.cues)) }
+
 pub spec fn right_edge(cue: Cue, box: TextBox) -> Int { cue.x + layout.width(cue.item, box) }
 
 pub spec fn is_inside(cue: Cue, box: TextBox) -> Bool {
@@ -43,6 +45,44 @@ pub spec fn has_no_overlap(cues: [Cue], box: TextBox) -> Bool {
   }
 }
 
+// The speed that's in effect after these items.
+pub spec fn speed_after(items: [Item], opening_speed: Frames) -> Frames {
+  if items.filter(item => item is :speed(_)).last() is some(:speed(frames)) {
+    frames
+  } else {
+    opening_speed
+  }
+}
+
+// How long these items take to play: a beat for each letter, and the length of each pause.
+pub spec fn frames_taken(items: [Item], opening_speed: Frames) -> Int {
+  last = items.last() else return 0
+  before = items[..items.size - 1]
+  beat = if last.is_drawn() { speed_after(before, opening_speed) } else { 0 }
+  frames_taken(before, opening_speed) + beat + pause_length(last)
+}
+
+pub spec fn pause_length(item: Item) -> Int {
+  if item is :pause(frames) { frames } else { 0 }
+}
+
+// Each cue, and the end of the page, comes as soon as all that's before it has played.
+pub spec fn is_timed(page: Page, opening_speed: Frames) -> Bool {
+  page.end_frame == frames_taken(items_of(page.cues), opening_speed)
+    and every at, cue in page.cues {
+      cue.frame == frames_taken(items_of(page.cues[..at]), opening_speed)
+    }
+}
+
+// Nothing happens during a pause, and the page doesn't end in one.
+pub spec fn waits_out_pauses(page: Page) -> Bool {
+  every i, cue in page.cues {
+    cue.frame + pause_length(cue.item) <= page.end_frame and every j in i + 1..page.cues.size {
+      cue.frame + pause_length(cue.item) <= page.cues[j].frame
+    }
+  }
+}
+
 // `speed` is the frames that each letter takes. It's left as the page ends, for the next one.
 pub fn time_page(lines: [List<Item>], box: TextBox, edit speed: Frames) -> Page {
   proved require lines.size <= box.lines
@@ -52,30 +92,45 @@ pub fn time_page(lines: [List<Item>], box: TextBox, edit speed: Frames) -> Page 
   claim every at, line in lines { items_of(result.cues.filter(cue => cue.line == at)) == line }
   claim every cue in result.cues { cue.line < lines.size and is_inside(cue, box) }
   claim is_packed(result.cues, box) and has_no_overlap(result.cues, box)
+  claim is_timed(result, old speed) and waits_out_pauses(result)
+  claim speed == speed_after(items_of(result.cues), old speed)
 
   var page = Page {}
   for at, line in lines {
     invariant every cue in page.cues { cue.line < at and is_inside(cue, box) }
     invariant is_packed(page.cues, box) and has_no_overlap(page.cues, box)
+    invariant is_timed(page, old speed) and waits_out_pauses(page)
+    invariant speed == speed_after(items_of(page.cues), old speed)
     invariant every done in 0..at {
       items_of(page.cues.filter(cue => cue.line == done)) == lines[done]
     }
 
-    page.add_line(at, line, box, edit speed)
+    page.add_line(at, line, box, edit speed, proof_only(old speed))
   }
 
   page
 }
 
-fn Page.add_line(edit self, line: Int, items: [Item], box: TextBox, edit speed: Frames) {
+fn Page.add_line(
+  edit self,
+  line: Int,
+  items: [Item],
+  box: TextBox,
+  edit speed: Frames,
+  opening_speed: ProofOnly<Frames>,
+) {
   proved require 0 <= line < box.lines and total_width(items, box) <= box.width
   proved require every cue in @cues { cue.line < line }
   proved require is_packed(@cues, box) and has_no_overlap(@cues, box)
+  proved require is_timed(self, opening_speed) and waits_out_pauses(self)
+  proved require speed == speed_after(items_of(@cues), opening_speed)
 
   spec before = old @cues
   claim before.is_prefix_of(@cues) and items_of(@cues[before.size..]) == items
   claim every cue in @cues[before.size..] { cue.line == line and is_inside(cue, box) }
   claim is_packed(@cues, box) and has_no_overlap(@cues, box)
+  claim is_timed(self, opening_speed) and waits_out_pauses(self)
+  claim speed == speed_after(items_of(@cues), opening_speed)
 
   var x = 0
   for at, item in items {
@@ -89,6 +144,8 @@ fn Page.add_line(edit self, line: Int, items: [Item], box: TextBox, edit speed: 
 
     invariant x
       == if @cues.last() is some(last) and last.line == line { right_edge(last, box) } else { 0 }
+    invariant is_timed(self, opening_speed) and waits_out_pauses(self)
+    invariant speed == speed_after(items_of(@cues), opening_speed)
 
     @cues.push(Cue { frame: @end_frame, line, x, item })
     x += layout.width(item, box)
