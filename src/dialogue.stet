@@ -32,6 +32,7 @@ pub fn Item.written(self) -> Text {
   }
 }
 
+pub spec fn letters(items: [Item]) -> [Item] { items.filter(item => item.is_drawn()) }
 pub spec fn effects(items: [Item]) -> [Item] { items.filter(item => not item.is_drawn()) }
 
 // What comes between a word and the one before it. At `wrap`, a line may end, but there's no space.
@@ -45,6 +46,11 @@ pub table Joint | starts_line: Bool {
 
 // Letters that stay on one line, with the effects among them. A blank line is a word with none.
 pub data Word { joint: Joint, items: List<Item> }
+
+// The letters of each word that has any.
+pub spec fn spellings(words: [Word]) -> [[Item]] {
+  words.map(word => letters(word.items)).filter(spelling => spelling.size > 0)
+}
 
 pub data Message { id: Text, words: List<Word> }
 

@@ -3,7 +3,7 @@
 // A tag that touches a word belongs to it. One that stands alone joins the word before it, or the
 // word after it if it follows a line or page break. So tags never take up a space, a line or a
 // page.
-import ./dialogue { Item, Joint, Word }
+import ./dialogue { Item, Joint, Word, letters, spellings }
 
 pub type WordBuilder {
   words: List<Word> = [],
@@ -11,18 +11,29 @@ pub type WordBuilder {
   pub readonly unfinished: List<Item> = [],  // the next word, so far
   pub readonly has_text: Bool = false,       // whether anything in `unfinished` is drawn
 }
+  claim @has_text == (letters(@unfinished).size > 0)
 
 // All that has been added. The claims below say that none of it is lost, repeated or reordered.
 pub spec fn WordBuilder.items(self) -> [Item] { @words.flat_map(word => word.items) + @unfinished }
 
+// The letters of the words that have ended. The claims below say that each gap ends a word, and
+// that nothing else does.
+pub spec fn WordBuilder.ended(self) -> [[Item]] { spellings(@words) }
+
+// The same, with the unfinished word.
+pub spec fn WordBuilder.begun(self) -> [[Item]] {
+  if @has_text { @ended() + [letters(@unfinished)] } else { @ended() }
+}
+
 pub fn WordBuilder.new() -> WordBuilder {
-  claim result.items().size == 0
+  claim result.items().size == 0 and result.begun().size == 0
 
   WordBuilder {}
 }
 
 pub fn WordBuilder.add_item(edit self, take item: Item) {
   claim @items() == (old self).items() + [old item]
+  claim @ended() == (old self).ended() and @unfinished == old @unfinished + [old item]
 
   if item.is_drawn() { @has_text = true }
   @unfinished.push(item)
@@ -30,6 +41,7 @@ pub fn WordBuilder.add_item(edit self, take item: Item) {
 
 pub fn WordBuilder.add_gap(edit self, gap: Joint) {
   claim @items() == (old self).items()
+  claim @ended() == (old self).begun() and not @has_text
 
   is_blank_line = gap is :line and @joint.starts_line
   if @has_text or is_blank_line {
@@ -43,6 +55,7 @@ pub fn WordBuilder.add_gap(edit self, gap: Joint) {
 
 pub fn WordBuilder.finish(take self) -> List<Word> {
   claim result.flat_map(word => word.items) == (old self).items()
+  claim spellings(result) == (old self).begun()
 
   if @has_text { @end_word() } else if not @unfinished.is_empty() { @join_last_word() }
   @words
@@ -50,6 +63,7 @@ pub fn WordBuilder.finish(take self) -> List<Word> {
 
 fn WordBuilder.end_word(edit self) {
   claim @items() == (old self).items() and @unfinished.is_empty()
+  claim @ended() == (old self).begun()
 
   @words.push(Word { joint: @joint, items: replace(edit @unfinished, []) })
   @has_text = false
@@ -57,6 +71,8 @@ fn WordBuilder.end_word(edit self) {
 
 // In a message that has only tags, they become a word of their own.
 fn WordBuilder.join_last_word(edit self) {
+  proved require not @has_text
+  claim @ended() == (old self).ended()
   claim @items() == (old self).items() and @unfinished.is_empty()
 
   var last = @words.pop() else return @end_word()
