@@ -1,9 +1,11 @@
 // Reads a script into messages, and finds all of its mistakes in one pass.
-import ./dialogue { Message }
+part script_rules
+
+import ./dialogue { Item, Message, Word, letters, spellings }
 import ./font
 import ./layout
 import ./text_box { Setup, TextBox }
-import ./tokens { Token }
+import ./tokens { Meaning, Token }
 import ./word_builder { WordBuilder }
 
 pub data Place { line: Int, column: Int }
@@ -15,17 +17,37 @@ type Reader {
   ids: Set<Text> = Set(),
   unknown_letters: Set<Text> = Set(),  // Each is reported only where it first appears.
 }
+  claim @unknown_letters.is_empty() or not @problems.is_empty()
 
 // Every word in the result fits on a line of the box.
 pub fn parse(source: Str, setup: Setup) -> List<Message> {
+  // Each heading gives one message, which says all that's written under it. Nothing is passed over.
+  claim if succeeds {
+    result.size == sections(source).size - 1
+      and every at, message in result { is_read_from(message, sections(source)[at + 1], setup) }
+  }
+
+  claim if succeeds { items_in(meanings_of(sections(source)[0], setup)).size == 0 }
+
   lines = source.lines()
   var reader = Reader {}, messages = List<Message>(), start = next_heading(lines, 0)
   if lines[..start].find_where(is_dialogue) is some(at) {
     reader.report(Place { line: at + 1, column: 1 }, `expected "== ID" before any dialogue`)
   }
 
+  spec all = sections(source)
+  proof first_section(lines, 0, start)
+  proof only_dialogue_has_items(lines[..start], setup)
   while start < lines.size {
+    invariant messages.size < all.size and all[messages.size + 1..] == sections_after(lines, start)
+    invariant if reader.problems.is_empty() {
+      items_in(meanings_of(all[0], setup)).size == 0
+        and every at, message in messages { is_read_from(message, all[at + 1], setup) }
+    }
+
     end = next_heading(lines, start + 1)
+    proof first_section(lines, start + 1, end)
+    prove all[messages.size + 1] == lines[start + 1..end]
     messages.push(reader.read_message(lines[start], lines[start + 1..end], start + 1, setup))
     start = end
   }
@@ -37,6 +59,8 @@ pub fn parse(source: Str, setup: Setup) -> List<Message> {
 
 // Returns the number of lines if there are no more headings.
 fn next_heading(lines: [Str], from: Int) -> Int {
+  claim is_section(lines, from, result)
+
   at = lines[from..].find_where(line => line.trim().starts_with("==")) else return lines.size
   from + at
 }
@@ -61,6 +85,11 @@ fn Reader.read_message(
   line_number: Int,
   setup: Setup,
 ) -> Message {
+  claim says(result.words, meanings_of(body, setup))
+  claim if @problems.is_empty() {
+    (old @problems).is_empty() and is_understood(meanings_of(body, setup))
+  }
+
   place = Place { line: line_number, column: 1 }
   id = heading.trim().trim_prefix("==").trim()
   if id.words().count() != 1 or font.has_control(id) {
@@ -72,11 +101,21 @@ fn Reader.read_message(
   @ids.add(id)
   var builder = WordBuilder.new(), is_empty = true
   for at, line in body {
-    if is_blank(line) { builder.add_gap(:page) }
+    spec so_far = meanings_of(body[..at], setup)
+
+    invariant has_read(builder, so_far)
+    invariant if @problems.is_empty() { (old @problems).is_empty() and is_understood(so_far) }
+
+    prove meanings_of(body[..at + 1], setup) == so_far + line_meanings(line, setup)
+    if is_blank(line) {
+      builder.add_gap(:page)
+      prove has_read(builder, so_far + [:gap(:page)]) by { one_more(so_far, :gap(:page)) }
+    }
+
     if not is_dialogue(line) { continue }
     found = tokens.split(line, setup)
     if found.any(token => token.meaning is not :gap(_)) { is_empty = false }
-    @read_line(found, line_number + 1 + at, setup.box, edit builder)
+    @read_line(found, line_number + 1 + at, setup.box, edit builder, proof_only(so_far))
   }
 
   if is_empty { @report(place, "this message is empty") }
@@ -89,9 +128,22 @@ fn Reader.read_line(
   line_number: Int,
   box: TextBox,
   edit builder: WordBuilder,
+  earlier: ProofOnly<List<Meaning>>,
 ) {
+  proved require has_read(builder, earlier)
+
+  spec meanings = (old found).map(token => token.meaning)
+  claim has_read(builder, earlier + meanings + [:gap(:space)])
+  claim if @problems.is_empty() { (old @problems).is_empty() and is_understood(meanings) }
+
   var word_start = Place { line: line_number, column: 1 }
-  for token in take found {
+  for at, token in take found {
+    invariant has_read(builder, earlier + meanings[..at])
+    invariant if @problems.is_empty() {
+      (old @problems).is_empty() and is_understood(meanings[..at])
+    }
+
+    proof one_more(earlier + meanings[..at], token.meaning)
     place = Place { line: line_number, column: token.column }
     match token.meaning {
       :item(item) => {
@@ -103,14 +155,15 @@ fn Reader.read_line(
         builder.add_gap(gap)
       }
       :unknown_letter(letter) => if not @unknown_letters.has(letter) {
-        @unknown_letters.add(letter)
         @report(place, "the box file has no width for {font.describe(letter)}")
+        @unknown_letters.add(letter)
       }
       :mistake(message) => @report(place, message)
     }
   }
 
   @check_width(builder, word_start, box)
+  proof one_more(earlier + meanings, :gap(:space))
   builder.add_gap(:space)
 }
 

@@ -1,0 +1,96 @@
+// What a script says, for the claims on reading one. None of this runs.
+part of script
+
+// The lines before the first heading, and then the lines under each heading.
+pub spec fn sections(source: Str) -> [[Str]] {
+  source.lines().split_where(line => is_heading(line))
+}
+
+pub spec fn is_heading(line: Str) -> Bool { line.trim().starts_with("==") }
+
+pub spec fn is_read_from(message: Message, body: [Str], setup: Setup) -> Bool {
+  is_understood(meanings_of(body, setup)) and says(message.words, meanings_of(body, setup))
+}
+
+// All the letters, tags and gaps in these lines.
+pub spec fn meanings_of(lines: [Str], setup: Setup) -> [Meaning] {
+  lines.flat_map(line => line_meanings(line, setup))
+}
+
+spec fn line_meanings(line: Str, setup: Setup) -> [Meaning] {
+  if line.trim().size == 0 { return [:gap(:page)] }
+  if line.trim().starts_with("#") and not line.trim().has('\r') { return [] }
+  tokens.split(line, setup).map(token => token.meaning) + [:gap(:space)]
+}
+
+pub spec fn items_in(meanings: [Meaning]) -> [Item] {
+  meanings.flat_map(meaning => if meaning is :item(item) { [item] } else { [] })
+}
+
+// The letters between each gap and the next.
+spec fn runs(meanings: [Meaning]) -> [[Item]] {
+  opaque
+
+  claim result.size > 0
+
+  meanings.split_where(meaning => meaning is :gap(_)).map(run => letters(items_in(run)))
+}
+
+// The words have every letter and effect, once and in order, and they end at gaps and nowhere else.
+pub spec fn says(words: [Word], meanings: [Meaning]) -> Bool {
+  words.flat_map(word => word.items) == items_in(meanings)
+    and spellings(words) == runs(meanings).filter(run => run.size > 0)
+}
+
+// The same, for a message that's partly read.
+spec fn has_read(builder: WordBuilder, meanings: [Meaning]) -> Bool {
+  all = runs(meanings)
+  builder.items() == items_in(meanings)
+    and builder.ended() == all[..all.size - 1].filter(run => run.size > 0)
+    and letters(builder.unfinished) == all[all.size - 1]
+}
+
+pub spec fn is_understood(meanings: [Meaning]) -> Bool {
+  every meaning in meanings { meaning is :item(_) | :gap(_) }
+}
+
+proof fn one_more(meanings: [Meaning], next: Meaning) {
+  spec all = runs(meanings)
+  claim runs(meanings + [next])
+    == if next is :gap(_) {
+      all + [[]]
+    } else {
+      all[..all.size - 1] + [all[all.size - 1] + letters(items_in([next]))]
+    }
+
+  if meanings.find_where(meaning => meaning is :gap(_)) is some(at) {
+    one_more(meanings[at + 1..], next)
+  }
+}
+
+spec fn is_section(lines: [Str], from: Int, end: Int) -> Bool {
+  0 <= from <= end <= lines.size
+    and end == from + (lines[from..].find_where(line => is_heading(line)) else (lines.size - from))
+}
+
+spec fn sections_after(lines: [Str], heading: Int) -> [[Str]] {
+  if 0 <= heading < lines.size {
+    lines[heading + 1..].split_where(line => is_heading(line))
+  } else {
+    []
+  }
+}
+
+proof fn first_section(lines: [Str], from: Int, end: Int) {
+  require is_section(lines, from, end)
+  claim lines[from..].split_where(line => is_heading(line))
+    == [lines[from..end]] + sections_after(lines, end)
+}
+
+proof fn only_dialogue_has_items(lines: [Str], setup: Setup) {
+  claim if every line in lines { not is_dialogue(line) } {
+    items_in(meanings_of(lines, setup)).size == 0
+  }
+
+  if lines.size > 0 { only_dialogue_has_items(lines[..lines.size - 1], setup) }
+}
