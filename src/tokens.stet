@@ -1,4 +1,6 @@
 // Splits one line of a script into letters, tags and the gaps between words.
+part token_rules
+
 import scan
 import unicode
 import ./dialogue { Event, Item, Joint }
@@ -11,8 +13,8 @@ pub type Meaning =
   | unknown_letter(Text)  // The font has no width for it.
   | mistake(Text)
 
-// Columns count characters, from 1.
-pub data Token { column: Int, meaning: Meaning }
+// Columns count characters, from 1. `source` is the part of the line that it was read from.
+pub data Token { column: Int, meaning: Meaning, source: ProofOnly<List<u8>> }
 
 const blanks = ascii_set(" \t")
 const brackets = ascii_set("[]")
@@ -20,22 +22,49 @@ const special = ascii_set(" \t[]\\")
 const escapable = ["[", "]", "\\", "#", "="]
 
 pub fn split(line: Str, setup: Setup) -> List<Token> {
+  // Every byte of the line is in one token, and each token means what its bytes say.
+  claim sources(result) == line and are_well_read(result, setup)
+
   var scanner = scan.new(line), tokens = List<Token>(), column = 1
   while not scanner.is_at_end() {
-    start = scanner.offset()
-    plain = scanner.eat_until_one_of(special)
-    if plain.is_empty() {
-      tokens.push(Token { column, meaning: read_special(edit scanner, setup) })
-      column += scanner.text_since(start).char_count()
-    }
+    invariant sources(tokens) + scanner.rest.bytes == line
+    invariant are_well_read(tokens, setup)
 
-    for written in unicode.graphemes(plain) {
-      tokens.push(Token { column, meaning: letter_meaning(unicode.nfc(written), setup) })
-      column += written.char_count()
+    start = scanner.offset()
+    spec before = scanner.rest
+    plain = scanner.eat_until_one_of(special)
+    prove plain.bytes + scanner.rest.bytes == before
+    if plain.is_empty() {
+      meaning = read_special(edit scanner, setup)
+      tokens.push(Token { column, meaning, source: proof_only(consumed(before, scanner.rest)) })
+      column += scanner.text_since(start).char_count()
+    } else {
+      add_letters(edit tokens, edit column, plain, setup)
     }
   }
 
   tokens
+}
+
+fn add_letters(edit tokens: List<Token>, edit column: Int, plain: Str, setup: Setup) {
+  proved require is_plain(plain) and are_well_read(tokens, setup)
+  claim sources(tokens) == sources(old tokens) + plain.bytes and are_well_read(tokens, setup)
+
+  var graphemes = unicode.graphemes(plain)
+  while graphemes.next() is some(written) {
+    invariant is_plain(graphemes.rest)
+    invariant sources(tokens) + graphemes.rest.bytes == sources(old tokens) + plain.bytes
+    invariant are_well_read(tokens, setup)
+
+    meaning = letter_meaning(unicode.nfc(written), setup)
+    prove is_plain(written)
+    prove is_written_as(meaning, written, setup)
+    tokens.push(Token { column, meaning, source: proof_only(written.bytes) })
+    column += written.char_count()
+  }
+
+  // The library doesn't claim that it reaches the end of the text.
+  if not graphemes.rest.is_empty() { panic("every character is part of a letter") }
 }
 
 fn letter_meaning(text: Str, setup: Setup) -> Meaning {
@@ -47,6 +76,11 @@ fn letter_meaning(text: Str, setup: Setup) -> Meaning {
 }
 
 fn read_special(edit scanner: scan.Scanner, setup: Setup) -> Meaning {
+  proved require scanner.rest.size > 0 and special.has(scanner.rest[0])
+
+  claim consumed(old scanner.rest, scanner.rest) + scanner.rest.bytes == old scanner.rest
+  claim is_written_as(result, consumed(old scanner.rest, scanner.rest), setup)
+
   if scanner.eat("[") {
     tag = scanner.eat_until_one_of(brackets)
     if not scanner.eat("]") { return :mistake("this tag isn't closed with ]") }
@@ -71,6 +105,8 @@ fn read_special(edit scanner: scan.Scanner, setup: Setup) -> Meaning {
 }
 
 fn tag_meaning(tag: Str, setup: Setup) -> Meaning {
+  claim result is :mistake(_) or is_tag_for(result, tag.word_list(), setup)
+
   words = tag.words().list()
   if words.any(font.has_control) { return :mistake("this tag has a control character") }
 
