@@ -57,7 +57,30 @@ pub data Message { id: Text, words: List<Word> }
 // The portrait and the color in effect. Games show messages in any order, so each starts afresh.
 pub data Look { portrait: Text = "none", color: Text = "default" }
 
-pub fn Look.apply(edit self, item: Item) {
+pub fn Look.apply(edit self, item: Item, played: ProofOnly<List<Item>>) {
+  proved require @is_left_by(played)
+  claim @is_left_by(played + [item])
+
   if item is :portrait(name) { @portrait = name }
   if item is :color(name) { @color = name }
+}
+
+pub spec fn portrait_after(played: [Item]) -> Text {
+  if played.filter(item => item is :portrait(_)).last() is some(:portrait(name)) {
+    name
+  } else {
+    "none"
+  }
+}
+
+pub spec fn color_after(played: [Item]) -> Text {
+  if played.filter(item => item is :color(_)).last() is some(:color(name)) {
+    name
+  } else {
+    "default"
+  }
+}
+
+pub spec fn Look.is_left_by(self, played: [Item]) -> Bool {
+  @portrait == portrait_after(played) and @color == color_after(played)
 }

@@ -1,9 +1,10 @@
 // Writes pages as JSON for a game to load. Each cue has its own line, so that diffs are readable.
 import json
-import ./dialogue { Look }
+import ./dialogue { Item, Look }
+import ./printed { PrintedCue, PrintedPage, printed_cues, printed_page, printed_pages }
 import ./skipping
 import ./text_box { TextBox }
-import ./timeline { Cue, Page }
+import ./timeline { Cue, Page, all_items, items_of }
 
 pub fn opening(box: TextBox) -> Text { "\{\"name_room\":{box.name_room},\"messages\":[" }
 
@@ -11,49 +12,96 @@ pub const closing = "\n]}\n"
 
 // Returns one entry of the list that `opening` starts.
 pub fn message(id: Str, pages: [Page]) -> Text {
+  claim result == message_text(id, printed_pages(pages))
+
   var out = "\n  \{\"id\":{json.quote(id)},\"pages\":[", look = Look {}
+  spec start = out.bytes
   for at, page in pages {
+    invariant look.is_left_by(all_items(pages[..at]))
+    invariant out
+      == start + comma_separated(printed_pages(pages)[..at].map(each => page_text(each)))
+
     if at > 0 { out.add(",") }
-    out.add("\n    \{\"page\":{at + 1},\"end_frame\":{page.end_frame},")
-    out.add("\"portrait\":{json.quote(look.portrait)},\"color\":{json.quote(look.color)},")
-    out.add("\"cues\":")
-    add_cues(edit out, page.cues, look)
-    out.add(",\"owed_on_skip\":")
-    add_cues(edit out, skipping.owed(page, 0), look)
-    for cue in page.cues { look.apply(cue.item) }
-    out.add("}")
+    add_page(edit out, page, pages[..at], edit look)
   }
 
   out + "\n  ]}"
 }
 
-fn add_cues(edit out: Text, cues: [Cue], opening_look: Look) {
+fn add_page(edit out: Text, page: Page, earlier: [Page], edit look: Look) {
+  spec played = all_items(earlier)
+  proved require look.is_left_by(played)
+  claim look.is_left_by(played + items_of(page.cues))
+  claim out == (old out).bytes + page_text(printed_page(page, earlier))
+
+  out.add("\n    \{\"page\":{earlier.size + 1},\"end_frame\":{page.end_frame},")
+  out.add("\"portrait\":{json.quote(look.portrait)},\"color\":{json.quote(look.color)},")
+  out.add("\"cues\":")
+  add_cues(edit out, page.cues, look, proof_only(played))
+  out.add(",\"owed_on_skip\":")
+  add_cues(edit out, skipping.owed(page, 0), look, proof_only(played))
+  for at, cue in page.cues {
+    invariant look.is_left_by(played + items_of(page.cues[..at]))
+
+    look.apply(cue.item, proof_only(played + items_of(page.cues[..at])))
+  }
+
+  out.add("}")
+}
+
+fn add_cues(edit out: Text, cues: [Cue], opening_look: Look, played: ProofOnly<List<Item>>) {
+  proved require opening_look.is_left_by(played)
+  claim out == (old out).bytes + cues_text(printed_cues(cues, played))
+
   var look = copy opening_look
   out.add("[")
+  spec start = out.bytes
   for at, cue in cues {
-    look.apply(cue.item)
+    invariant look.is_left_by(played + items_of(cues[..at]))
+    invariant out
+      == start + comma_separated(printed_cues(cues, played)[..at].map(each => cue_text(each)))
+
     if at > 0 { out.add(",") }
-    out.add("\n      {cue_object(cue, look)}")
+    out.add("\n      ")
+    out.add(json.encode(PrintedCue.new(cue, look.color)))
+    look.apply(cue.item, proof_only(played + items_of(cues[..at])))
   }
 
   out.add(if cues.is_empty() { "]" } else { "\n    ]" })
 }
 
-// A letter names its own color, so that a skip can draw the rest of the page at once.
-fn cue_object(cue: Cue, look: Look) -> Text {
-  start = json.object().int("frame", cue.frame)
-  described = match cue.item {
-    :letter(letter) => start.text("type", "letter").text("text", letter.text)
-    :name => start.text("type", "name")
-    :pause(frames) => start.text("type", "pause").int("frames", frames)
-    :speed(frames) => start.text("type", "speed").int("frames", frames)
-    :sound(name) => start.text("type", "sound").text("name", name)
-    :portrait(name) => start.text("type", "portrait").text("name", name)
-    :color(name) => start.text("type", "color").text("name", name)
-    :event(event) =>
-      start.text("type", "event").text("name", event.name).put("arguments", event.arguments)
-  }
+// The rest of this file gives the exact text, for the claims above.
+pub spec fn message_text(id: Str, pages: [PrintedPage]) -> [u8] {
+  "\n  \{\"id\":{json.quote(id)},\"pages\":[".bytes
+    + comma_separated(pages.map(page => page_text(page)))
+    + "\n  ]}".bytes
+}
 
-  if not cue.item.is_drawn() { return described.finish() }
-  described.int("line", cue.line).int("x", cue.x).text("color", look.color).finish()
+spec fn page_text(page: PrintedPage) -> [u8] {
+  "\n    \{\"page\":{page.page},\"end_frame\":{page.end_frame},".bytes
+    + "\"portrait\":".bytes
+    + json.quoted(page.portrait)
+    + ",\"color\":".bytes
+    + json.quoted(page.color)
+    + ",\"cues\":".bytes
+    + cues_text(page.cues)
+    + ",\"owed_on_skip\":".bytes
+    + cues_text(page.owed_on_skip)
+    + "}".bytes
+}
+
+spec fn cues_text(cues: [PrintedCue]) -> [u8] {
+  if cues.size == 0 { return "[]".bytes }
+  "[".bytes + comma_separated(cues.map(cue => cue_text(cue))) + "\n    ]".bytes
+}
+
+spec fn cue_text(cue: PrintedCue) -> [u8] { "\n      ".bytes + json.encode(cue).bytes }
+
+spec fn comma_separated(parts: [[u8]]) -> [u8] {
+  last = parts.last() else return []
+  if parts.size == 1 { last } else { comma_separated(parts[..parts.size - 1]) + [','] + last }
+}
+
+pub proof fn a_cue_reads_back(cue: PrintedCue) {
+  claim json.try_decode<PrintedCue>(json.encode(cue)) == cue
 }
