@@ -50,7 +50,7 @@ fn play_pages(pages: [Page], choices: [Choice]) -> List<Item> {
   done
 }
 
-proof fn only_effects_matter(pages: [Page], words: [Word]) {
+pub proof fn only_effects_matter(pages: [Page], words: [Word]) {
   require pages.flat_map(page => effects(items_of(page.cues)))
     == words.flat_map(word => effects(word.items))
   claim same_outcome(all_items(pages), words.flat_map(word => word.items))
@@ -69,7 +69,7 @@ proof fn effects_of_words(words: [Word]) {
   claim effects(words.flat_map(word => word.items)) == words.flat_map(word => effects(word.items))
 }
 
-proof fn letters_are_ignored(items: [Item]) {
+pub proof fn letters_are_ignored(items: [Item]) {
   claim same_outcome(effects(items), items)
 
   filter_of_effects(items, item => item is :event(_))
