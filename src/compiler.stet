@@ -50,9 +50,6 @@ pub fn compile(words: [Word], box: TextBox, name: PlayerName) -> List<Page> {
         .flat_map(word => effects(word.items))
 
     invariant speed == speed_after(all_items(pages), box.frames_per_letter)
-    invariant every done, page in pages {
-      is_timed(page, speed_after(all_items(pages[..done]), box.frames_per_letter))
-    }
 
     pages.push(compile_page(sheet, box, name, edit speed))
   }

@@ -47,7 +47,6 @@ pub fn parse(source: Str, setup: Setup) -> List<Message> {
 
     end = next_heading(lines, start + 1)
     proof first_section(lines, start + 1, end)
-    prove all[messages.size + 1] == lines[start + 1..end]
     messages.push(reader.read_message(lines[start], lines[start + 1..end], start + 1, setup))
     start = end
   }

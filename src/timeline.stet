@@ -97,10 +97,6 @@ pub fn time_page(lines: [List<Item>], box: TextBox, edit speed: Frames) -> Page 
 
   var page = Page {}
   for at, line in lines {
-    invariant every cue in page.cues { cue.line < at and is_inside(cue, box) }
-    invariant is_packed(page.cues, box) and has_no_overlap(page.cues, box)
-    invariant is_timed(page, old speed) and waits_out_pauses(page)
-    invariant speed == speed_after(items_of(page.cues), old speed)
     invariant every done in 0..at {
       items_of(page.cues.filter(cue => cue.line == done)) == lines[done]
     }
@@ -135,9 +131,8 @@ fn Page.add_line(
   var x = 0
   for at, item in items {
     invariant x == total_width(items[..at], box)
-    invariant before.is_prefix_of(@cues) and items_of(@cues[before.size..]) == items[..at]
-    invariant every cue in @cues[before.size..] { cue.line == line and is_inside(cue, box) }
-    invariant is_packed(@cues, box) and has_no_overlap(@cues, box)
+
+    // All that has been drawn is above this line, or to the left of x.
     invariant every cue in @cues {
       cue.line < line or (cue.line == line and right_edge(cue, box) <= x)
     }

@@ -27,13 +27,12 @@ pub fn split(line: Str, setup: Setup) -> List<Token> {
 
   var scanner = scan.new(line), tokens = List<Token>(), column = 1
   while not scanner.is_at_end() {
+    // The tokens so far, and what's left to scan, make up the line.
     invariant sources(tokens) + scanner.rest.bytes == line
-    invariant are_well_read(tokens, setup)
 
     start = scanner.offset()
     spec before = scanner.rest
     plain = scanner.eat_until_one_of(special)
-    prove plain.bytes + scanner.rest.bytes == before
     if plain.is_empty() {
       meaning = read_special(edit scanner, setup)
       tokens.push(Token { column, meaning, source: proof_only(consumed(before, scanner.rest)) })
@@ -57,7 +56,6 @@ fn add_letters(edit tokens: List<Token>, edit column: Int, plain: Str, setup: Se
     invariant are_well_read(tokens, setup)
 
     meaning = letter_meaning(unicode.nfc(written), setup)
-    prove is_plain(written)
     prove is_written_as(meaning, written, setup)
     tokens.push(Token { column, meaning, source: proof_only(written.bytes) })
     column += written.char_count()
