@@ -1,5 +1,6 @@
 // These tests run the real main on a simulated machine.
 import json
+import random
 import server/scenarios { CommandResult, run_command, start_command, write_file }
 import ./model { Lines, Name, Piece, Width }
 
@@ -228,38 +229,74 @@ fn Job.run(self, command: Str) -> Text {
   ran.stdout
 }
 
-test "several messages match the model, with any name" (job: Job) with scenarios {
-  with_tool(() => {
-    expect json.decode_strict<model.Output>(job.run("compile")) == job.expected()
-  })
+fn Job.check_compile(self) {
+  expect json.decode_strict<model.Output>(@run("compile")) == @expected()
 }
 
 // It skips on a cue's frame and on the next, where an off-by-one would show.
+fn Job.check_skip(self, page_pick: Int, cue_pick: Int) {
+  for message in @expected().messages {
+    at = page_pick % message.pages.size
+    page = message.pages[at]
+    frames = page.cues.map(cue => cue.frame) + [page.end_frame]
+    picked = frames[cue_pick % frames.size]
+    for frame in picked..=picked + 1 {
+      command = "skip -m {message.id} -p {page.page} -f {frame}"
+      expect @run(command) == model.expected_skip([page], frame)
+      expect @run("{command} --all") == model.expected_skip(message.pages[at..], frame)
+    }
+  }
+}
+
+fn Job.check_preview(self) {
+  var previews = List<Text>()
+  for at, pieces in @messages() {
+    previews.push(model.expected_preview("m{at}", pieces, @width, @lines, @name))
+    expect @run("preview -m m{at}") == previews[at]
+  }
+
+  expect @run("preview") == previews.join("\n")
+}
+
+test "several messages match the model, with any name" (job: Job) with scenarios {
+  with_tool(() => job.check_compile())
+}
+
 test "skip matches the model, with and without --all" (job: Job, page_pick: u8, cue_pick: u8)
     with scenarios {
-  with_tool(
-    () => for message in job.expected().messages {
-      at = Int(page_pick) % message.pages.size
-      page = message.pages[at]
-      frames = page.cues.map(cue => cue.frame) + [page.end_frame]
-      picked = frames[Int(cue_pick) % frames.size]
-      for frame in picked..=picked + 1 {
-        command = "skip -m {message.id} -p {page.page} -f {frame}"
-        expect job.run(command) == model.expected_skip([page], frame)
-        expect job.run("{command} --all") == model.expected_skip(message.pages[at..], frame)
-      }
-    }
-  )
+  with_tool(() => job.check_skip(page_pick, cue_pick))
 }
 
 test "preview matches the model, for every message and for one" (job: Job) with scenarios {
-  with_tool(() => {
-    var previews = List<Text>()
-    for at, pieces in job.messages() {
-      previews.push(model.expected_preview("m{at}", pieces, job.width, job.lines, job.name))
-      expect job.run("preview -m m{at}") == previews[at]
-    }
+  with_tool(() => job.check_preview())
+}
 
-    expect job.run("preview") == previews.join("\n")
+fn pick<T: Copy>(edit rng: random.Rng, choices: [T]) -> T { choices[rng.below(choices.size)] }
+
+// Most are words with a space before them, so that lines and pages fill up.
+fn random_part(edit rng: random.Rng) -> model.Part {
+  tag = pick(edit rng, model.Tag.all)
+  first = pick(edit rng, model.Letter.all)
+  second = pick(edit rng, model.Letter.all)
+  word = model.Word { gap: :space, before: none, first, after: none, second, last: none }
+  match rng.below(8) {
+    0 => :gap(pick(edit rng, model.Gap.all))
+    1 => :tag(tag)
+    2 => :word(model.Word { ..word, before: tag })
+    3 | 4 => :word(model.Word { ..word, after: tag })
+    else => :word(word)
+  }
+}
+
+// Generated lists are mostly too short to reach a page's third line.
+test "every command matches the model on messages that fill their pages" with scenarios {
+  seed = each(0..36)
+  var rng = random.new(u64(seed))
+  parts: Messages = List.filled_by(3, _ => Parts(List.filled_by(20, _ => random_part(edit rng))))
+  job = Job { parts, width: 12 + seed % 13, lines: 1 + seed % 3, name: Name.all[seed % 4] }
+  with_tool(() => {
+    job.check_compile()
+    job.check_preview()
+    for page in 0..3 { job.check_skip(page, seed) }
   })
 }
