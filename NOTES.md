@@ -17,6 +17,10 @@
 4. Skipping leaves the same portrait and color in effect as watching does.
 5. Skipping drops pauses and sounds.
 6. Every letter and tag that the writer wrote is played, once and in order.
+7. A word ends only at a gap, and never at an effect's tag inside it.
+8. Letters never overlap, and a pause delays all that follows it on its page.
+9. A page opens with the portrait and color left by the pages before it, and each letter has the
+   last color set before it.
 
 ## Other rules
 - Each message starts at the box file's speed, with the portrait "none" and the color "default".
@@ -26,10 +30,12 @@
 - Several spaces count as one, even with tags among them. So do several page breaks.
 - A tag that touches a word stays on that word's page. One that stands alone goes with the word
   before it, or with the next word if it follows a line or page break and there is a next word.
-- A `[line]` at the top of a page, or right after another, leaves a blank line in the box.
-- A message with only tags has one page with no letters. One with no letters or effects is refused.
+- A `[line]` at the top of a page, or right after another, leaves a blank line in the box. For a
+  tag that stands alone, that blank line counts as a word.
+- A message with only effects has one page with no letters. One with neither is refused.
 - A letter is what a reader sees as one character, however its accents are encoded. A no-break space
   is a letter, so it needs a width and keeps its neighbors together. Control characters are refused.
+- Only ASCII whitespace makes a script's line blank. A line of no-break or other spaces is dialogue.
 - Lines end with LF or CR LF. A comment with a lone CR inside is refused, as it could hide dialogue.
 - A letter with no width is reported once, where it first appears.
 - A box file is refused if its longest name is wider than the box, or if its space has no width.

@@ -74,19 +74,45 @@ waits for the player, and `owed_on_skip`. Frames, lines and x count from 0 on ea
 
 ## What's proved
 
-Once a script has been read into words, these hold for every message and every box:
+These hold for every script, box and name that's accepted.
 
+**Reading** (src/token_rules.stet, src/script_rules.stet)
+- Each message has every letter and effect that's written under its heading, outside comments, once
+  and in order, with the names, numbers and arguments that were written.
+- A word ends at each space, line end, `[wrap]`, `[line]` and `[page]`, and at no other tag.
+
+**Layout and timing** (src/compiler.stet)
 - Each word is shown whole on one line, so it never jumps. The lines and pages are the same for
   every player name.
-- Nothing is drawn outside the box, with the longest name or with any that `--name` accepts.
-- Every letter and effect is played once and in order, and frames never go backward.
-- However the player skips pages or leaves the message, the story events fire exactly once and in
-  order, and the same portrait and color are left in effect (src/playthrough.stet).
+- Nothing is drawn outside the box. Each line starts at x 0, each letter starts where the one before
+  it ends, and no two overlap.
+- Every letter and effect is played once and in order, on the frame that the speeds and pauses
+  before it add up to. Nothing plays during a pause, and a page doesn't end in one.
+
+**The JSON** (src/printed.stet, src/json_output.stet)
+- A message's text lists exactly those pages and cues, and each cue reads back as JSON.
+- A page opens with the portrait and color that the earlier pages left, however they were skipped.
+  Each letter has the last color that was set before it.
+
+**Skipping** (src/game.stet, src/playthrough.stet)
+- In a game that follows the steps under "The output", the script's story events fire exactly once
+  and in order, and its last portrait and color are left in effect, however the player skips pages
+  or leaves the message. The same goes for the lists that `skip` and `skip --all` work out.
 - A skip owes no pause and no sound.
 
-That each word fits on a line, and that the box has room for the longest name, are checked as the
-files are read, and again at run time where the proofs rely on them.
+## What isn't
 
-Only tested: reading the script, the box file and `--name`, where the words begin and end, the exact
-frame and x of each cue, where pages break, each letter's color, and printing the results. The JSON
-is compared with a simple model on generated scripts.
+Checked at run time, where the proofs rely on them: that each word fits on a line and the box has
+room for the longest name, which are also checked as the files are read, and that splitting text
+into letters reaches its end.
+
+Only tested:
+- That a good script is accepted, what's said about a bad one, and each message's ID.
+- Reading the box file and `--name`, and which characters make up one letter.
+- Which gaps become a space or a break, where pages break, and which page gets a tag at a break.
+- That the output as a whole is valid JSON, and the text of `preview` and `skip`.
+- src/main.stet, which joins the proved steps, picks the message and page, and prints.
+
+`compile`, `preview`, `skip` and `skip --all` are compared with a separate model (src/model.tests) on
+generated scripts, with and without `--name`. `compile` is also compared on every mix of up to five
+letters, events and gaps that fits the test's box.

@@ -1,5 +1,6 @@
 // States the rules about skipping for a whole message, from the words that the writer wrote to what
-// the game does. The command doesn't call this. It's here to be proved.
+// a game does with the answers of `skip`. game.stet does the same for one that follows the JSON.
+// The command doesn't call this. It's here to be proved.
 import ./compiler
 import ./dialogue { Item, Word, effects }
 import ./player_name { PlayerName }
