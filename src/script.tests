@@ -85,3 +85,24 @@ test "a comment can't hide what follows a lone carriage return" {
   expect problems_in("# about\r== a\ra[event give]\r")
     == [`1:1: expected "== ID" before any dialogue`]
 }
+
+// With a default width, nothing is refused just because the font lacks it.
+fn refused_lines(source: Str) -> List<Int> {
+  var setup = small_setup(1000)
+  setup.font.default_width = 2
+  _ = parse(source, setup) catch BadScript(e) {
+    return Set.of(e.problems.map(each => each.place.line)).keys()
+  }
+
+  []
+}
+
+test "a comment can't hide what follows any other kind of line break" {
+  ending = each("\u{b}", "\u{c}", "\u{85}", "\u{2028}", "\u{2029}")
+  expect refused_lines("== a\na\n# b{ending}[event give]") == [3]
+  expect refused_lines("# about{ending}== a{ending}a[event give]{ending}") == [1]
+}
+
+test "a comment isn't played for having a carriage return in a tag" {
+  expect refused_lines("== a\na\n# cut: [event\rgive]") == [3]
+}
