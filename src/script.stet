@@ -29,6 +29,11 @@ pub fn parse(source: Str, setup: Setup) -> List<Message> {
 
   claim if succeeds { items_in(meanings_of(sections(source)[0], setup)).size == 0 }
 
+  // What the writer sees as two lines is never read as one, so a comment can't hide dialogue.
+  claim if succeeds {
+    every line in source.lines() { is_one_line(line.trim()) }
+  }
+
   lines = source.lines()
   var reader = Reader {}, messages = List<Message>(), start = next_heading(lines, 0)
   if lines[..start].find_where(is_dialogue) is some(at) {

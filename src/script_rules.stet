@@ -8,6 +8,16 @@ pub spec fn sections(source: Str) -> [[Str]] {
 
 pub spec fn is_heading(line: Str) -> Bool { line.trim().starts_with("==") }
 
+// Besides LF, these are all the characters at which Unicode says that a line has to end.
+pub spec fn is_one_line(text: Str) -> Bool {
+  not text.contains("\u{b}")
+    and not text.contains("\u{c}")
+    and not text.contains("\r")
+    and not text.contains("\u{85}")
+    and not text.contains("\u{2028}")
+    and not text.contains("\u{2029}")
+}
+
 pub spec fn is_read_from(message: Message, body: [Str], setup: Setup) -> Bool {
   is_understood(meanings_of(body, setup)) and says(message.words, meanings_of(body, setup))
 }
