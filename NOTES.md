@@ -36,7 +36,8 @@
 - A letter is what a reader sees as one character, however its accents are encoded. A no-break space
   is a letter, so it needs a width and keeps its neighbors together. Control characters are refused.
 - Only ASCII whitespace makes a script's line blank. A line of no-break or other spaces is dialogue.
-- Lines end with LF or CR LF. A comment with a lone CR inside is refused, as it could hide dialogue.
+- Lines end with LF or CR LF. A line with another kind of break inside it (a lone CR, a vertical tab,
+  a form feed, U+0085, U+2028 or U+2029) is refused, since in a comment that could hide dialogue.
 - A letter with no width is reported once, where it first appears.
 - A box file is refused if its longest name is wider than the box, or if its space has no width.
 - Numbers in the two files are whole, and at most 2,147,483,647, to fit a game's 32-bit integers.

@@ -12,6 +12,9 @@ pub data Place { line: Int, column: Int }
 pub data Problem { place: Place, message: Text }
 pub data BadScript { problems: List<Problem> }
 
+// Only LF ends a line here, but an editor may start a new one at any of these.
+const other_line_breaks = ["\r", "\u{b}", "\u{c}", "\u{85}", "\u{2028}", "\u{2029}"]
+
 type Reader {
   problems: List<Problem> = [],
   ids: Set<Text> = Set(),
@@ -36,6 +39,7 @@ pub fn parse(source: Str, setup: Setup) -> List<Message> {
 
   lines = source.lines()
   var reader = Reader {}, messages = List<Message>(), start = next_heading(lines, 0)
+  reader.check_lines(lines)
   if lines[..start].find_where(is_dialogue) is some(at) {
     reader.report(Place { line: at + 1, column: 1 }, `expected "== ID" before any dialogue`)
   }
@@ -45,6 +49,10 @@ pub fn parse(source: Str, setup: Setup) -> List<Message> {
   proof only_dialogue_has_items(lines[..start], setup)
   while start < lines.size {
     invariant messages.size < all.size and all[messages.size + 1..] == sections_after(lines, start)
+    invariant if reader.problems.is_empty() {
+      every line in lines { is_one_line(line.trim()) }
+    }
+
     invariant if reader.problems.is_empty() {
       items_in(meanings_of(all[0], setup)).size == 0
         and every at, message in messages { is_read_from(message, all[at + 1], setup) }
@@ -72,14 +80,37 @@ fn next_heading(lines: [Str], from: Int) -> Int {
 // Unlike Str.is_blank, this doesn't pass over a no-break space, which is a letter.
 fn is_blank(line: Str) -> Bool { line.trim().is_empty() }
 
-// An editor may show what follows a lone CR as a new line, so a comment mustn't swallow it. Such a
-// line is read as dialogue, and refused for its control character.
-fn is_comment(line: Str) -> Bool { line.trim().starts_with("#") and not line.trim().has('\r') }
+fn is_comment(line: Str) -> Bool { line.trim().starts_with("#") }
 
 fn is_dialogue(line: Str) -> Bool { not is_blank(line) and not is_comment(line) }
 
 fn Reader.report(edit self, place: Place, take message: Text) {
   @problems.push(Problem { place, message })
+}
+
+// Reports the lines that wouldn't be read as they look.
+fn Reader.check_lines(edit self, lines: [Str]) {
+  claim if @problems.is_empty() {
+    every line in lines { is_one_line(line.trim()) }
+  }
+
+  for at, line in lines { @check_line_breaks(line, at + 1) }
+}
+
+fn Reader.check_line_breaks(edit self, line: Str, line_number: Int) {
+  claim if @problems.is_empty() { (old @problems).is_empty() and is_one_line(line.trim()) }
+
+  indent = line.size - line.trim_start().size
+  for stray in other_line_breaks {
+    if not line.trim().contains(stray) { continue }
+    column = indent + line.trim().cut_text(stray).0.char_count() + 1
+    @report(
+      Place { line: line_number, column },
+      "a line has to end with LF or CR LF, and not {font.describe(stray)}",
+    )
+
+    @unknown_letters.add(stray)  // Giving it a width wouldn't help.
+  }
 }
 
 fn Reader.read_message(

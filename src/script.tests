@@ -70,7 +70,7 @@ expect problems_in("== a\u{1b}\na") == [`1:1: expected "== ID", where ID is one 
 test "a line that only looks blank isn't taken for a page break" {
   expect problems_in("== a\na\n\u{a0}\nb\n\u{b}\nc") == [
     "3:1: the box file has no width for \"\u{a0}\" (U+00A0)",
-    "5:1: the box file has no width for U+000B",
+    "5:1: a line has to end with LF or CR LF, and not U+000B",
   ]
 
   var setup = small_setup()
@@ -81,9 +81,10 @@ test "a line that only looks blank isn't taken for a page break" {
 }
 
 test "a comment can't hide what follows a lone carriage return" {
-  expect problems_in("== a\na\n# b\r[event give]") == ["3:4: the box file has no width for U+000D"]
+  expect problems_in("== a\na\n# b\r[event give]")
+    == ["3:4: a line has to end with LF or CR LF, and not U+000D"]
   expect problems_in("# about\r== a\ra[event give]\r")
-    == [`1:1: expected "== ID" before any dialogue`]
+    == ["1:8: a line has to end with LF or CR LF, and not U+000D"]
 }
 
 // With a default width, nothing is refused just because the font lacks it.
@@ -105,4 +106,11 @@ test "a comment can't hide what follows any other kind of line break" {
 
 test "a comment isn't played for having a carriage return in a tag" {
   expect refused_lines("== a\na\n# cut: [event\rgive]") == [3]
+}
+
+test "a stray line break is a mistake in a heading, a word or a tag too" {
+  ending = each("\r", "\u{b}", "\u{c}", "\u{85}", "\u{2028}", "\u{2029}")
+  expect refused_lines("=={ending}a\na{ending}b\n[event give{ending}key]") == [1, 2, 3]
+  expect problems_in("== a\n  é{ending}b")
+    == ["2:4: a line has to end with LF or CR LF, and not {font.describe(ending)}"]
 }

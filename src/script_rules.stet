@@ -29,7 +29,7 @@ pub spec fn meanings_of(lines: [Str], setup: Setup) -> [Meaning] {
 
 spec fn line_meanings(line: Str, setup: Setup) -> [Meaning] {
   if line.trim().size == 0 { return [:gap(:page)] }
-  if line.trim().starts_with("#") and not line.trim().has('\r') { return [] }
+  if line.trim().starts_with("#") { return [] }
   tokens.split(line, setup).map(token => token.meaning) + [:gap(:space)]
 }
 
