@@ -114,3 +114,9 @@ test "a stray line break is a mistake in a heading, a word or a tag too" {
   expect problems_in("== a\n  é{ending}b")
     == ["2:4: a line has to end with LF or CR LF, and not {font.describe(ending)}"]
 }
+
+test "a heading or a comment isn't played because something unseen comes before it" {
+  // This is two files joined by cat, each of which began with a byte-order mark.
+  expect refused_lines("\u{feff}== a\na\n\u{feff}== b\nb[event give]\n") == [3]
+  expect refused_lines("== a\na\n\u{3000}# cut: [event give]") == [3]
+}
