@@ -1,3 +1,4 @@
+import unicode
 import ./samples { small_setup }
 
 // Shows each word with the joint that comes before it.
@@ -88,10 +89,14 @@ test "a comment can't hide what follows a lone carriage return" {
 }
 
 // With a default width, nothing is refused just because the font lacks it.
-fn refused_lines(source: Str) -> List<Int> {
+fn lenient_setup() -> Setup {
   var setup = small_setup(1000)
   setup.font.default_width = 2
-  _ = parse(source, setup) catch BadScript(e) {
+  setup
+}
+
+fn refused_lines(source: Str) -> List<Int> {
+  _ = parse(source, lenient_setup()) catch BadScript(e) {
     return Set.of(e.problems.map(each => each.place.line)).keys()
   }
 
@@ -119,4 +124,31 @@ test "a heading or a comment isn't played because something unseen comes before 
   // This is two files joined by cat, each of which began with a byte-order mark.
   expect refused_lines("\u{feff}== a\na\n\u{feff}== b\nb[event give]\n") == [3]
   expect refused_lines("== a\na\n\u{3000}# cut: [event give]") == [3]
+}
+
+// Lists each message's ID and story events.
+fn story_of(messages: [Message]) -> List<Text> {
+  messages.map(message => {
+    events = message.words.flat_map(word => word.items).filter(item => item is :event(_))
+    message.id + events.map(item => item.written()).join("")
+  })
+}
+
+test "nothing unseen at the start of a line changes which events a message fires" {
+  setup = lenient_setup()
+  lines = ["== a\n", "a[event one]\n", "# [event cut]\n", "== b\n", "[event two]\n"]
+  at = each(0..lines.size)
+  for code in 0..=0x10ffff {
+    c = Char.of(u32(code)) else continue
+    if not c.is_space() and not unicode.is_default_ignorable(c) { continue }
+    for unseen in ["{c}", " {c}\t{c} "] {
+      source = lines[..at].join("") + unseen + lines[at..].join("")
+      messages = parse(source, setup) catch BadScript(e) {
+        expect e.problems.any(problem => problem.place.line == at + 1)
+        continue
+      }
+
+      expect (code, story_of(messages)) == (code, ["a[event one]", "b[event two]"])
+    }
+  }
 }
