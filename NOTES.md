@@ -38,6 +38,8 @@
 - Only ASCII whitespace makes a script's line blank. A line of no-break or other spaces is dialogue.
 - Lines end with LF or CR LF. A line with another kind of break inside it (a lone CR, a vertical tab,
   a form feed, U+0085, U+2028 or U+2029) is refused, since in a comment that could hide dialogue.
+- A Unicode space or an invisible character, such as a byte-order mark after the file's start, is
+  refused before a heading or a comment. If the line is meant as dialogue, write `\=` or `\#`.
 - A letter with no width is reported once, where it first appears.
 - A box file is refused if its longest name is wider than the box, or if its space has no width.
 - Numbers in the two files are whole, and at most 2,147,483,647, to fit a game's 32-bit integers.

@@ -1,6 +1,7 @@
 // Reads a script into messages, and finds all of its mistakes in one pass.
 part script_rules
 
+import unicode
 import ./dialogue { Item, Message, Word, letters, spellings }
 import ./font
 import ./layout
@@ -94,22 +95,31 @@ fn Reader.check_lines(edit self, lines: [Str]) {
     every line in lines { is_one_line(line.trim()) }
   }
 
-  for at, line in lines { @check_line_breaks(line, at + 1) }
+  for at, line in lines {
+    start = Place { line: at + 1, column: line.size - line.trim_start().size + 1 }
+    @check_line_breaks(line.trim(), start)
+    @check_line_start(line.trim(), start)
+  }
 }
 
-fn Reader.check_line_breaks(edit self, line: Str, line_number: Int) {
-  claim if @problems.is_empty() { (old @problems).is_empty() and is_one_line(line.trim()) }
+fn Reader.check_line_breaks(edit self, text: Str, start: Place) {
+  claim if @problems.is_empty() { (old @problems).is_empty() and is_one_line(text) }
 
-  indent = line.size - line.trim_start().size
   for stray in other_line_breaks {
-    if not line.trim().contains(stray) { continue }
-    column = indent + line.trim().cut_text(stray).0.char_count() + 1
-    @report(
-      Place { line: line_number, column },
-      "a line has to end with LF or CR LF, and not {font.describe(stray)}",
-    )
-
+    if not text.contains(stray) { continue }
+    place = Place { ..start, column: start.column + text.cut_text(stray).0.char_count() }
+    @report(place, "a line has to end with LF or CR LF, and not {font.describe(stray)}")
     @unknown_letters.add(stray)  // Giving it a width wouldn't help.
+  }
+}
+
+// A byte-order mark or a Unicode space is a letter, so it would make a heading or a comment into
+// dialogue.
+fn Reader.check_line_start(edit self, text: Str, start: Place) {
+  (unseen, rest) =
+    unicode.split_prefix_where(text, c => c.is_space() or unicode.is_default_ignorable(c))
+  if not unseen.is_empty() and (rest.starts_with("==") or is_comment(rest)) {
+    @report(start, "{font.describe(unseen)} can't come before a heading or a comment")
   }
 }
 

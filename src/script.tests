@@ -126,6 +126,12 @@ test "a heading or a comment isn't played because something unseen comes before 
   expect refused_lines("== a\na\n\u{3000}# cut: [event give]") == [3]
 }
 
+test "dialogue may start with something unseen, and with a backslash it may look like a comment" {
+  expect refused_lines("== a\n\u{3000}a # b\n\u{200f}\\#1\n\u{a0}\\== b\n\u{a0}= c").is_empty()
+  expect problems_in("== a\na\n \u{a0}# b")[0]
+    == "3:2: \"\u{a0}\" (U+00A0) can't come before a heading or a comment"
+}
+
 // Lists each message's ID and story events.
 fn story_of(messages: [Message]) -> List<Text> {
   messages.map(message => {
