@@ -15,6 +15,15 @@ code=0
 [ "$code" = 2 ]
 grep -q 'no such file or folder' err
 
+# This name is "Zoé" in Latin-1. The default width mustn't make a letter of its last byte.
+echo '{"width": 99, "lines": 1, "frames_per_letter": 1, "widths": {}, "default_width": 1,
+  "name": {"max_letters": 6}}' > lenient
+code=0
+"$PROGRAM" compile "$project/examples/village.txt" --box lenient --name "$(printf 'Zo\351')" \
+  > out 2> err || code=$?
+[ "$code" = 2 ]
+grep -q "isn't UTF-8" err
+
 # A full disk mustn't pass for a finished compile.
 if [ -w /dev/full ]; then
   code=0
