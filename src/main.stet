@@ -1,6 +1,7 @@
 // The command line. This is the only module that reads files or prints.
 import cli
 import io
+import system
 import ./compiler
 import ./dialogue { Message }
 import ./json_output
@@ -113,7 +114,8 @@ fn load(source: Source) -> Project {
 fn choose_name(given: Text?, setup: Setup) -> PlayerName {
   claim if succeeds { result.fits(setup.box) }
 
-  text = given else return PlayerName.unknown()
+  argument = given else return PlayerName.unknown()
+  text = system.raw_name_bytes(argument).into_text() else fail bad_request("--name isn't UTF-8")
   rules = setup.name_rules else fail bad_request(`--name needs a "name" in the box file`)
   PlayerName.parse(text, rules, setup.box) catch e { fail bad_request(e.message) }
 }
