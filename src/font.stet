@@ -17,6 +17,17 @@ pub fn split_letters(text: Str) -> List<Text> {
   unicode.graphemes(text).map(letter => unicode.nfc(letter))
 }
 
+pub spec fn Font.width_of(self, letter: Str) -> Pixels? { @widths.get(letter) else @default_width }
+
+// Whether each of this font's letters is just as wide in the other.
+pub spec fn Font.is_part_of(self, whole: Font) -> Bool {
+  if @default_width is none {
+    every letter, width in @widths { whole.width_of(letter) == width }
+  } else {
+    identical(self, whole)
+  }
+}
+
 // Returns none if the font can't draw this letter.
 pub fn Font.letter(self, text: Str) -> Letter? {
   claim if result is some(letter) { letter.text == text and letter.width <= @widest() }

@@ -112,6 +112,7 @@ fn load(source: Source) -> Project {
 }
 
 fn choose_name(given: Text?, setup: Setup) -> PlayerName {
+  proved require setup.has_room_for_names()
   claim if succeeds { result.fits(setup.box) }
 
   argument = given else return PlayerName.unknown()

@@ -1,6 +1,6 @@
 // Spells out a name that a player chose, in the room that layout left for the longest one.
 import ./dialogue { Item, effects }
-import ./font
+import ./font { Font }
 import ./layout { total_width }
 import ./text_box { NameRules, TextBox }
 
@@ -12,6 +12,7 @@ pub type PlayerName { pub readonly items: List<Item> }
 
 // Leaves the name for the game to draw.
 pub fn PlayerName.unknown() -> PlayerName {
+  claim result.items == [:name]
   claim every box: TextBox { result.fits(box) }
 
   PlayerName { items: [:name] }
@@ -21,9 +22,19 @@ pub spec fn PlayerName.fits(self, box: TextBox) -> Bool {
   total_width(@items, box) <= box.name_room
 }
 
+pub spec fn PlayerName.spells(self, letters: [Text], typeface: Font) -> Bool {
+  @items.size == letters.size and every at, item in @items {
+    item is :letter(letter)
+      and letter.text == letters[at]
+      and letter.width == typeface.width_of(letter.text)
+  }
+}
+
 pub fn PlayerName.parse(text: Str, rules: NameRules, box: TextBox) -> PlayerName {
-  require box.name_room >= rules.longest_width()
-  claim if succeeds { result.fits(box) }
+  proved require box.name_room >= rules.longest_width()
+  claim if succeeds {
+    result.fits(box) and result.spells(font.split_letters(text), rules.font)
+  }
 
   letters = font.split_letters(text)
   if not (1 <= letters.size <= rules.max_letters) {
@@ -41,6 +52,16 @@ pub fn PlayerName.parse(text: Str, rules: NameRules, box: TextBox) -> PlayerName
   }
 
   PlayerName { items }
+}
+
+// Any name that a box file allows fits in its room, when it's drawn in the dialogue's own font.
+// This holds even if it's the game that draws the name, and the command never sees it.
+pub proof fn every_name_fits(box_file: Str, text: Str) {
+  claim if text_box.parse(box_file) returns setup
+      and setup.name_rules is some(rules)
+      and PlayerName.parse(text, rules, setup.box) returns name {
+    name.spells(font.split_letters(text), setup.font) and name.fits(setup.box)
+  }
 }
 
 pub spec fn spelled(line: [Item], name: PlayerName) -> [Item] {

@@ -20,6 +20,11 @@ pub data NameRules { max_letters: Count, font: Font }
 // All that a box file says. `name_rules` is none in a game whose player has no name.
 pub data Setup { box: TextBox, font: Font, name_rules: NameRules? }
 
+pub spec fn Setup.has_room_for_names(self) -> Bool {
+  rules = @name_rules else return true
+  rules.font.is_part_of(@font) and @box.name_room == rules.longest_width()
+}
+
 pub data BadBox { message: Text }
 
 data BoxFile is Json {
@@ -34,6 +39,10 @@ data BoxFile is Json {
 data NameEntry is Json { max_letters: Count, letters: Text? }
 
 pub fn parse(source: Str) -> Setup {
+  claim if succeeds {
+    result.has_room_for_names() and result.box.name_room <= result.box.width
+  }
+
   file = json.decode_strict<BoxFile>(source.trim_prefix("\u{feff}")) catch e {
     fail BadBox { message: "{e}" }
   }
@@ -73,6 +82,10 @@ fn widths_by_letter(groups: Map<Text, Pixels>) -> Map<Text, Pixels> {
 }
 
 fn rules_for(entry: NameEntry, typeface: Font) -> NameRules {
+  claim if succeeds {
+    result.max_letters == entry.max_letters and result.font.is_part_of(typeface)
+  }
+
   allowed = entry.letters else return NameRules { max_letters: entry.max_letters, font: typeface }
   if allowed.is_empty() {
     fail BadBox { message: "a name needs some letters to choose from" }
