@@ -36,13 +36,13 @@ pub spec fn joined(words: [Word], box: TextBox) -> [Item] {
   last = words.last() else return []
   before = joined(words[..words.size - 1], box)
   if words.size > 1 and last.joint is :space {
-    before + [space(box)] + last.items
+    before + [:letter(Letter { text: " ", width: box.space_width })] + last.items
   } else {
     before + last.items
   }
 }
 
-pub fn space(box: TextBox) -> Item { :letter(Letter { text: " ", width: box.space_width }) }
+fn space(box: TextBox) -> Item { :letter(Letter { text: " ", width: box.space_width }) }
 
 pub fn Line.items(self, box: TextBox) -> List<Item> {
   claim result == joined(@words, box)
@@ -60,6 +60,30 @@ pub spec fn fits(words: [Word], box: TextBox) -> Bool {
   total_width(joined(words, box), box) <= box.width
 }
 
+// A line ends where the writer asked, and otherwise only when the next word doesn't fit.
+spec fn are_well_wrapped(lines: [Line], box: TextBox) -> Bool {
+  every at, line in lines {
+    line.words.size > 0
+      and every i in 1..line.words.size { line.words[i].joint is :wrap | :space }
+      and (at == 0
+        or line.words[0].joint is :line | :page
+        or not fits(lines[at - 1].words + [line.words[0]], box))
+  }
+}
+
+spec fn follows_page_break(line: Line) -> Bool {
+  line.words.size > 0 and line.words[0].joint is :page
+}
+
+// A page ends where the writer asked, and otherwise only when it's full.
+spec fn are_well_paged(sheets: [Sheet], box: TextBox) -> Bool {
+  every at, sheet in sheets {
+    sheet.lines.size > 0
+      and every i in 1..sheet.lines.size { not follows_page_break(sheet.lines[i]) }
+      and (at == 0 or follows_page_break(sheet.lines[0]) or sheets[at - 1].lines.size == box.lines)
+  }
+}
+
 pub fn lay_out(words: [Word], box: TextBox) -> List<Sheet> {
   require every word in words { word.items.sum(item => width(item, box)) <= box.width }
 
@@ -71,6 +95,9 @@ pub fn lay_out(words: [Word], box: TextBox) -> List<Sheet> {
     1 <= sheet.lines.size <= box.lines and every line in sheet.lines { fits(line.words, box) }
   }
 
+  claim are_well_wrapped(result.flat_map(sheet => sheet.lines), box)
+  claim are_well_paged(result, box)
+
   paginate(wrap(words, box), box)
 }
 
@@ -78,9 +105,15 @@ fn wrap(words: [Word], box: TextBox) -> List<Line> {
   proved require every word in words { total_width(word.items, box) <= box.width }
   claim result.flat_map(line => line.words) == words
   claim every line in result { fits(line.words, box) }
+  claim are_well_wrapped(result, box)
 
   var lines = List<Line>(), start = 0
   while start < words.size {
+    invariant are_well_wrapped(lines, box)
+    invariant if lines.last() is some(last) and start < words.size {
+      words[start].joint.starts_line or not fits(last.words + [words[start]], box)
+    }
+
     rest = words[start..]
     count = words_on_line(rest, box)
     lines.push(Line { words: rest[..count] })
@@ -120,9 +153,16 @@ fn paginate(take lines: List<Line>, box: TextBox) -> List<Sheet> {
     1 <= sheet.lines.size <= box.lines and every line in sheet.lines { (old lines).has(line) }
   }
 
+  claim are_well_paged(result, box)
+
   var sheets = List<Sheet>(), current = List<Line>()
   for at, line in take lines {
     invariant sheets.flat_map(sheet => sheet.lines) + current == (old lines)[..at]
+    invariant if current.is_empty() {
+      sheets.is_empty()
+    } else {
+      are_well_paged(sheets + [Sheet { lines: current }], box)
+    }
 
     if current.size == box.lines or (not current.is_empty() and line.starts_page()) {
       sheets.push(Sheet { lines: replace(edit current, []) })
