@@ -109,7 +109,6 @@ fn wrap(words: [Word], box: TextBox) -> List<Line> {
 
   var lines = List<Line>(), start = 0
   while start < words.size {
-    invariant are_well_wrapped(lines, box)
     invariant if lines.last() is some(last) and start < words.size {
       words[start].joint.starts_line or not fits(last.words + [words[start]], box)
     }

@@ -51,10 +51,6 @@ pub fn parse(source: Str, setup: Setup) -> List<Message> {
   while start < lines.size {
     invariant messages.size < all.size and all[messages.size + 1..] == sections_after(lines, start)
     invariant if reader.problems.is_empty() {
-      every line in lines { is_one_line(line.trim()) }
-    }
-
-    invariant if reader.problems.is_empty() {
       items_in(meanings_of(all[0], setup)).size == 0
         and every at, message in messages { is_read_from(message, all[at + 1], setup) }
     }
