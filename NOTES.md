@@ -9,6 +9,20 @@
   script is refused. The writer can mark a place to split it with `[wrap]`.
 - **Is the player's name known when the script is compiled?** Usually not, so it's one cue with room
   for the longest name. `--name` spells one out, on the same lines and pages.
+- **Should `default_width` cover every unlisted letter?** Here it does, even an invisible one or one
+  made of several characters. Marks also join inside a key of `widths`, so `"ﾝﾞﾟ"` lists one letter,
+  and `ﾝ` gets the default. If that's too narrow, text spills in the game. The alternative is to
+  require a listed width for such letters, and to let a box file list its letters one by one.
+- **May a letter be printed in another encoding than the writer's?** Here it's printed as NFC, which
+  also replaces a few variant kanji, such as U+FA19 by U+795E. The alternative is the box file's
+  spelling, which a game that looks up glyphs by code point would need.
+- **Does a no-break or ideographic space separate words in a tag or an ID?** Here it doesn't, so
+  `[event give key]` with one before `key` fires an event called "give key". The alternative is to
+  refuse it, and then no argument could hold any kind of space.
+- **Should a blank line that overflows the box get a page?** Here it does, so `a[line]b[line][line]`
+  in a box of two lines ends with an empty page. The alternative is to drop such a page.
+- **Do printed frames have to fit in 32 bits?** Here they don't: pauses can add up to more, though
+  that takes over a year at 60 frames a second. The alternative is to refuse the page.
 
 ## Rules that must always hold
 1. A word never jumps to the next line while it's being revealed.

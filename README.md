@@ -17,7 +17,8 @@ The `skip` above prints:
     [event give key 1]
 
 The exit code is 1 for a mistake in the script or the box file, 2 for a wrong option or a file that
-can't be read, and 3 if output was lost. A script's mistakes are all listed, with line and column.
+can't be read as UTF-8, and 3 if output was lost, or 141 if that was to a closed pipe. A script's
+mistakes are all listed, with line and column.
 
 ## The script
 
@@ -59,12 +60,14 @@ that never shows a name can leave out `name`.
 
 It has `name_room`, in pixels, and `messages`, each with an `id` and `pages`. A page has its number
 in `page`, the `portrait` and `color` that it opens with, its `cues`, the `end_frame` at which it
-waits for the player, and `owed_on_skip`. Frames, lines and x count from 0 on each page.
+waits for the player, and `owed_on_skip`. Frames, lines and x count from 0 on each page. A letter's
+`text` is in Unicode's composed form (NFC), however the two files spell it.
 
     {"frame":84,"type":"color","name":"gold"},
     {"frame":84,"type":"letter","text":"M","line":1,"x":59,"color":"gold"},
 
-- **To play a page,** run each cue on its frame, in list order.
+- **To play a page,** run each cue on its frame, in list order. That includes `end_frame`, which is
+  the frame of any effects at the very end of the page.
 - **To skip at frame F,** in place of that frame, draw the rest of the letters, and run the cues of
   `owed_on_skip` whose frame is F or later. To leave the message, also run the whole of each later
   page's `owed_on_skip`.
@@ -80,10 +83,17 @@ These hold for every script, box and name that's accepted.
 - Each message has every letter and effect that's written under its heading, outside comments, once
   and in order, with the names, numbers and arguments that were written.
 - A word ends at each space, line end, `[wrap]`, `[line]` and `[page]`, and at no other tag.
+- No line has another kind of line break inside it, so a comment can't hide the line after it.
 
-**Layout and timing** (src/compiler.stet)
+**The name** (src/text_box.stet, src/player_name.stet)
+- Any name that `--name` would accept fits in `name_room`, at the widths that the dialogue uses.
+- `--name` is spelled with all of its letters, in order. Without it, each `[name]` is one cue.
+
+**Layout and timing** (src/layout.stet, src/compiler.stet)
 - Each word is shown whole on one line, so it never jumps. The lines and pages are the same for
   every player name.
+- A line ends at a break, and otherwise only when the next word doesn't fit. A page ends at a page
+  break, and otherwise only when it's full.
 - Nothing is drawn outside the box. Each line starts at x 0, each letter starts where the one before
   it ends, and no two overlap.
 - Every letter and effect is played once and in order, on the frame that the speeds and pauses
@@ -102,14 +112,14 @@ These hold for every script, box and name that's accepted.
 
 ## What isn't
 
-Checked at run time, where the proofs rely on them: that each word fits on a line and the box has
-room for the longest name, which are also checked as the files are read, and that splitting text
-into letters reaches its end.
+Checked at run time, where the proofs rely on them: that each word fits on a line, which is also
+checked as the script is read, and that splitting a script into letters reaches its end.
 
 Only tested:
-- That a good script is accepted, what's said about a bad one, and each message's ID.
-- Reading the box file and `--name`, and which characters make up one letter.
-- Which gaps become a space or a break, where pages break, and which page gets a tag at a break.
+- That a good script, box or name is accepted, what's said about a bad one, and each message's ID.
+- That a heading or a comment with an unseen character before it is refused, and not played.
+- That the sizes and widths are those in the box file, and which characters make up one letter.
+- Which gaps become a space or a break, and which page gets a tag at a break.
 - That the output as a whole is valid JSON, and the text of `preview` and `skip`.
 - src/main.stet, which joins the proved steps, picks the message and page, and prints.
 
