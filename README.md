@@ -120,7 +120,8 @@ Only tested:
 - That a heading or a comment with an unseen character before it is refused, and not played.
 - That the sizes and widths are those in the box file, and which characters make up one letter.
 - Which gaps become a space or a break, and which page gets a tag at a break.
-- That the output as a whole is valid JSON, and the text of `preview` and `skip`.
+- That the output as a whole is valid JSON, and opens with the `name_room` that was worked out.
+- The text of `preview` and `skip`.
 - src/main.stet, which joins the proved steps, picks the message and page, and prints.
 
 `compile`, `preview`, `skip` and `skip --all` are compared with a separate model (src/model.tests) on
