@@ -1,28 +1,15 @@
 # Notes
 
 ## Open questions about the spec
-- **How much does a skip skip?** The spec doesn't say. Here it fills in the current page, as the
-  button does in most games. `skip --all` answers for leaving the whole message.
-- **Has the frame of the skip been played?** Here it hasn't: a skip at frame 12 takes the place of
-  frame 12. So a skip at frame 0 owes all of the page's story events.
-- **What about a word that's wider than the box?** Splitting it would make it jump lines, so the
-  script is refused. The writer can mark a place to split it with `[wrap]`.
-- **Is the player's name known when the script is compiled?** Usually not, so it's one cue with room
-  for the longest name. `--name` spells one out, on the same lines and pages.
 - **Should `default_width` cover every unlisted letter?** Here it does, even an invisible one or one
   made of several characters. Marks also join inside a key of `widths`, so `"ﾝﾞﾟ"` lists one letter,
   and `ﾝ` gets the default. If that's too narrow, text spills in the game. The alternative is to
   require a listed width for such letters, and to let a box file list its letters one by one.
-- **May a letter be printed in another encoding than the writer's?** Here it's printed as NFC, which
-  also replaces a few variant kanji, such as U+FA19 by U+795E. The alternative is the box file's
-  spelling, which a game that looks up glyphs by code point would need.
 - **Does a no-break or ideographic space separate words in a tag or an ID?** Here it doesn't, so
   `[event give key]` with one before `key` fires an event called "give key". The alternative is to
   refuse it, and then no argument could hold any kind of space.
 - **Should a blank line that overflows the box get a page?** Here it does, so `a[line]b[line][line]`
   in a box of two lines ends with an empty page. The alternative is to drop such a page.
-- **Do printed frames have to fit in 32 bits?** Here they don't: pauses can add up to more, though
-  that takes over a year at 60 frames a second. The alternative is to refuse the page.
 
 ## Rules that must always hold
 1. A word never jumps to the next line while it's being revealed.
@@ -49,6 +36,10 @@
 - A message with only effects has one page with no letters. One with neither is refused.
 - A letter is what a reader sees as one character, however its accents are encoded. A no-break space
   is a letter, so it needs a width and keeps its neighbors together. Control characters are refused.
+- Letters are printed in composed form (NFC), which also replaces a few variant kanji, such as
+  U+FA19 by U+795E.
+- A word that's wider than the box is refused. The writer can mark a place to split it with `[wrap]`.
+- The name is one cue, with room for the longest, unless `--name` is given.
 - Only ASCII whitespace makes a script's line blank. A line of no-break or other spaces is dialogue.
 - Lines end with LF or CR LF. A line with another kind of break inside it (a lone CR, a vertical tab,
   a form feed, U+0085, U+2028 or U+2029) is refused, since in a comment that could hide dialogue.
@@ -57,5 +48,8 @@
 - A letter with no width is reported once, where it first appears.
 - A box file is refused if its longest name is wider than the box, or if its space has no width.
 - Numbers in the two files are whole, and at most 2,147,483,647, to fit a game's 32-bit integers.
+- A printed frame may exceed 32 bits, since pauses add up.
+- A skip fills in the current page. `skip --all` answers for leaving the whole message.
+- The skip's own frame hasn't played, so a skip at frame 0 owes all of the page's story events.
 - A skip after a page's last frame is allowed, and owes nothing for that page.
 - The names of sounds, portraits, colors and events belong to the game, and aren't checked.
