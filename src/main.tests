@@ -120,6 +120,26 @@ test "preview draws every message, or the one that's named" with scenarios {
   })
 }
 
+const lenient_box =
+  `{"width": 40, "lines": 2, "frames_per_letter": 1, "widths": {" ": 2}, "default_width": 4}`
+
+fn run_on(script: Str, box: Str, command: Str = "compile") -> CommandResult {
+  write_file("script", script)
+  write_file("other", box)
+  run_command("{command} script -b other")
+}
+
+test "a Unicode space or an invisible character is refused in a tag or a heading" with scenarios {
+  with_tool(() => {
+    expect run_on("== gift\nHere.[event give\u{3000}key 1]\n", lenient_box)
+      == refused(1, "script:2:6: a tag can't have \"\u{3000}\" (U+3000)")
+    expect run_on("== gift\u{a0}\nHere.\n", lenient_box)
+      == refused(1, "script:1:1: a heading can't have \"\u{a0}\" (U+00A0)")
+    expect run_on("== gift\n[portrait elder\u{200b}]Here.\n", lenient_box, "preview")
+      == refused(1, "script:2:1: a tag can't have \"\u{200b}\" (U+200B)")
+  })
+}
+
 // Returns none if the script is refused.
 fn compile_generated(pieces: [Piece], width: Int, lines: Int) -> List<model.Page>? {
   write_file("small", model.box_file(width, lines))
