@@ -1,4 +1,5 @@
 // What a script says, before it's laid out or timed.
+import unicode
 import ./font { Letter }
 import ./text_box { Frames }
 
@@ -29,6 +30,21 @@ pub fn Item.written(self) -> Text {
     :portrait(name) => "[portrait {name}]"
     :color(name) => "[color {name}]"
     :event(event) => "[event {([event.name] + event.arguments).join(" ")}]"
+  }
+}
+
+// A game looks up IDs and the words of tags, so each has to be just the one word that a writer
+// sees.
+pub spec fn is_visible(word: Str) -> Bool {
+  every c in word.char_list() { not c.is_space() and not unicode.is_default_ignorable(c) }
+}
+
+pub spec fn Item.has_visible_words(self) -> Bool {
+  match self {
+    :sound(name) | :portrait(name) | :color(name) => is_visible(name)
+    :event(event) => is_visible(event.name)
+      and every argument in event.arguments { is_visible(argument) }
+    :letter(_) | :name | :pause(_) | :speed(_) => true
   }
 }
 

@@ -2,7 +2,7 @@
 part script_rules
 
 import unicode
-import ./dialogue { Item, Message, Word, letters, spellings }
+import ./dialogue { Item, Message, Word, is_visible, letters, spellings }
 import ./font
 import ./layout
 import ./text_box { Setup, TextBox }
@@ -32,6 +32,10 @@ pub fn parse(source: Str, setup: Setup) -> List<Message> {
   }
 
   claim if succeeds { items_in(meanings_of(sections(source)[0], setup)).size == 0 }
+
+  claim if succeeds {
+    every message in result { is_visible(message.id) }
+  }
 
   // What the writer sees as two lines is never read as one, so a comment can't hide dialogue.
   claim if succeeds {
@@ -128,7 +132,7 @@ fn Reader.read_message(
 ) -> Message {
   claim says(result.words, meanings_of(body, setup))
   claim if @problems.is_empty() {
-    (old @problems).is_empty() and is_understood(meanings_of(body, setup))
+    (old @problems).is_empty() and is_understood(meanings_of(body, setup)) and is_visible(result.id)
   }
 
   place = Place { line: line_number, column: 1 }

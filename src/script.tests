@@ -158,3 +158,36 @@ test "nothing unseen at the start of a line changes which events a message fires
     }
   }
 }
+
+test "nothing unseen is accepted anywhere in a tag, or after a heading's ==" {
+  setup = lenient_setup()
+
+  // The character takes the place of each _.
+  shape = each(
+    "==_a\na",
+    "== a_b\na",
+    "== a_\r\na",
+    "== a _ \na",
+    "== a\n[_line]a",
+    "== a\n[name_]",
+    "== a\n[pause_1]",
+    "== a\n[sound _x]",
+    "== a\n[portrait x_]",
+    "== a\n[color x_y]",
+    "== a\n[event give_key]",
+    "== a\n[event give key _ 1]",
+  )
+
+  for code in 0..=0x10ffff {
+    c = Char.of(u32(code)) else continue
+    if c is ' ' | '\t' | '\n' { continue }
+    if not c.is_space() and not unicode.is_default_ignorable(c) { continue }
+    source = shape.replace("_", "{c}")
+    _ = parse(source, setup) catch BadScript(e) {
+      expect e.problems.any(problem => problem.message.contains("U+{code.hex(4).upper_ascii()}"))
+      continue
+    }
+
+    panic("U+{code.hex(4)} was accepted")
+  }
+}

@@ -104,6 +104,7 @@ fn read_special(edit scanner: scan.Scanner, setup: Setup) -> Meaning {
 
 fn tag_meaning(tag: Str, setup: Setup) -> Meaning {
   claim result is :mistake(_) or is_tag_for(result, tag.word_list(), setup)
+  claim if result is :item(item) { item.has_visible_words() }
 
   words = tag.words().list()
   if words.any(font.has_control) { return :mistake("this tag has a control character") }
