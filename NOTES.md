@@ -5,9 +5,6 @@
   made of several characters. Marks also join inside a key of `widths`, so `"ﾝﾞﾟ"` lists one letter,
   and `ﾝ` gets the default. If that's too narrow, text spills in the game. The alternative is to
   require a listed width for such letters, and to let a box file list its letters one by one.
-- **Does a no-break or ideographic space separate words in a tag or an ID?** Here it doesn't, so
-  `[event give key]` with one before `key` fires an event called "give key". The alternative is to
-  refuse it, and then no argument could hold any kind of space.
 - **Should a blank line that overflows the box get a page?** Here it does, so `a[line]b[line][line]`
   in a box of two lines ends with an empty page. The alternative is to drop such a page.
 
@@ -22,6 +19,8 @@
 8. Letters never overlap, and a pause delays all that follows it on its page.
 9. A page opens with the portrait and color left by the pages before it, and each letter has the
    last color set before it.
+10. No tag or message ID that's accepted holds a space or an invisible character inside one of its
+    words.
 
 ## Other rules
 - Each message starts at the box file's speed, with the portrait "none" and the color "default".
@@ -45,6 +44,8 @@
   a form feed, U+0085, U+2028 or U+2029) is refused, since in a comment that could hide dialogue.
 - A Unicode space or an invisible character, such as a byte-order mark after the file's start, is
   refused before a heading or a comment. If the line is meant as dialogue, write `\=` or `\#`.
+- The same characters, apart from the plain space and the tab, are refused in a tag and after a
+  heading's `==`, as is a form feed or a lone CR that ends a heading. The mistake names the first.
 - A letter with no width is reported once, where it first appears.
 - A box file is refused if its longest name is wider than the box, or if its space has no width.
 - Numbers in the two files are whole, and at most 2,147,483,647, to fit a game's 32-bit integers.

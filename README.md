@@ -29,6 +29,8 @@ mistakes are all listed, with line and column.
 
 `== ID` starts a message, and `#` starts a comment line. Text wraps at spaces, a line break is just
 a space, and a blank line starts a new page. A backslash shows one of `[ ] \ # =` as it is.
+In a tag or a heading, words are separated by plain spaces or tabs. Any other Unicode space, or an
+invisible character, is a mistake there, though in dialogue it's a letter.
 
 | Tag | What it does | On a skip |
 |-|-|-|
@@ -84,6 +86,7 @@ These hold for every script, box and name that's accepted.
   and in order, with the names, numbers and arguments that were written.
 - A word ends at each space, line end, `[wrap]`, `[line]` and `[page]`, and at no other tag.
 - No line has another kind of line break inside it, so a comment can't hide the line after it.
+- No message ID, and no name or argument in a tag, holds a space or an invisible character.
 
 **The name** (src/text_box.stet, src/player_name.stet)
 - Any name that `--name` would accept fits in `name_room`, at the widths that the dialogue uses.

@@ -47,6 +47,17 @@ pub fn has_control(text: Str) -> Bool {
   text.chars.any(c => c is '\u{0}'..='\u{1f}' | '\u{7f}'..='\u{9f}')
 }
 
+// A space of any kind, or an invisible character such as a byte-order mark.
+pub fn is_unseen(c: Char) -> Bool { c.is_space() or unicode.is_default_ignorable(c) }
+
+pub fn first_unseen(words: [Str]) -> Text? {
+  for word in words {
+    if word.char_list().first_where(is_unseen) is some(c) { return "{c}" }
+  }
+
+  none
+}
+
 // Names a letter in a message. Its code points tell apart letters that look alike or are invisible.
 pub fn describe(letter: Str) -> Text {
   codes = letter.char_list().map(c => "U+{Int(c).hex(4).upper_ascii()}").join(" ")

@@ -116,11 +116,28 @@ fn Reader.check_line_breaks(edit self, text: Str, start: Place) {
 // A byte-order mark or a Unicode space is a letter, so it would make a heading or a comment into
 // dialogue.
 fn Reader.check_line_start(edit self, text: Str, start: Place) {
-  (unseen, rest) =
-    unicode.split_prefix_where(text, c => c.is_space() or unicode.is_default_ignorable(c))
+  (unseen, rest) = unicode.split_prefix_where(text, font.is_unseen)
   if not unseen.is_empty() and (rest.starts_with("==") or is_comment(rest)) {
     @report(start, "{font.describe(unseen)} can't come before a heading or a comment")
   }
+}
+
+fn Reader.read_id(edit self, heading: Str, place: Place) -> Text {
+  claim if @problems.is_empty() { (old @problems).is_empty() and is_visible(result) }
+
+  words =
+    heading.trim_start().trim_prefix("==").split_in(tokens.blanks).filter(word => word.size > 0)
+  id = words.join(" ")
+  if font.first_unseen(words) is some(unseen) {
+    @report(place, "a heading can't have {font.describe(unseen)}")
+  } else if words.size != 1 or font.has_control(id) {
+    @report(place, `expected "== ID", where ID is one word`)
+  } else if @ids.has(id) {
+    @report(place, "there's already a message called {id}")
+  }
+
+  @ids.add(id)
+  id
 }
 
 fn Reader.read_message(
@@ -136,14 +153,7 @@ fn Reader.read_message(
   }
 
   place = Place { line: line_number, column: 1 }
-  id = heading.trim().trim_prefix("==").trim()
-  if id.words().count() != 1 or font.has_control(id) {
-    @report(place, `expected "== ID", where ID is one word`)
-  } else if @ids.has(id) {
-    @report(place, "there's already a message called {id}")
-  }
-
-  @ids.add(id)
+  id = @read_id(heading, place)
   var builder = WordBuilder.new(), is_empty = true
   for at, line in body {
     spec so_far = meanings_of(body[..at], setup)

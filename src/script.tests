@@ -191,3 +191,16 @@ test "nothing unseen is accepted anywhere in a tag, or after a heading's ==" {
     panic("U+{code.hex(4)} was accepted")
   }
 }
+
+test "the first unseen character of a tag or a heading is listed with the other mistakes" {
+  expect problems_in("== a b\u{a0}\u{3000}\n[nod][event a\u{2003}\u{a0} b\u{3000}]") == [
+    "1:1: a heading can't have \"\u{a0}\" (U+00A0)",
+    "2:1: there's no tag [nod]",
+    "2:6: a tag can't have \"\u{2003}\" (U+2003)",
+  ]
+}
+
+test "a tag or a heading may have spaces and tabs, and dialogue may have anything unseen" {
+  source = "==\t鍵 \t\r\na\u{3000}\u{200b}[ event\tgive  鍵\t]\u{a0}\n# [event\u{a0}cut]"
+  expect story_of(parse(source, lenient_setup())) == ["鍵[event give 鍵]"]
+}

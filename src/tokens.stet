@@ -16,7 +16,7 @@ pub type Meaning =
 // Columns count characters, from 1. `source` is the part of the line that it was read from.
 pub data Token { column: Int, meaning: Meaning, source: ProofOnly<List<u8>> }
 
-const blanks = ascii_set(" \t")
+pub const blanks = ascii_set(" \t")
 const brackets = ascii_set("[]")
 const special = ascii_set(" \t[]\\")
 const escapable = ["[", "]", "\\", "#", "="]
@@ -107,6 +107,10 @@ fn tag_meaning(tag: Str, setup: Setup) -> Meaning {
   claim if result is :item(item) { item.has_visible_words() }
 
   words = tag.words().list()
+  if font.first_unseen(words) is some(unseen) {
+    return :mistake("a tag can't have {font.describe(unseen)}")
+  }
+
   if words.any(font.has_control) { return :mistake("this tag has a control character") }
 
   match words {
