@@ -140,6 +140,47 @@ test "a Unicode space or an invisible character is refused in a tag or a heading
   })
 }
 
+fn narrow_box(fields: Str) -> Text {
+  `{"width": 24, "lines": 2, "frames_per_letter": 1, ` + fields + "}"
+}
+
+test "a letter that shares a character with a listed one doesn't get the default width"
+    with scenarios {
+  // The two marks join ﾝ, so this key lists ﾝﾞﾟ and not ﾝ.
+  joined = narrow_box(`"widths": {" ": 2, "ｶﾀﾜｦﾝﾞﾟ": 8}, "default_width": 4`)
+  apart = `"widths": {" ": 2, "ｶ": 8, "ﾞ": 4}, "default_width": 8`
+  any_name = narrow_box(apart + `, "name": {"max_letters": 3}`)
+  voiced_name = narrow_box(apart + `, "name": {"max_letters": 3, "letters": "ｶﾞ"}`)
+  with_tool(() => {
+    expect run_on("== a\nﾝﾝﾝﾝﾝﾝ\n", joined)
+      == refused(1, `script:2:1: the box file has no width for "ﾝ" (U+FF9D)`)
+    expect run_on("== a\n[name]\n", any_name, "compile --name ｶﾞｶﾞｶﾞ")
+      == refused(2, `dialogue: a name can't have "ｶﾞ" (U+FF76 U+FF9E)`)
+    expect run_on("== a\n[name]\n", voiced_name)
+      == refused(1, `other: "ｶﾞ" (U+FF76 U+FF9E) is allowed in a name, but has no width`)
+  })
+}
+
+// Lists each page's cues as FRAME:CUE, with @LINE,X after one that's drawn.
+fn cues_of(script: Str, box: Str) -> List<Text> {
+  json.decode_strict<model.Output>(run_on(script, box).stdout).messages[0].pages.map(page => {
+    page.cues
+      .map(cue => {
+        place = if cue.line is some(line) and cue.x is some(x) { "@{line},{x}" } else { "" }
+        "{cue.frame}:{cue.written()}{place}"
+      })
+      .join(" ")
+  })
+}
+
+test "listing such a letter mends it, and other letters keep the default" with scenarios {
+  box = narrow_box(`"widths": {" ": 2, "ｶ": 8, "ﾞ": 4, "ｶﾞ": 12, "e": 3}, "default_width": 7`)
+  with_tool(() => {
+    expect cues_of("== a\nｶﾞｶ {each("é", "e\u{301}")}\u{3000}あ[event give\tkey]\n", box)
+      == ["0:ｶﾞ@0,0 1:ｶ@0,12 2:é@1,0 3:\u{3000}@1,7 4:あ@1,14 5:[event give key]"]
+  })
+}
+
 // Returns none if the script is refused.
 fn compile_generated(pieces: [Piece], width: Int, lines: Int) -> List<model.Page>? {
   write_file("small", model.box_file(width, lines))
