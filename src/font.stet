@@ -17,6 +17,10 @@ pub fn split_letters(text: Str) -> List<Text> {
   unicode.graphemes(text).map(letter => unicode.nfc(letter))
 }
 
+spec fn are_unrelated(a: Str, b: Str) -> Bool {
+  every c in a.char_list() { not b.char_list().has(c) }
+}
+
 pub spec fn Font.width_of(self, letter: Str) -> Pixels? { @widths.get(letter) else @default_width }
 
 // Whether each of this font's letters is just as wide in the other.
@@ -31,6 +35,11 @@ pub spec fn Font.is_part_of(self, whole: Font) -> Bool {
 // Returns none if the font can't draw this letter.
 pub fn Font.letter(self, text: Str) -> Letter? {
   claim if result is some(letter) { letter.text == text and letter.width <= @widest() }
+
+  // A letter that isn't listed only has a width if it has no character in common with one that is.
+  claim if result is not none and not @widths.has(text) {
+    every listed, _ in @widths { are_unrelated(listed, text) }
+  }
 
   if has_control(text) { return none }
   Letter { text, width: try (@widths.get(text) else @default_width) }
