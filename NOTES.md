@@ -1,10 +1,6 @@
 # Notes
 
 ## Open questions about the spec
-- **Should `default_width` cover every unlisted letter?** Here it does, even an invisible one or one
-  made of several characters. Marks also join inside a key of `widths`, so `"ﾝﾞﾟ"` lists one letter,
-  and `ﾝ` gets the default. If that's too narrow, text spills in the game. The alternative is to
-  require a listed width for such letters, and to let a box file list its letters one by one.
 - **Should a blank line that overflows the box get a page?** Here it does, so `a[line]b[line][line]`
   in a box of two lines ends with an empty page. The alternative is to drop such a page.
 
@@ -21,6 +17,7 @@
    last color set before it.
 10. No tag or message ID that's accepted holds a space or an invisible character inside one of its
     words.
+11. A letter never gets the default width if it shares a character with a listed letter.
 
 ## Other rules
 - Each message starts at the box file's speed, with the portrait "none" and the color "default".

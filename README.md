@@ -58,6 +58,12 @@ that share one. Without `default_width`, an unlisted letter is a mistake. `[name
 `max_letters` of the widest of `letters`, or of the whole font if `letters` is left out. A game
 that never shows a name can leave out `name`.
 
+Inside a key, marks join the letter before them, so `"ﾝﾞﾟ"` lists one letter and not three.
+`default_width` doesn't cover an unlisted letter that shares a character (a code point, in composed
+form) with a listed one. So that key leaves `ﾝ` with no width, and listing `ｶ` leaves `ｶﾞ` with none.
+Such a letter is refused in a script, in `letters` and in `--name` until it's listed, under a key of
+its own if need be. Every other unlisted letter has the default, so listing `e` doesn't affect `é`.
+
 ## The output
 
 It has `name_room`, in pixels, and `messages`, each with an `id` and `pages`. A page has its number
@@ -87,6 +93,10 @@ These hold for every script, box and name that's accepted.
 - A word ends at each space, line end, `[wrap]`, `[line]` and `[page]`, and at no other tag.
 - No line has another kind of line break inside it, so a comment can't hide the line after it.
 - No message ID, and no name or argument in a tag, holds a space or an invisible character.
+
+**Widths** (src/font.stet)
+- A listed letter has its listed width. Any other gets the default only if it shares no character
+  with a listed letter.
 
 **The name** (src/text_box.stet, src/player_name.stet)
 - Any name that `--name` would accept fits in `name_room`, at the widths that the dialogue uses.

@@ -9,8 +9,21 @@ pub type Pixels = Int where 0 <= it <= max_number
 // One character as a reader sees it, such as a letter with its accents.
 pub data Letter { text: Text, width: Pixels }
 
-// `default_width` is the width of any letter that isn't listed. Without it, there are no others.
-pub data Font { widths: Map<Text, Pixels>, default_width: Pixels? = none }
+// `default_width` is the width of a letter that isn't listed, unless it shares a character with one
+// that is. Then it's likely to be a part or a compound of that letter, whose width can't be known.
+pub type Font {
+  pub readonly widths: Map<Text, Pixels>,
+  pub default_width: Pixels?,
+  characters: Set<Char>,  // those of the listed letters
+}
+  claim every c: Char {
+    @characters.has(c) == any listed, _ in @widths { listed.char_list().has(c) }
+  }
+
+pub fn Font.new(take widths: Map<Text, Pixels>, default_width: Pixels? = none) -> Font {
+  characters = Set.of(widths.keys().flat_map(listed => listed.char_list()))
+  Font { widths, default_width, characters }
+}
 
 // Splits text into letters. They're normalized, so that it doesn't matter how an editor saved "é".
 pub fn split_letters(text: Str) -> List<Text> {
@@ -21,7 +34,10 @@ spec fn are_unrelated(a: Str, b: Str) -> Bool {
   every c in a.char_list() { not b.char_list().has(c) }
 }
 
-pub spec fn Font.width_of(self, letter: Str) -> Pixels? { @widths.get(letter) else @default_width }
+pub spec fn Font.width_of(self, letter: Str) -> Pixels? {
+  if @widths.get(letter) is some(width) { return width }
+  if every listed, _ in @widths { are_unrelated(listed, letter) } { @default_width } else { none }
+}
 
 // Whether each of this font's letters is just as wide in the other.
 pub spec fn Font.is_part_of(self, whole: Font) -> Bool {
@@ -35,6 +51,7 @@ pub spec fn Font.is_part_of(self, whole: Font) -> Bool {
 // Returns none if the font can't draw this letter.
 pub fn Font.letter(self, text: Str) -> Letter? {
   claim if result is some(letter) { letter.text == text and letter.width <= @widest() }
+  claim result?.width == if has_control(text) { none } else { @width_of(text) }
 
   // A letter that isn't listed only has a width if it has no character in common with one that is.
   claim if result is not none and not @widths.has(text) {
@@ -42,7 +59,9 @@ pub fn Font.letter(self, text: Str) -> Letter? {
   }
 
   if has_control(text) { return none }
-  Letter { text, width: try (@widths.get(text) else @default_width) }
+  if @widths.get(text) is some(width) { return Letter { text, width } }
+  if text.chars.any(c => @characters.has(c)) { return none }
+  Letter { text, width: try @default_width }
 }
 
 pub fn Font.widest(self) -> Pixels {
@@ -78,7 +97,7 @@ expect describe("é") == "\"é\" (U+00E9)"
 expect describe("\u{7}") == "U+0007"
 
 test "the default width covers unlisted letters, but no control characters" {
-  font = Font { widths: Map.of_pairs([("i", 2)]), default_width: 8 }
+  font = Font(Map.of_pairs([("i", 2)]), default_width: 8)
   expect font.letter("i") == Letter { text: "i", width: 2 }
   expect font.letter("あ") == Letter { text: "あ", width: 8 }
   expect font.letter("\r") is none

@@ -47,7 +47,7 @@ pub fn parse(source: Str) -> Setup {
     fail BadBox { message: "{e}" }
   }
 
-  typeface = Font { widths: widths_by_letter(file.widths), default_width: file.default_width }
+  typeface = Font(widths_by_letter(file.widths), file.default_width)
   space = typeface.letter(" ") else fail BadBox { message: "the space has no width" }
   name_rules: NameRules? = if file.name is some(entry) { rules_for(entry, typeface) } else { none }
   name_room = if name_rules is some(rules) { rules.longest_width() } else { 0 }
@@ -99,5 +99,5 @@ fn rules_for(entry: NameEntry, typeface: Font) -> NameRules {
     widths[text] = letter.width
   }
 
-  NameRules { max_letters: entry.max_letters, font: Font { widths } }
+  NameRules { max_letters: entry.max_letters, font: Font(widths) }
 }

@@ -27,6 +27,7 @@ test "the longest name is made of the widest letter that a name may have" {
 }
 
 test refusal {
+  `"widths": {" ﾞ": 1}, "default_width": 1`        => "the space has no width"
   `"widths": {"a": 1}`                             => "the space has no width"
   `"widths": {" a": 1, "ba": 2}`                   => `"a" (U+0061) has two widths`
   `"widths": {" ": -1}`                            => `"widths.*": must be 0 to 2147483647`
@@ -35,4 +36,10 @@ test refusal {
   `"widths": {" ": 2147483647}, "name": {"max_letters": 2147483647}` => "the longest name is 4611686014132420609 wide, but the box is 40"
   `"widths": {" ": 1}, "name": {"max_letters": 5, "letters": "z"}` => `"z" (U+007A) is allowed in a name, but has no width`
   `"widths": {" ": 1}, "name": {"max_letters": 5, "letters": ""}` => "a name needs some letters to choose from"
+}
+
+test "characters are shared in composed form, however the box file spells them" {
+  typeface = parse_with(`"widths": {" e\u0301q\u0308": 3}, "default_width": 5`).font
+  expect ["é", "e", "\u{301}", "ä"].map(text => typeface.letter(text)?.width) == [3, 5, 5, 5]
+  expect typeface.letter(each("q", "\u{308}", "x\u{308}", "é\u{301}")) is none
 }

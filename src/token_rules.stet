@@ -13,8 +13,8 @@ spec fn is_written_as(meaning: Meaning, source: [u8], setup: Setup) -> Bool {
   match meaning {
     :unknown_letter(_) | :mistake(_) => true  // A script that has one of these is refused.
     :gap(:space) => source.size > 0 and every byte in source { byte is ' ' | '\t' }
-    :item(:letter(letter)) => is_letter(letter.text, source)
-      and letter.width == (setup.font.widths.get(letter.text) else setup.font.default_width)
+    :item(:letter(letter)) =>
+      is_letter(letter.text, source) and letter.width == setup.font.width_of(letter.text)
     :item(_) | :gap(_) => is_tag(source)
       and is_tag_for(meaning, source[1..source.size - 1].word_list(), setup)
       and if meaning is :item(item) { item.has_visible_words() }
