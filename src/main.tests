@@ -181,6 +181,44 @@ test "listing such a letter mends it, and other letters keep the default" with s
   })
 }
 
+test "a blank line that doesn't fit on its page is dropped, but not its tags" with scenarios {
+  with_tool(() => {
+    script = "== a\na[line]b[line][event x][line][line]c[line]d[line][color red][line][event y]\n"
+    expect cues_of(script, lenient_box)
+      == ["0:a@0,0 1:b@1,0", "0:[event x] 0:c@0,0 1:d@1,0 2:[color red] 2:[event y]"]
+    expect run_command("skip script -b other -m a -p 2 -f 0")
+      == CommandResult { stdout: "[event x]\n[color red]\n[event y]\n" }
+
+    expect cues_of("== a\na[line]b[line][line]c", lenient_box) == ["0:a@0,0 1:b@1,0", "0:c@0,0"]
+    expect cues_of("== a\na[line]b\n[line]\n[line]\n[line]\nc", lenient_box)
+      == ["0:a@0,0 1:b@1,0", "0:c@0,0"]
+  })
+}
+
+test "a page is only empty where the writer asked for it" with scenarios {
+  with_tool(() => {
+    script = "== a\nHi[line]there[line][line][page]you[line][line][line]go[page][line][page]on\n"
+    boxes = run_on(script, lenient_box, "preview").stdout
+      .lines()
+      .filter(line => { line.starts_with("a, page") or line.starts_with("│") })
+
+    expect boxes == [
+      "a, page 1 of 5",
+      "│ Hi    │ 8/40",
+      "│ there │ 20/40",
+      "a, page 2 of 5",
+      "│ you │ 12/40",
+      "a, page 3 of 5",
+      "│ go │ 8/40",
+      "a, page 4 of 5",
+      "a, page 5 of 5",
+      "│ on │ 8/40",
+    ]
+
+    expect cues_of("== a\n[line][line][line]a", lenient_box) == ["", "0:a@0,0"]
+  })
+}
+
 // Returns none if the script is refused.
 fn compile_generated(pieces: [Piece], width: Int, lines: Int) -> List<model.Page>? {
   write_file("small", model.box_file(width, lines))
