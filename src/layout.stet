@@ -84,6 +84,20 @@ spec fn are_well_paged(sheets: [Sheet], box: TextBox) -> Bool {
   }
 }
 
+pub spec fn has_letters(line: Line) -> Bool {
+  any word in line.words {
+    any item in word.items { item.is_drawn() }
+  }
+}
+
+// Only the writer can make a page open with a blank line, and so only the writer can leave it
+// empty.
+spec fn open_with_letters(sheets: [Sheet]) -> Bool {
+  every at, sheet in sheets {
+    sheet.lines.first() is some(line) and (at == 0 or follows_page_break(line) or has_letters(line))
+  }
+}
+
 pub fn lay_out(words: [Word], box: TextBox) -> List<Sheet> {
   require every word in words { word.items.sum(item => width(item, box)) <= box.width }
 
@@ -97,6 +111,7 @@ pub fn lay_out(words: [Word], box: TextBox) -> List<Sheet> {
 
   claim are_well_wrapped(result.flat_map(sheet => sheet.lines), box)
   claim are_well_paged(result, box)
+  claim open_with_letters(result)
 
   paginate(wrap(words, box), box)
 }

@@ -287,8 +287,17 @@ test "every short mix of letters, tags and gaps matches the model" with scenario
     :gap(:page),
   ]
   (width, lines) = each((6, 1), (8, 2))
+  check_every_mix(kinds, 5, width, lines)
+}
+
+// These are long enough to fill a page of two lines, and then leave a tag on a blank line.
+test "every longer mix of letters, tags and breaks matches the model" with scenarios {
+  check_every_mix([:letter(:wide), :tag(:give), :gap(:line), :gap(:page)], 7, 8, each(1, 2))
+}
+
+fn check_every_mix(kinds: [Piece], max_pieces: Int, width: Int, lines: Int) {
   var mixes: List<List<Piece>> = [[]]
-  for _ in 0..5 {
+  for _ in 0..max_pieces {
     mixes = [List<Piece>()] + mixes.flat_map(mix => kinds.map(kind => mix + [kind]))
   }
 

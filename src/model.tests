@@ -231,12 +231,11 @@ pub fn expected_pages(
   lines: Int,
   name: Name = :unknown,
 ) -> List<Page> {
-  write_out(written, width, lines, name).pages
+  write_out(with_blank_lines(written), width, lines, name).pages
 }
 
-fn write_out(written: [Piece], width: Int, lines: Int, name: Name) -> Pen {
+fn write_out(pieces: [Piece], width: Int, lines: Int, name: Name) -> Pen {
   var pen = Pen {}
-  pieces = with_blank_lines(written)
   blocks = blocks_of(pieces)
   for at, block in blocks {
     between = pieces[if at == 0 { 0 } else { blocks[at - 1].end }..block.start]
@@ -248,6 +247,11 @@ fn write_out(written: [Piece], width: Int, lines: Int, name: Name) -> Pen {
       pen.line += 1
       pen.x = 0
       pen.reserved = 0
+      if pen.line == lines and block.start == block.end {
+        // This blank line doesn't fit, so it's as if the [line] that made it weren't written.
+        return write_out(pieces[..block.start] + pieces[block.start + 1..], width, lines, name)
+      }
+
       if pen.line == lines { pen.turn_page() }
     } else if space > 0 {
       pen.draw(" ", space)
@@ -330,7 +334,7 @@ pub fn expected_skip(pages: [Page], frame: Int) -> Text {
 }
 
 pub fn expected_preview(id: Str, pieces: [Piece], width: Int, lines: Int, name: Name) -> Text {
-  pen = write_out(pieces, width, lines, name)
+  pen = write_out(with_blank_lines(pieces), width, lines, name)
   pen.pages
     .map(page => {
       "{id}, page {page.page} of {pen.pages.size}\n"
