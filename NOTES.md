@@ -1,8 +1,7 @@
 # Notes
 
 ## Open questions about the spec
-- **Should a blank line that overflows the box get a page?** Here it does, so `a[line]b[line][line]`
-  in a box of two lines ends with an empty page. The alternative is to drop such a page.
+None.
 
 ## Rules that must always hold
 1. A word never jumps to the next line while it's being revealed.
@@ -18,6 +17,8 @@
 10. No tag or message ID that's accepted holds a space or an invisible character inside one of its
     words.
 11. A letter never gets the default width if it shares a character with a listed letter.
+12. A page has no letters only where it starts a message or follows a page break, and dropping a
+    blank line never loses, repeats or reorders a tag.
 
 ## Other rules
 - Each message starts at the box file's speed, with the portrait "none" and the color "default".
@@ -27,8 +28,9 @@
 - Several spaces count as one, even with tags among them. So do several page breaks.
 - A tag that touches a word stays on that word's page. One that stands alone goes with the word
   before it, or with the next word if it follows a line or page break and there is a next word.
-- A `[line]` at the top of a page, or right after another, leaves a blank line in the box. For a
-  tag that stands alone, that blank line counts as a word.
+- A `[line]` at the start of a message, or right after a page break or another `[line]`, leaves a
+  blank line in the box. For a tag that stands alone, that blank line counts as a word.
+- Dropping a blank line makes no page break, even if its `[line]` is alone on a line of the script.
 - A message with only effects has one page with no letters. One with neither is refused.
 - A letter is what a reader sees as one character, however its accents are encoded. A no-break space
   is a letter, so it needs a width and keeps its neighbors together. Control characters are refused.

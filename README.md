@@ -44,6 +44,10 @@ invisible character, is a mistake there, though in dialogue it's a letter.
 | `[line]`, `[page]` | starts a new line or page | |
 | `[wrap]` | lets a line end here, in a long word or in text with no spaces | |
 
+`[line][line]` leaves a blank line. One that doesn't fit on its page is dropped, as if its `[line]`
+weren't written, so its tags go with the next word, or with the word before if there's no next one.
+One at the start of a message or just after a page break always stays, even on a page with no letters.
+
 ## The box file
 
     {
@@ -107,6 +111,8 @@ These hold for every script, box and name that's accepted.
   every player name.
 - A line ends at a break, and otherwise only when the next word doesn't fit. A page ends at a page
   break, and otherwise only when it's full.
+- A page has no letters, or opens with a blank line, only at the start of a message or after a page
+  break. A line is dropped only if it's blank, its page is full, and it doesn't follow a page break.
 - Nothing is drawn outside the box. Each line starts at x 0, each letter starts where the one before
   it ends, and no two overlap.
 - Every letter and effect is played once and in order, on the frame that the speeds and pauses
@@ -132,11 +138,11 @@ Only tested:
 - That a good script, box or name is accepted, what's said about a bad one, and each message's ID.
 - That a heading or a comment with an unseen character before it is refused, and not played.
 - That the sizes and widths are those in the box file, and which characters make up one letter.
-- Which gaps become a space or a break, and which page gets a tag at a break.
+- Which gaps become a space or a break, and which page gets a tag at a break or on a dropped line.
 - That the output as a whole is valid JSON, and opens with the `name_room` that was worked out.
 - The text of `preview` and `skip`.
 - src/main.stet, which joins the proved steps, picks the message and page, and prints.
 
 `compile`, `preview`, `skip` and `skip --all` are compared with a separate model (src/model.tests) on
 generated scripts, with and without `--name`. `compile` is also compared on every mix of up to five
-letters, events and gaps that fits the test's box.
+letters, events and gaps that fits the test's box, and of up to seven letters, events and breaks.

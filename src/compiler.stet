@@ -1,6 +1,6 @@
 // Turns a message's words into timed pages.
 import ./dialogue { Item, Word, effects }
-import ./layout { Line, Sheet, joined }
+import ./layout { Line, Sheet, all_lines, joined, tags_on, total_width }
 import ./player_name { PlayerName, spelled }
 import ./text_box { Frames, TextBox }
 import ./timeline {
@@ -16,7 +16,7 @@ pub fn compile(words: [Word], box: TextBox, name: PlayerName) -> List<Page> {
   // Layout isn't told the name, so every name has the same lines and pages.
   spec sheets = layout.lay_out(words, box)
   claim result.size == sheets.size
-    and every at, page in result { shows(page, sheets[at], box, name) }
+    and every at, page in result { shows(page, sheets[at], moved_tags(sheets, at), box, name) }
 
   // Nothing is drawn outside the box.
   claim every page in result {
@@ -40,50 +40,89 @@ pub fn compile(words: [Word], box: TextBox, name: PlayerName) -> List<Page> {
   var pages = List<Page>(), speed: Frames = box.frames_per_letter
   laid_out = layout.lay_out(words, box)
   for at, sheet in laid_out {
-    invariant pages.size == at
-      and every done, page in pages { shows(page, laid_out[done], box, name) }
+    invariant pages.size == at and every done, page in pages {
+      shows(page, laid_out[done], moved_tags(laid_out, done), box, name)
+    }
 
     invariant pages.flat_map(page => effects(items_of(page.cues)))
-      == laid_out[..at]
-        .flat_map(each => each.lines)
-        .flat_map(line => line.words)
-        .flat_map(word => effects(word.items))
+        + (if 0 < at < laid_out.size { tags_on(laid_out[at - 1].dropped) } else { [] })
+      == tags_on(all_lines(laid_out[..at]))
 
     invariant speed == speed_after(all_items(pages), box.frames_per_letter)
 
-    pages.push(compile_page(sheet, box, name, edit speed))
+    pages.push(compile_page(sheet, moved_tags(laid_out, at), box, name, edit speed))
   }
 
   pages
 }
 
-spec fn shows(page: Page, sheet: Sheet, box: TextBox, name: PlayerName) -> Bool {
-  every cue in page.cues { 0 <= cue.line < sheet.lines.size } and every at, line in sheet.lines {
-    items_of(page.cues.filter(cue => cue.line == at)) == spelled(joined(line.words, box), name)
+// The tags from dropped lines that a page plays before its first word, and after its last.
+data MovedTags { first: List<Item>, last: List<Item> }
+
+// A dropped line's tags go with the next word, or with the word before if there's no next one.
+fn moved_tags(sheets: [Sheet], at: Int) -> MovedTags {
+  MovedTags {
+    first: if at > 0 { sheets[at - 1].dropped_tags() } else { [] },
+    last: if at == sheets.size - 1 { sheets[at].dropped_tags() } else { [] },
   }
 }
 
-fn compile_page(sheet: Sheet, box: TextBox, name: PlayerName, edit speed: Frames) -> Page {
-  proved require name.fits(box) and sheet.lines.size <= box.lines
-  proved require every line in sheet.lines { layout.fits(line.words, box) }
+spec fn line_shown(
+  sheet: Sheet,
+  at: Int,
+  moved: MovedTags,
+  box: TextBox,
+  name: PlayerName,
+) -> [Item] {
+  line = sheet.lines.get(at) else return []
+  (if at == 0 { moved.first } else { [] })
+    + spelled(joined(line.words, box), name)
+    + if at == sheet.lines.size - 1 { moved.last } else { [] }
+}
 
-  claim shows(result, sheet, box, name) and every cue in result.cues { is_inside(cue, box) }
+spec fn shows(page: Page, sheet: Sheet, moved: MovedTags, box: TextBox, name: PlayerName) -> Bool {
+  every cue in page.cues { 0 <= cue.line < sheet.lines.size } and every at in 0..sheet.lines.size {
+    items_of(page.cues.filter(cue => cue.line == at)) == line_shown(sheet, at, moved, box, name)
+  }
+}
+
+spec fn are_tags(items: [Item], box: TextBox) -> Bool {
+  effects(items) == items and total_width(items, box) == 0
+}
+
+fn compile_page(
+  sheet: Sheet,
+  moved: MovedTags,
+  box: TextBox,
+  name: PlayerName,
+  edit speed: Frames,
+) -> Page {
+  proved require name.fits(box) and 1 <= sheet.lines.size <= box.lines
+  proved require every line in sheet.lines { layout.fits(line.words, box) }
+  proved require are_tags(moved.first, box) and are_tags(moved.last, box)
+
+  claim shows(result, sheet, moved, box, name) and every cue in result.cues { is_inside(cue, box) }
   claim is_packed(result.cues, box) and has_no_overlap(result.cues, box)
   claim is_timed(result, old speed) and waits_out_pauses(result)
   claim speed == speed_after(items_of(result.cues), old speed)
-  claim effects(items_of(result.cues))
-    == sheet.lines.flat_map(line => line.words).flat_map(word => effects(word.items))
+  claim effects(items_of(result.cues)) == moved.first + tags_on(sheet.lines) + moved.last
 
   var lines = List<List<Item>>()
   for at, line in sheet.lines {
-    invariant lines.size == at and every done in 0..at {
-      lines[done] == spelled(joined(sheet.lines[done].words, box), name)
-    }
+    invariant lines.size == at
+      and every done in 0..at { lines[done] == line_shown(sheet, done, moved, box, name) }
 
     invariant effects(lines.flat_map(each => each))
-      == sheet.lines[..at].flat_map(each => each.words).flat_map(word => effects(word.items))
+      == (if at > 0 { moved.first } else { [] })
+        + tags_on(sheet.lines[..at])
+        + if at == sheet.lines.size { moved.last } else { [] }
 
-    lines.push(name.spell_in(line.items(box), box))
+    invariant every done in lines { total_width(done, box) <= box.width }
+
+    var items = name.spell_in(line.items(box), box)
+    if at == 0 { items = moved.first + items }
+    if at == sheet.lines.size - 1 { items.extend(moved.last) }
+    lines.push(items)
   }
 
   timeline.time_page(lines, box, edit speed)

@@ -5,8 +5,25 @@ import ./text_box { TextBox }
 
 pub data Line { words: List<Word> }
 
-// The lines that share one page.
-pub data Sheet { lines: List<Line> }
+// The lines that share one page. `dropped` has the blank lines that came after it was full, which
+// take up no room, though their tags are still played.
+pub data Sheet { lines: List<Line>, dropped: List<Line> }
+
+pub spec fn all_lines(sheets: [Sheet]) -> [Line] {
+  sheets.flat_map(sheet => sheet.lines + sheet.dropped)
+}
+
+pub spec fn tags_on(lines: [Line]) -> [Item] {
+  lines.flat_map(line => line.words).flat_map(word => effects(word.items))
+}
+
+pub fn Sheet.dropped_tags(self) -> List<Item> {
+  claim result == tags_on(@dropped)
+
+  @dropped
+    .flat_map(line => line.words)
+    .flat_map(word => word.items.filter(item => not item.is_drawn()))
+}
 
 pub fn width(item: Item, box: TextBox) -> Pixels {
   // Every claim about fitting or overlapping measures with this function.
@@ -98,20 +115,28 @@ spec fn open_with_letters(sheets: [Sheet]) -> Bool {
   }
 }
 
+// No letter or page break is dropped, and nor is a blank line that fits.
+spec fn drops_only_overflow(sheet: Sheet, box: TextBox) -> Bool {
+  every line in sheet.dropped {
+    sheet.lines.size == box.lines and not has_letters(line) and not follows_page_break(line)
+  }
+}
+
 pub fn lay_out(words: [Word], box: TextBox) -> List<Sheet> {
   require every word in words { word.items.sum(item => width(item, box)) <= box.width }
 
   // Each word is on one line, whole, and they're all there in order.
-  claim result.flat_map(sheet => sheet.lines).flat_map(line => line.words) == words
+  claim all_lines(result).flat_map(line => line.words) == words
 
   // Nothing spills out of the box.
   claim every sheet in result {
     1 <= sheet.lines.size <= box.lines and every line in sheet.lines { fits(line.words, box) }
   }
 
-  claim are_well_wrapped(result.flat_map(sheet => sheet.lines), box)
+  claim are_well_wrapped(all_lines(result), box)
   claim are_well_paged(result, box)
   claim open_with_letters(result)
+  claim every sheet in result { drops_only_overflow(sheet, box) }
 
   paginate(wrap(words, box), box)
 }
@@ -162,31 +187,44 @@ fn words_on_line(words: [Word], box: TextBox) -> Int {
 }
 
 fn paginate(take lines: List<Line>, box: TextBox) -> List<Sheet> {
-  claim result.flat_map(sheet => sheet.lines) == old lines
+  claim all_lines(result) == old lines
   claim every sheet in result {
     1 <= sheet.lines.size <= box.lines and every line in sheet.lines { (old lines).has(line) }
   }
 
   claim are_well_paged(result, box)
+  claim open_with_letters(result)
+  claim every sheet in result { drops_only_overflow(sheet, box) }
 
-  var sheets = List<Sheet>(), current = List<Line>()
+  var sheets = List<Sheet>(), current = Sheet { lines: [], dropped: [] }
   for at, line in take lines {
-    invariant sheets.flat_map(sheet => sheet.lines) + current == (old lines)[..at]
-    invariant if current.is_empty() {
+    invariant all_lines(sheets) + current.lines + current.dropped == (old lines)[..at]
+    invariant drops_only_overflow(current, box)
+    invariant if current.lines.is_empty() {
       sheets.is_empty()
     } else {
-      are_well_paged(sheets + [Sheet { lines: current }], box)
+      are_well_paged(sheets + [current], box) and open_with_letters(sheets + [current])
     }
 
-    if current.size == box.lines or (not current.is_empty() and line.starts_page()) {
-      sheets.push(Sheet { lines: replace(edit current, []) })
+    is_full = current.lines.size == box.lines
+    if is_full and line.is_blank() and not line.starts_page() {
+      current.dropped.push(line)
+      continue
     }
 
-    current.push(line)
+    if is_full or (not current.lines.is_empty() and line.starts_page()) {
+      sheets.push(replace(edit current, Sheet { lines: [], dropped: [] }))
+    }
+
+    current.lines.push(line)
   }
 
-  if not current.is_empty() { sheets.push(Sheet { lines: current }) }
+  if not current.lines.is_empty() { sheets.push(current) }
   sheets
 }
 
 fn Line.starts_page(self) -> Bool { @words.first()?.joint == :page }
+
+fn Line.is_blank(self) -> Bool {
+  @words.all(word => word.items.all(item => not item.is_drawn()))
+}

@@ -34,6 +34,12 @@ test "the name needs the room of the longest one" {
   expect shown(words, 11) == "a/[name]."
 }
 
+test "a blank line is dropped only if its page is full, and it doesn't follow a page break" {
+  (a, blank) = (word(:page, "a"), word(:line, ""))
+  expect shown([a, blank, blank, blank, word(:line, "b")], 20) == "a/|b"
+  expect shown([a, word(:line, "b"), blank, word(:page, ""), blank, blank], 20) == "a/b|/"
+}
+
 test "the writer's breaks are kept" {
   expect shown([word(:page, "a"), word(:page, "b"), word(:line, "c")], 20) == "a|b/c"
   expect shown([word(:page, "a"), word(:line, ""), word(:line, "c")], 20) == "a/|c"
