@@ -1,6 +1,8 @@
 // Turns a message's words into timed pages.
-import ./dialogue { Item, Word, effects }
-import ./layout { Line, Sheet, all_lines, joined, tags_on, total_width }
+import ./dialogue { Item, Word, effects, letters }
+import ./layout {
+  Line, Sheet, all_lines, follows_page_break, has_letters, joined, tags_on, total_width,
+}
 import ./player_name { PlayerName, spelled }
 import ./text_box { Frames, TextBox }
 import ./timeline {
@@ -17,6 +19,11 @@ pub fn compile(words: [Word], box: TextBox, name: PlayerName) -> List<Page> {
   spec sheets = layout.lay_out(words, box)
   claim result.size == sheets.size
     and every at, page in result { shows(page, sheets[at], moved_tags(sheets, at), box, name) }
+
+  // The player never has to dismiss an empty page, unless the writer asked for it.
+  claim every at in 1..result.size {
+    follows_page_break(sheets[at].lines[0]) or has_text(result[at])
+  }
 
   // Nothing is drawn outside the box.
   claim every page in result {
@@ -48,9 +55,14 @@ pub fn compile(words: [Word], box: TextBox, name: PlayerName) -> List<Page> {
         + (if 0 < at < laid_out.size { tags_on(laid_out[at - 1].dropped) } else { [] })
       == tags_on(all_lines(laid_out[..at]))
 
+    invariant every done, page in pages {
+      if has_letters(laid_out[done].lines[0]) { has_text(page) }
+    }
+
     invariant speed == speed_after(all_items(pages), box.frames_per_letter)
 
     pages.push(compile_page(sheet, moved_tags(laid_out, at), box, name, edit speed))
+    proof letters_are_shown(pages[at], sheet, moved_tags(laid_out, at), box, name)
   }
 
   pages
@@ -86,8 +98,34 @@ spec fn shows(page: Page, sheet: Sheet, moved: MovedTags, box: TextBox, name: Pl
   }
 }
 
+spec fn has_text(page: Page) -> Bool {
+  any cue in page.cues { cue.item.is_drawn() }
+}
+
 spec fn are_tags(items: [Item], box: TextBox) -> Bool {
   effects(items) == items and total_width(items, box) == 0
+}
+
+proof fn spelling_keeps_letters(line: [Item], name: PlayerName) {
+  claim letters(spelled(line, name)).size >= letters(line).size
+
+  if line.size > 0 { spelling_keeps_letters(line[..line.size - 1], name) }
+}
+
+proof fn letters_are_shown(
+  page: Page,
+  sheet: Sheet,
+  moved: MovedTags,
+  box: TextBox,
+  name: PlayerName,
+) {
+  require shows(page, sheet, moved, box, name) and sheet.lines.size > 0
+  claim if has_letters(sheet.lines[0]) { has_text(page) }
+
+  spelling_keeps_letters(joined(sheet.lines[0].words, box), name)
+  prove if has_letters(sheet.lines[0]) {
+    letters(items_of(page.cues.filter(cue => cue.line == 0))).size > 0
+  }
 }
 
 fn compile_page(

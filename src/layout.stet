@@ -1,5 +1,5 @@
 // Decides which line and page each word goes on, before any letter is revealed.
-import ./dialogue { Item, Word, effects }
+import ./dialogue { Item, Word, effects, letters }
 import ./font { Letter, Pixels }
 import ./text_box { TextBox }
 
@@ -49,6 +49,7 @@ pub fn measure(items: [Item], box: TextBox) -> Int {
 // What a line of these words shows. A space is only kept between two of them.
 pub spec fn joined(words: [Word], box: TextBox) -> [Item] {
   claim effects(result) == words.flat_map(word => effects(word.items))
+  claim letters(result).size >= words.flat_map(word => letters(word.items)).size
 
   last = words.last() else return []
   before = joined(words[..words.size - 1], box)
@@ -88,7 +89,7 @@ spec fn are_well_wrapped(lines: [Line], box: TextBox) -> Bool {
   }
 }
 
-spec fn follows_page_break(line: Line) -> Bool {
+pub spec fn follows_page_break(line: Line) -> Bool {
   line.words.size > 0 and line.words[0].joint is :page
 }
 
@@ -102,9 +103,7 @@ spec fn are_well_paged(sheets: [Sheet], box: TextBox) -> Bool {
 }
 
 pub spec fn has_letters(line: Line) -> Bool {
-  any word in line.words {
-    any item in word.items { item.is_drawn() }
-  }
+  line.words.flat_map(word => letters(word.items)).size > 0
 }
 
 // Only the writer can make a page open with a blank line, and so only the writer can leave it

@@ -8,7 +8,7 @@ pub data BadName { message: Text }
 
 // What's drawn for each [name] in a script.
 pub type PlayerName { pub readonly items: List<Item> }
-  claim every item in @items { item.is_drawn() }
+  claim @items.size > 0 and every item in @items { item.is_drawn() }
 
 // Leaves the name for the game to draw.
 pub fn PlayerName.unknown() -> PlayerName {
