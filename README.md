@@ -113,6 +113,7 @@ These hold for every script, box and name that's accepted.
   break, and otherwise only when it's full.
 - A page has no letters, or opens with a blank line, only at the start of a message or after a page
   break. A line is dropped only if it's blank, its page is full, and it doesn't follow a page break.
+  Its tags are played first on the next page, or last on its own if there's no next one.
 - Nothing is drawn outside the box. Each line starts at x 0, each letter starts where the one before
   it ends, and no two overlap.
 - Every letter and effect is played once and in order, on the frame that the speeds and pauses
@@ -138,7 +139,7 @@ Only tested:
 - That a good script, box or name is accepted, what's said about a bad one, and each message's ID.
 - That a heading or a comment with an unseen character before it is refused, and not played.
 - That the sizes and widths are those in the box file, and which characters make up one letter.
-- Which gaps become a space or a break, and which page gets a tag at a break or on a dropped line.
+- Which gaps become a space or a break, and which page gets a tag at a break.
 - That the output as a whole is valid JSON, and opens with the `name_room` that was worked out.
 - The text of `preview` and `skip`.
 - src/main.stet, which joins the proved steps, picks the message and page, and prints.

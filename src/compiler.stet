@@ -17,8 +17,9 @@ pub fn compile(words: [Word], box: TextBox, name: PlayerName) -> List<Page> {
   // Each line shows exactly the words that layout gave it, so no word changes lines partway.
   // Layout isn't told the name, so every name has the same lines and pages.
   spec sheets = layout.lay_out(words, box)
-  claim result.size == sheets.size
-    and every at, page in result { shows(page, sheets[at], moved_tags(sheets, at), box, name) }
+  claim result.size == sheets.size and every at, page in result {
+    shows(page, sheets[at], opening_tags(sheets, at), closing_tags(sheets, at), box, name)
+  }
 
   // The player never has to dismiss an empty page, unless the writer asked for it.
   claim every at in 1..result.size {
@@ -48,11 +49,18 @@ pub fn compile(words: [Word], box: TextBox, name: PlayerName) -> List<Page> {
   laid_out = layout.lay_out(words, box)
   for at, sheet in laid_out {
     invariant pages.size == at and every done, page in pages {
-      shows(page, laid_out[done], moved_tags(laid_out, done), box, name)
+      shows(
+        page,
+        laid_out[done],
+        opening_tags(laid_out, done),
+        closing_tags(laid_out, done),
+        box,
+        name,
+      )
     }
 
     invariant pages.flat_map(page => effects(items_of(page.cues)))
-        + (if 0 < at < laid_out.size { tags_on(laid_out[at - 1].dropped) } else { [] })
+        + (if at < laid_out.size { opening_tags(laid_out, at) } else { [] })
       == tags_on(all_lines(laid_out[..at]))
 
     invariant every done, page in pages {
@@ -61,40 +69,42 @@ pub fn compile(words: [Word], box: TextBox, name: PlayerName) -> List<Page> {
 
     invariant speed == speed_after(all_items(pages), box.frames_per_letter)
 
-    pages.push(compile_page(sheet, moved_tags(laid_out, at), box, name, edit speed))
-    proof letters_are_shown(pages[at], sheet, moved_tags(laid_out, at), box, name)
+    prove tags_on(all_lines(laid_out[..at + 1]))
+      == tags_on(all_lines(laid_out[..at])) + tags_on(sheet.lines) + tags_on(sheet.dropped)
+
+    opening = if at > 0 { laid_out[at - 1].dropped_tags() } else { List<Item>() }
+    closing = if at == laid_out.size - 1 { sheet.dropped_tags() } else { List<Item>() }
+    pages.push(compile_page(sheet, opening, closing, box, name, edit speed))
+    proof letters_are_shown(pages[at], sheet, opening, closing, box, name)
   }
 
   pages
 }
 
-// The tags from dropped lines that a page plays before its first word, and after its last.
-data MovedTags { first: List<Item>, last: List<Item> }
-
 // A dropped line's tags go with the next word, or with the word before if there's no next one.
-fn moved_tags(sheets: [Sheet], at: Int) -> MovedTags {
-  MovedTags {
-    first: if at > 0 { sheets[at - 1].dropped_tags() } else { [] },
-    last: if at == sheets.size - 1 { sheets[at].dropped_tags() } else { [] },
-  }
+spec fn opening_tags(sheets: [Sheet], at: Int) -> [Item] {
+  if 0 < at <= sheets.size { tags_on(sheets[at - 1].dropped) } else { [] }
 }
 
-spec fn line_shown(
+spec fn closing_tags(sheets: [Sheet], at: Int) -> [Item] {
+  if 0 <= at and at == sheets.size - 1 { tags_on(sheets[at].dropped) } else { [] }
+}
+
+spec fn surrounded(line: [Item], at: Int, count: Int, opening: [Item], closing: [Item]) -> [Item] {
+  (if at == 0 { opening } else { [] }) + line + if at == count - 1 { closing } else { [] }
+}
+
+spec fn shows(
+  page: Page,
   sheet: Sheet,
-  at: Int,
-  moved: MovedTags,
+  opening: [Item],
+  closing: [Item],
   box: TextBox,
   name: PlayerName,
-) -> [Item] {
-  line = sheet.lines.get(at) else return []
-  (if at == 0 { moved.first } else { [] })
-    + spelled(joined(line.words, box), name)
-    + if at == sheet.lines.size - 1 { moved.last } else { [] }
-}
-
-spec fn shows(page: Page, sheet: Sheet, moved: MovedTags, box: TextBox, name: PlayerName) -> Bool {
-  every cue in page.cues { 0 <= cue.line < sheet.lines.size } and every at in 0..sheet.lines.size {
-    items_of(page.cues.filter(cue => cue.line == at)) == line_shown(sheet, at, moved, box, name)
+) -> Bool {
+  every cue in page.cues { 0 <= cue.line < sheet.lines.size } and every at, line in sheet.lines {
+    items_of(page.cues.filter(cue => cue.line == at))
+      == surrounded(spelled(joined(line.words, box), name), at, sheet.lines.size, opening, closing)
   }
 }
 
@@ -115,11 +125,12 @@ proof fn spelling_keeps_letters(line: [Item], name: PlayerName) {
 proof fn letters_are_shown(
   page: Page,
   sheet: Sheet,
-  moved: MovedTags,
+  opening: [Item],
+  closing: [Item],
   box: TextBox,
   name: PlayerName,
 ) {
-  require shows(page, sheet, moved, box, name) and sheet.lines.size > 0
+  require shows(page, sheet, opening, closing, box, name) and sheet.lines.size > 0
   claim if has_letters(sheet.lines[0]) { has_text(page) }
 
   spelling_keeps_letters(joined(sheet.lines[0].words, box), name)
@@ -128,40 +139,48 @@ proof fn letters_are_shown(
   }
 }
 
+// `opening` and `closing` are tags to play before the page's first word, and after its last.
 fn compile_page(
   sheet: Sheet,
-  moved: MovedTags,
+  opening: [Item],
+  closing: [Item],
   box: TextBox,
   name: PlayerName,
   edit speed: Frames,
 ) -> Page {
   proved require name.fits(box) and 1 <= sheet.lines.size <= box.lines
   proved require every line in sheet.lines { layout.fits(line.words, box) }
-  proved require are_tags(moved.first, box) and are_tags(moved.last, box)
+  proved require are_tags(opening, box) and are_tags(closing, box)
 
-  claim shows(result, sheet, moved, box, name) and every cue in result.cues { is_inside(cue, box) }
+  claim shows(result, sheet, opening, closing, box, name)
+    and every cue in result.cues { is_inside(cue, box) }
   claim is_packed(result.cues, box) and has_no_overlap(result.cues, box)
   claim is_timed(result, old speed) and waits_out_pauses(result)
   claim speed == speed_after(items_of(result.cues), old speed)
-  claim effects(items_of(result.cues)) == moved.first + tags_on(sheet.lines) + moved.last
+  claim effects(items_of(result.cues)) == opening + tags_on(sheet.lines) + closing
 
   var lines = List<List<Item>>()
   for at, line in sheet.lines {
-    invariant lines.size == at
-      and every done in 0..at { lines[done] == line_shown(sheet, done, moved, box, name) }
+    invariant lines.size == at and every done in 0..at {
+      lines[done] == spelled(joined(sheet.lines[done].words, box), name)
+    }
 
-    invariant effects(lines.flat_map(each => each))
-      == (if at > 0 { moved.first } else { [] })
-        + tags_on(sheet.lines[..at])
-        + if at == sheet.lines.size { moved.last } else { [] }
+    invariant effects(lines.flat_map(each => each)) == tags_on(sheet.lines[..at])
 
-    invariant every done in lines { total_width(done, box) <= box.width }
-
-    var items = name.spell_in(line.items(box), box)
-    if at == 0 { items = moved.first + items }
-    if at == sheet.lines.size - 1 { items.extend(moved.last) }
-    lines.push(items)
+    lines.push(name.spell_in(line.items(box), box))
   }
 
+  surround(edit lines, opening, closing)
   timeline.time_page(lines, box, edit speed)
+}
+
+fn surround(edit lines: List<List<Item>>, opening: [Item], closing: [Item]) {
+  proved require lines.size > 0
+  claim lines.flat_map(line => line) == opening + (old lines).flat_map(line => line) + closing
+  claim lines.size == (old lines).size and every at, line in lines {
+    line == surrounded((old lines)[at], at, lines.size, opening, closing)
+  }
+
+  if not opening.is_empty() { lines[0] = opening + replace(edit lines[0], []) }
+  lines[lines.size - 1].extend(closing)
 }
