@@ -197,6 +197,7 @@ fn paginate(take lines: List<Line>, box: TextBox) -> List<Sheet> {
 
   var sheets = List<Sheet>(), current = Sheet { lines: [], dropped: [] }
   for at, line in take lines {
+    // Each line so far is either shown or dropped, once and in order.
     invariant all_lines(sheets) + current.lines + current.dropped == (old lines)[..at]
     invariant drops_only_overflow(current, box)
     invariant if current.lines.is_empty() {
