@@ -6,10 +6,12 @@ None.
 ## Rules that must always hold
 1. A word never jumps to the next line while it's being revealed.
 2. Text never spills out of the box, whatever name the player chose.
-3. Story events fire exactly once and in order, whether or not the player skips.
+3. However the player skips, a message's own story events fire exactly once and in order, then the
+   picked option's, and never another option's. Skipping never picks.
 4. Skipping leaves the same portrait and color in effect as watching does.
 5. Skipping drops pauses and sounds.
-6. Every letter and tag that the writer wrote is played, once and in order.
+6. Every letter and tag that the writer wrote is played, once and in order, though an option's tags
+   are only played if it's picked.
 7. A word ends only at a gap, and never at an effect's tag inside it.
 8. Letters never overlap, and a pause delays all that follows it on its page.
 9. A page opens with the portrait and color left by the pages before it, and each letter has the
@@ -18,7 +20,10 @@ None.
     words.
 11. A letter never gets the default width if it shares a character with a listed letter.
 12. A page has no letters only where it starts a message or follows a page break, and dropping a
-    blank line never loses, repeats or reorders a tag.
+    blank line never loses, repeats or reorders a tag. The labels of options count as letters.
+13. All of a message's options are on its last page, whole, inside the box and overlapping nothing,
+    whatever the player's name.
+14. Every accepted `[goto]` leads to a message, and following them always reaches a choice or an end.
 
 ## Other rules
 - Each message starts at the box file's speed, with the portrait "none" and the color "default".
@@ -53,3 +58,10 @@ None.
 - The skip's own frame hasn't played, so a skip at frame 0 owes all of the page's story events.
 - A skip after a page's last frame is allowed, and owes nothing for that page.
 - The names of sounds, portraits, colors and events belong to the game, and aren't checked.
+- A skip after the last frame of the options' page still stops at them, and can take `--pick`.
+- Only spaces, line ends, blank lines and comments may follow a `[goto]` in its option or message.
+  `[wrap]`, `[line]` and `[page]` are tags, so they're refused there, and anywhere in an option.
+- A `[goto]` has to spell its ID just as the heading does, so it can't name one with a bracket in it.
+- A circle is reported once, at one of its `[goto]`s. Messages that only lead into it aren't named.
+- When the text's last line moves to the options' page, a blank line above it stays behind, even if
+  that leaves its page with no letters.
