@@ -6,20 +6,20 @@ part game_proofs
 import ./compiler
 import ./dialogue { Item, color_after, effects, portrait_after }
 import ./player_name { PlayerName }
-import ./playthrough { Choice, letters_are_ignored, only_effects_matter }
+import ./playthrough { Action, letters_are_ignored, only_effects_matter }
 import ./printed { PrintedCue, PrintedPage, printed_cues, printed_page, printed_pages }
 import ./script { items_in, meanings_of, sections }
 import ./skipping { outcomes_join, played_before, same_outcome }
 import ./text_box { Setup }
 import ./timeline { Cue, Page, all_items, items_of }
 
-// The effects that the game runs. The player watches any page that has no choice.
-pub spec fn effects_run(pages: [PrintedPage], choices: [Choice]) -> [Item] {
+// The effects that the game runs. The player watches any page that has no action.
+pub spec fn effects_run(pages: [PrintedPage], actions: [Action]) -> [Item] {
   page = pages.first() else return []
   later = pages[1..]
-  choice = choices.first() else return effects_in(page.cues) + effects_run(later, [])
-  skipped_at(page, choice.skips_at)
-    + if choice.leaves { all_owed(later) } else { effects_run(later, choices[1..]) }
+  action = actions.first() else return effects_in(page.cues) + effects_run(later, [])
+  skipped_at(page, action.skips_at)
+    + if action.leaves { all_owed(later) } else { effects_run(later, actions[1..]) }
 }
 
 spec fn skipped_at(page: PrintedPage, frame: Int) -> [Item] {
@@ -42,14 +42,14 @@ pub proof fn game_follows_script(
   setup: Setup,
   name: PlayerName,
   at: Size,
-  choices: [Choice],
+  actions: [Action],
 ) {
   require name.fits(setup.box)
   claim if script.parse(source, setup) returns messages
       and at < messages.size
       and compiler.compile(messages[at].words, setup.box, name) returns pages {
     same_outcome(
-      effects_run(printed_pages(pages), choices),
+      effects_run(printed_pages(pages), actions),
       items_in(meanings_of(sections(source)[at + 1], setup)),
     )
   }
@@ -59,20 +59,20 @@ pub proof fn game_follows_script(
       and compiler.compile(messages[at].words, setup.box, name) returns pages {
     only_effects_matter(pages, messages[at].words)
     pages_are_faithful(pages)
-    run_keeps_outcome(printed_pages(pages), pages, choices)
+    run_keeps_outcome(printed_pages(pages), pages, actions)
   }
 }
 
 // However the player got to a page, it opens with the portrait and color that the game already has.
-pub proof fn turning_a_page_keeps_the_look(pages: [Page], at: Size, choices: [Choice]) {
+pub proof fn turning_a_page_keeps_the_look(pages: [Page], at: Size, actions: [Action]) {
   require at < pages.size
 
   spec printed = printed_pages(pages)
-  spec so_far = effects_run(printed[..at], choices)
+  spec so_far = effects_run(printed[..at], actions)
   claim printed[at].portrait == portrait_after(so_far) and printed[at].color == color_after(so_far)
 
   pages_are_faithful(pages)
-  run_keeps_outcome(printed[..at], pages[..at], choices)
+  run_keeps_outcome(printed[..at], pages[..at], actions)
 }
 
 pub proof fn no_pause_or_sound_is_owed(page: Page, earlier: [Page]) {

@@ -92,20 +92,20 @@ proof fn leaving_keeps_outcome(printed: [PrintedPage], pages: [Page]) {
   }
 }
 
-proof fn run_keeps_outcome(printed: [PrintedPage], pages: [Page], choices: [Choice]) {
+proof fn run_keeps_outcome(printed: [PrintedPage], pages: [Page], actions: [Action]) {
   require are_faithful(printed, pages)
-  claim same_outcome(effects_run(printed, choices), all_items(pages))
+  claim same_outcome(effects_run(printed, actions), all_items(pages))
 
   if pages.size == 0 { return }
   spec first = items_of(pages[0].cues)
   spec rest = all_items(pages[1..])
   prove all_items(pages) == first + rest
-  if choices.first() is some(choice) {
-    spec skipped = skipped_at(printed[0], choice.skips_at)
+  if actions.first() is some(action) {
+    spec skipped = skipped_at(printed[0], action.skips_at)
     leaving_keeps_outcome(printed[1..], pages[1..])
     outcomes_join(skipped, first, all_owed(printed[1..]), rest)
-    run_keeps_outcome(printed[1..], pages[1..], choices[1..])
-    outcomes_join(skipped, first, effects_run(printed[1..], choices[1..]), rest)
+    run_keeps_outcome(printed[1..], pages[1..], actions[1..])
+    outcomes_join(skipped, first, effects_run(printed[1..], actions[1..]), rest)
   } else {
     run_keeps_outcome(printed[1..], pages[1..], [])
     outcomes_join(effects_in(printed[0].cues), first, effects_run(printed[1..], []), rest)

@@ -9,31 +9,31 @@ import ./text_box { TextBox }
 import ./timeline { Page, all_items, items_of }
 
 // What a player does on one page. A frame after the page's end means that they watched all of it.
-pub data Choice { skips_at: Int, leaves: Bool }
+pub data Action { skips_at: Int, leaves: Bool }
 
 // Returns all that a game does, given what the player does on each page. They watch any page that
-// has no choice.
-pub fn play(words: [Word], box: TextBox, name: PlayerName, choices: [Choice]) -> List<Item> {
+// has no action.
+pub fn play(words: [Word], box: TextBox, name: PlayerName, actions: [Action]) -> List<Item> {
   proved require name.fits(box)
   claim same_outcome(result, words.flat_map(word => word.items))
 
   pages = compiler.compile(words, box, name)
   proof only_effects_matter(pages, words)
-  play_pages(pages, choices)
+  play_pages(pages, actions)
 }
 
-fn play_pages(pages: [Page], choices: [Choice]) -> List<Item> {
+fn play_pages(pages: [Page], actions: [Action]) -> List<Item> {
   claim same_outcome(result, all_items(pages))
 
   var done = List<Item>()
   for at, page in pages {
     invariant same_outcome(done, all_items(pages[..at]))
 
-    choice = choices.get(at) else Choice { skips_at: page.end_frame + 1, leaves: false }
-    played = page.cues.filter(cue => cue.frame < choice.skips_at)
-    if choice.leaves {
+    action = actions.get(at) else Action { skips_at: page.end_frame + 1, leaves: false }
+    played = page.cues.filter(cue => cue.frame < action.skips_at)
+    if action.leaves {
       rest = played.map(cue => cue.item)
-        + skipping.owed_on_leaving(page, choice.skips_at, pages[at + 1..])
+        + skipping.owed_on_leaving(page, action.skips_at, pages[at + 1..])
       proof skipping.outcomes_join(
         done,
         all_items(pages[..at]),
@@ -43,7 +43,7 @@ fn play_pages(pages: [Page], choices: [Choice]) -> List<Item> {
       return done + rest
     }
 
-    on_page = (played + skipping.owed(page, choice.skips_at)).map(cue => cue.item)
+    on_page = (played + skipping.owed(page, action.skips_at)).map(cue => cue.item)
     proof skipping.outcomes_join(done, all_items(pages[..at]), on_page, items_of(page.cues))
     done.append(on_page)
   }
