@@ -16,6 +16,9 @@ pub data BadScript { problems: List<Problem> }
 // Only LF ends a line here, but an editor may start a new one at any of these.
 const other_line_breaks = ["\r", "\u{b}", "\u{c}", "\u{85}", "\u{2028}", "\u{2029}"]
 
+// A token or the end of a line, with its place in the script.
+data Piece { place: Place, meaning: Meaning }
+
 type Reader {
   problems: List<Problem> = [],
   ids: Set<Text> = Set(),
@@ -154,72 +157,81 @@ fn Reader.read_message(
 
   place = Place { line: line_number, column: 1 }
   id = @read_id(heading, place)
-  var builder = WordBuilder.new(), is_empty = true
-  for at, line in body {
-    spec so_far = meanings_of(body[..at], setup)
-
-    invariant has_read(builder, so_far)
-    invariant if @problems.is_empty() { (old @problems).is_empty() and is_understood(so_far) }
-
-    prove meanings_of(body[..at + 1], setup) == so_far + line_meanings(line, setup)
-    if is_blank(line) {
-      builder.add_gap(:page)
-      prove has_read(builder, so_far + [:gap(:page)]) by { one_more(so_far, :gap(:page)) }
-    }
-
-    if not is_dialogue(line) { continue }
-    found = tokens.split(line, setup)
-    if found.any(token => token.meaning is not :gap(_)) { is_empty = false }
-    @read_line(found, line_number + 1 + at, setup.box, edit builder, proof_only(so_far))
-  }
-
-  if is_empty { @report(place, "this message is empty") }
-  Message { id, words: builder.finish() }
+  pieces = split_lines(body, line_number + 1, setup)
+  @check_pieces(pieces)
+  if pieces.all(piece => piece.meaning is :gap(_)) { @report(place, "this message is empty") }
+  Message { id, words: @read_words(pieces, setup.box) }
 }
 
-fn Reader.read_line(
-  edit self,
-  take found: List<Token>,
-  line_number: Int,
-  box: TextBox,
-  edit builder: WordBuilder,
-  earlier: ProofOnly<List<Meaning>>,
-) {
-  proved require has_read(builder, earlier)
+fn split_lines(lines: [Str], first_number: Int, setup: Setup) -> List<Piece> {
+  claim meanings_in(result) == meanings_of(lines, setup)
 
-  spec meanings = (old found).map(token => token.meaning)
-  claim has_read(builder, earlier + meanings + [:gap(:space)])
-  claim if @problems.is_empty() { (old @problems).is_empty() and is_understood(meanings) }
+  var pieces = List<Piece>()
+  for at, line in lines {
+    invariant meanings_in(pieces) == meanings_of(lines[..at], setup)
 
-  var word_start = Place { line: line_number, column: 1 }
+    add_line(edit pieces, line, first_number + at, setup)
+  }
+
+  pieces
+}
+
+fn add_line(edit pieces: List<Piece>, line: Str, number: Int, setup: Setup) {
+  claim meanings_in(pieces) == meanings_in(old pieces) + line_meanings(line, setup)
+
+  end = Place { line: number, column: line.char_count() + 1 }
+  if is_blank(line) { pieces.push(Piece { place: end, meaning: :gap(:page) }) }
+  if not is_dialogue(line) { return }
+  found = tokens.split(line, setup)
+  spec meanings = found.map(token => token.meaning)
   for at, token in take found {
-    invariant has_read(builder, earlier + meanings[..at])
-    invariant if @problems.is_empty() {
-      (old @problems).is_empty() and is_understood(meanings[..at])
-    }
+    invariant meanings_in(pieces) == meanings_in(old pieces) + meanings[..at]
 
-    proof one_more(earlier + meanings[..at], token.meaning)
-    place = Place { line: line_number, column: token.column }
-    match token.meaning {
+    pieces.push(Piece { place: Place { ..end, column: token.column }, meaning: token.meaning })
+  }
+
+  pieces.push(Piece { place: end, meaning: :gap(:space) })
+}
+
+fn Reader.check_pieces(edit self, pieces: [Piece]) {
+  claim if @problems.is_empty() {
+    (old @problems).is_empty() and is_understood(meanings_in(pieces))
+  }
+
+  for piece in pieces {
+    if piece.meaning is :mistake(message) { @report(piece.place, message) }
+    if piece.meaning is :unknown_letter(letter) and not @unknown_letters.has(letter) {
+      @report(piece.place, "the box file has no width for {font.describe(letter)}")
+      @unknown_letters.add(letter)
+    }
+  }
+}
+
+fn Reader.read_words(edit self, take pieces: List<Piece>, box: TextBox) -> List<Word> {
+  spec meanings = meanings_in(old pieces)
+  claim says(result, meanings)
+  claim if @problems.is_empty() { (old @problems).is_empty() }
+
+  var builder = WordBuilder.new(), word_start = Place { line: 1, column: 1 }
+  for at, piece in take pieces {
+    invariant has_read(builder, meanings[..at])
+
+    proof one_more(meanings[..at], piece.meaning)
+    match piece.meaning {
       :item(item) => {
-        if not builder.has_text { word_start = place }
+        if not builder.has_text { word_start = piece.place }
         builder.add_item(item)
       }
       :gap(gap) => {
         @check_width(builder, word_start, box)
         builder.add_gap(gap)
       }
-      :unknown_letter(letter) => if not @unknown_letters.has(letter) {
-        @report(place, "the box file has no width for {font.describe(letter)}")
-        @unknown_letters.add(letter)
-      }
-      :mistake(message) => @report(place, message)
+      :unknown_letter(_) | :mistake(_) => {}
     }
   }
 
   @check_width(builder, word_start, box)
-  proof one_more(earlier + meanings, :gap(:space))
-  builder.add_gap(:space)
+  builder.finish()
 }
 
 // Checks the word that's about to end.

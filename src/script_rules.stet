@@ -33,6 +33,8 @@ spec fn line_meanings(line: Str, setup: Setup) -> [Meaning] {
   tokens.split(line, setup).map(token => token.meaning) + [:gap(:space)]
 }
 
+spec fn meanings_in(pieces: [Piece]) -> [Meaning] { pieces.map(piece => piece.meaning) }
+
 pub spec fn items_in(meanings: [Meaning]) -> [Item] {
   meanings.flat_map(meaning => if meaning is :item(item) { [item] } else { [] })
 }
