@@ -68,7 +68,14 @@ pub spec fn spellings(words: [Word]) -> [[Item]] {
   words.map(word => letters(word.items)).filter(spelling => spelling.size > 0)
 }
 
-pub data Message { id: Text, words: List<Word> }
+pub data Place { line: Int, column: Int }
+
+// Names the message that plays next.
+pub data Goto { id: Text, place: Place }
+
+pub fn Goto.written(self) -> Text { "[goto {@id}]" }
+
+pub data Message { id: Text, words: List<Word>, goto: Goto? }
 
 // The portrait and the color in effect. Games show messages in any order, so each starts afresh.
 pub data Look { portrait: Text = "none", color: Text = "default" }

@@ -1,6 +1,6 @@
 // Writes pages as JSON for a game to load. Each cue has its own line, so that diffs are readable.
 import json
-import ./dialogue { Item, Look }
+import ./dialogue { Goto, Item, Look }
 import ./printed { PrintedCue, PrintedPage, printed_cues, printed_page, printed_pages }
 import ./skipping
 import ./text_box { TextBox }
@@ -11,10 +11,12 @@ pub fn opening(box: TextBox) -> Text { "\{\"name_room\":{box.name_room},\"messag
 pub const closing = "\n]}\n"
 
 // Returns one entry of the list that `opening` starts.
-pub fn message(id: Str, pages: [Page]) -> Text {
-  claim result == message_text(id, printed_pages(pages))
+pub fn message(id: Str, goto: Goto?, pages: [Page]) -> Text {
+  claim result == message_text(id, goto?.id, printed_pages(pages))
 
-  var out = "\n  \{\"id\":{json.quote(id)},\"pages\":[", look = Look {}
+  var out = "\n  \{\"id\":{json.quote(id)},", look = Look {}
+  add_goto(edit out, goto)
+  out.add("\"pages\":[")
   spec start = out.bytes
   for at, page in pages {
     invariant look.is_left_by(all_items(pages[..at]))
@@ -26,6 +28,12 @@ pub fn message(id: Str, pages: [Page]) -> Text {
   }
 
   out + "\n  ]}"
+}
+
+fn add_goto(edit out: Text, goto: Goto?) {
+  claim out == (old out).bytes + goto_text(goto?.id)
+
+  if goto is some(next) { out.add("\"goto\":{json.quote(next.id)},") }
 }
 
 fn add_page(edit out: Text, page: Page, earlier: [Page], edit look: Look) {
@@ -71,10 +79,17 @@ fn add_cues(edit out: Text, cues: [Cue], opening_look: Look, played: ProofOnly<L
 }
 
 // The rest of this file gives the exact text, for the claims above.
-pub spec fn message_text(id: Str, pages: [PrintedPage]) -> [u8] {
-  "\n  \{\"id\":{json.quote(id)},\"pages\":[".bytes
+pub spec fn message_text(id: Str, goto: Text?, pages: [PrintedPage]) -> [u8] {
+  "\n  \{\"id\":{json.quote(id)},".bytes
+    + goto_text(goto)
+    + "\"pages\":[".bytes
     + comma_separated(pages.map(page => page_text(page)))
     + "\n  ]}".bytes
+}
+
+spec fn goto_text(goto: Text?) -> [u8] {
+  id = goto else return []
+  "\"goto\":".bytes + json.quoted(id) + ",".bytes
 }
 
 spec fn page_text(page: PrintedPage) -> [u8] {

@@ -94,6 +94,10 @@ fn Project.pages(self, message: Message) -> List<Page> {
   compiler.compile(message.words, @box, @name)
 }
 
+fn Project.preview(self, message: Message) -> Text {
+  preview.message(message.id, message.goto, @pages(message), @box)
+}
+
 // Finds every mistake before anything is printed.
 fn load(source: Source) -> Project {
   setup = text_box.parse(read(source.box)) catch text_box.BadBox(e) {
@@ -130,7 +134,7 @@ fn print_json(project: Project) {
     add(json_output.opening(project.box))
     for at, message in project.messages {
       if at > 0 { add(",") }
-      add(json_output.message(message.id, project.pages(message)))
+      add(json_output.message(message.id, message.goto, project.pages(message)))
     }
 
     add(json_output.closing)
@@ -139,13 +143,11 @@ fn print_json(project: Project) {
 
 fn print_preview(project: Project, options: Preview) {
   io.with_stdout(add => {
-    if options.message is some(id) {
-      return add(preview.message(id, project.pages(project.find(id)), project.box))
-    }
+    if options.message is some(id) { return add(project.preview(project.find(id))) }
 
     for at, message in project.messages {
       if at > 0 { add("\n") }
-      add(preview.message(message.id, project.pages(message), project.box))
+      add(project.preview(message))
     }
   })
 }
@@ -162,5 +164,7 @@ fn print_owed(project: Project, skip: Skip) {
     skipping.owed(page, skip.frame).map(cue => cue.item)
   }
 
-  io.with_stdout(add => for item in owed { add("{item.written()}\n") })
+  var lines = owed.map(item => item.written())
+  if skip.all and message.goto is some(goto) { lines.push(goto.written()) }
+  io.with_stdout(add => for line in lines { add("{line}\n") })
 }

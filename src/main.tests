@@ -219,6 +219,19 @@ test "a page is only empty where the writer asked for it" with scenarios {
   })
 }
 
+test "a message's own [goto] is printed by each command, and isn't followed" with scenarios {
+  script = "== bed\nZ[event night][goto bye]\n== bye\n[event heal]"
+  with_tool(() => {
+    expect run_on(script, lenient_box).stdout.lines().filter(line => line.contains(`"id"`))
+      == [`  {"id":"bed","goto":"bye","pages":[`, `  {"id":"bye","pages":[`]
+    expect run_on(script, lenient_box, "preview -m bed").stdout
+      .ends_with("0-1  [event night]\nThen: [goto bye]\n")
+    expect run_on(script, lenient_box, "skip -m bed -f 0").stdout == "[event night]\n"
+    expect run_on(script, lenient_box, "skip -m bed -f 0 --all").stdout
+      == "[event night]\n[goto bye]\n"
+  })
+}
+
 // Returns none if the script is refused.
 fn compile_generated(pieces: [Piece], width: Int, lines: Int) -> List<model.Page>? {
   write_file("small", model.box_file(width, lines))

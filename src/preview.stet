@@ -1,11 +1,12 @@
 // Shows a writer each page as a box, with its timing and what a skip would owe.
 import unicode
+import ./dialogue { Goto }
 import ./layout
 import ./skipping
 import ./text_box { TextBox }
 import ./timeline { Cue, Page }
 
-pub fn message(id: Str, pages: [Page], box: TextBox) -> Text {
+pub fn message(id: Str, goto: Goto?, pages: [Page], box: TextBox) -> Text {
   var out = ""
   for at, page in pages {
     if at > 0 { out.add("\n") }
@@ -14,6 +15,7 @@ pub fn message(id: Str, pages: [Page], box: TextBox) -> Text {
     out.add(schedule(page))
   }
 
+  if goto is some(next) { out.add("Then: {next.written()}\n") }
   out
 }
 

@@ -1,15 +1,14 @@
 // Reads a script into messages, and finds all of its mistakes in one pass.
-part script_rules
+part script_branches, script_rules
 
 import unicode
-import ./dialogue { Item, Message, Word, is_visible, letters, spellings }
+import ./dialogue { Goto, Item, Message, Place, Word, is_visible, letters, spellings }
 import ./font
 import ./layout
 import ./text_box { Setup, TextBox }
 import ./tokens { Meaning, Token }
 import ./word_builder { WordBuilder }
 
-pub data Place { line: Int, column: Int }
 pub data Problem { place: Place, message: Text }
 pub data BadScript { problems: List<Problem> }
 
@@ -17,7 +16,10 @@ pub data BadScript { problems: List<Problem> }
 const other_line_breaks = ["\r", "\u{b}", "\u{c}", "\u{85}", "\u{2028}", "\u{2029}"]
 
 // A token or the end of a line, with its place in the script.
-data Piece { place: Place, meaning: Meaning }
+data Piece { place: Place, meaning: Meaning, is_blank_line: Bool = false }
+
+// Whether it's a gap that wasn't written as a tag.
+fn Piece.is_whitespace(self) -> Bool { @is_blank_line or @meaning is :gap(:space) }
 
 type Reader {
   problems: List<Problem> = [],
@@ -159,8 +161,14 @@ fn Reader.read_message(
   id = @read_id(heading, place)
   pieces = split_lines(body, line_number + 1, setup)
   @check_pieces(pieces)
-  if pieces.all(piece => piece.meaning is :gap(_)) { @report(place, "this message is empty") }
-  Message { id, words: @read_words(pieces, setup.box) }
+  if pieces.all(piece => piece.meaning is :gap(_)) {
+    @report(place, "this message is empty")
+  } else if pieces.all(piece => piece.meaning is :gap(_) | :goto(_)) {
+    @report(place, "this message has only a [goto]")
+  }
+
+  goto = @read_goto(pieces)
+  Message { id, words: @read_words(pieces, setup.box), goto }
 }
 
 fn split_lines(lines: [Str], first_number: Int, setup: Setup) -> List<Piece> {
@@ -180,7 +188,10 @@ fn add_line(edit pieces: List<Piece>, line: Str, number: Int, setup: Setup) {
   claim meanings_in(pieces) == meanings_in(old pieces) + line_meanings(line, setup)
 
   end = Place { line: number, column: line.char_count() + 1 }
-  if is_blank(line) { pieces.push(Piece { place: end, meaning: :gap(:page) }) }
+  if is_blank(line) {
+    pieces.push(Piece { place: end, meaning: :gap(:page), is_blank_line: true })
+  }
+
   if not is_dialogue(line) { return }
   found = tokens.split(line, setup)
   spec meanings = found.map(token => token.meaning)
@@ -226,7 +237,7 @@ fn Reader.read_words(edit self, take pieces: List<Piece>, box: TextBox) -> List<
         @check_width(builder, word_start, box)
         builder.add_gap(gap)
       }
-      :unknown_letter(_) | :mistake(_) => {}
+      :goto(_) | :unknown_letter(_) | :mistake(_) => {}
     }
   }
 

@@ -175,6 +175,7 @@ test "nothing unseen is accepted anywhere in a tag, or after a heading's ==" {
     "== a\n[portrait x_]",
     "== a\n[color x_y]",
     "== a\n[event give_key]",
+    "== a\na[goto b_]\n== b\nb",
     "== a\n[event give key _ 1]",
   )
 
@@ -203,4 +204,18 @@ test "the first unseen character of a tag or a heading is listed with the other 
 test "a tag or a heading may have spaces and tabs, and dialogue may have anything unseen" {
   source = "==\t鍵 \t\r\na\u{3000}\u{200b}[ event\tgive  鍵\t]\u{a0}\n# [event\u{a0}cut]"
   expect story_of(parse(source, lenient_setup())) == ["鍵[event give 鍵]"]
+}
+
+test "a [goto] comes last in its message, and doesn't affect its words" {
+  text = each("a", "a b ", "a[line]", "a[line][line]", "a\n\n", "[event x]", "a[page][event x]")
+  message = parse("== a\n{text}[goto b] \n\n# b\n== b\nb", small_setup())[0]
+  expect message.goto?.id == "b"
+  expect message.words == parse("== a\n{text}", small_setup())[0].words
+}
+
+test "nothing but whitespace may follow a [goto], and something has to come before it" {
+  after = each("a", "\n\na", "[event x]", "[wrap]", "[line]", "[page]", "[goto b]")
+  expect problems_in("== a\na[goto b]{after}\n== b\nb")
+    == ["2:2: [goto b] has to come last in its message or option"]
+  expect problems_in("== a\n[line] [goto b]\n== b\nb") == ["1:1: this message has only a [goto]"]
 }

@@ -3,13 +3,14 @@ part token_rules
 
 import scan
 import unicode
-import ./dialogue { Event, Item, Joint }
+import ./dialogue { Event, Item, Joint, is_visible }
 import ./font { max_number }
 import ./text_box { Frames, Setup }
 
 pub type Meaning =
   | item(Item)
   | gap(Joint)
+  | goto(Text)
   | unknown_letter(Text)  // The font has no width for it.
   | mistake(Text)
 
@@ -105,6 +106,7 @@ fn read_special(edit scanner: scan.Scanner, setup: Setup) -> Meaning {
 fn tag_meaning(tag: Str, setup: Setup) -> Meaning {
   claim result is :mistake(_) or is_tag_for(result, tag.word_list(), setup)
   claim if result is :item(item) { item.has_visible_words() }
+  claim if result is :goto(id) { is_visible(id) }
 
   words = tag.words().list()
   if font.first_unseen(words) is some(unseen) {
@@ -119,6 +121,7 @@ fn tag_meaning(tag: Str, setup: Setup) -> Meaning {
     ["wrap"] => :gap(:wrap)
     ["line"] => :gap(:line)
     ["page"] => :gap(:page)
+    ["goto", id] => :goto(id)
     ["pause", count] if parse_frames(count) is some(frames) => :item(:pause(frames))
     ["speed", "default"] => :item(:speed(setup.box.frames_per_letter))
     ["speed", count] if parse_frames(count) is some(frames) => :item(:speed(frames))
@@ -140,6 +143,7 @@ fn explain_bad_tag(name: Str) -> Text {
     "speed" => "expected [speed default] or [speed FRAMES], from 0 to {max_number}"
     "sound" | "portrait" | "color" => "expected [{name} NAME], where NAME is one word"
     "event" => "expected [event NAME], with any arguments after NAME"
+    "goto" => "expected [goto ID], where ID is one word"
     else => "there's no tag [{name}]"
   }
 }
