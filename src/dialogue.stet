@@ -77,6 +77,8 @@ pub fn Goto.written(self) -> Text { "[goto {@id}]" }
 
 pub data Message { id: Text, words: List<Word>, goto: Goto? }
 
+pub fn Message.gotos(self) -> List<Goto> { [@goto].filter_map(goto => goto) }
+
 // The portrait and the color in effect. Games show messages in any order, so each starts afresh.
 pub data Look { portrait: Text = "none", color: Text = "default" }
 

@@ -5,6 +5,7 @@ import unicode
 import ./dialogue { Goto, Item, Message, Place, Word, is_visible, letters, spellings }
 import ./font
 import ./layout
+import ./routes
 import ./text_box { Setup, TextBox }
 import ./tokens { Meaning, Token }
 import ./word_builder { WordBuilder }
@@ -70,6 +71,7 @@ pub fn parse(source: Str, setup: Setup) -> List<Message> {
     start = end
   }
 
+  reader.check_routes(messages)
   if reader.problems.is_empty() { return messages }
   reader.problems.sort_by(problem => (problem.place.line, problem.place.column))
   fail BadScript { problems: reader.problems }

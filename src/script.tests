@@ -219,3 +219,16 @@ test "nothing but whitespace may follow a [goto], and something has to come befo
     == ["2:2: [goto b] has to come last in its message or option"]
   expect problems_in("== a\n[line] [goto b]\n== b\nb") == ["1:1: this message has only a [goto]"]
 }
+
+test "a [goto] has to name a message" {
+  expect problems_in("== a\na[goto bedroom]\n== bed\n[nod][goto a]")
+    == ["2:2: there's no message called bedroom", "4:1: there's no tag [nod]"]
+}
+
+test "each circle is reported once, without the messages that only lead into it" {
+  source = "== a\na[goto c]\n== b\na[goto c]\n== c\na[goto b]\n== d\na[goto d]\n== e\na[goto b]"
+  expect problems_in(source) == [
+    "6:2: this [goto] traps the player in a circle of messages: c, b",
+    "8:2: this [goto] traps the player in a circle of messages: d",
+  ]
+}

@@ -15,3 +15,15 @@ fn Reader.read_goto(edit self, pieces: [Piece]) -> Goto? {
 
   goto
 }
+
+fn Reader.check_routes(edit self, messages: [Message]) {
+  for goto in routes.dead_ends(messages) {
+    @report(goto.place, "there's no message called {goto.id}")
+  }
+
+  for circle in routes.circles(messages) {
+    goto = messages[circle[0]].goto else panic("each message on a circle has a [goto]")
+    ids = circle.map(at => messages[at].id).join(", ")
+    @report(goto.place, "this [goto] traps the player in a circle of messages: {ids}")
+  }
+}
