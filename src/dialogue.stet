@@ -75,9 +75,15 @@ pub data Goto { id: Text, place: Place }
 
 pub fn Goto.written(self) -> Text { "[goto {@id}]" }
 
-pub data Message { id: Text, words: List<Word>, goto: Goto? }
+// An answer that the player may pick. All of `label` is drawn, and `events` are story events.
+pub data Option { label: List<Item>, events: List<Item>, goto: Goto? }
 
-pub fn Message.gotos(self) -> List<Goto> { [@goto].filter_map(goto => goto) }
+// Only a message with no options has a `goto` of its own.
+pub data Message { id: Text, words: List<Word>, options: List<Option>, goto: Goto? }
+
+pub fn Message.gotos(self) -> List<Goto> {
+  ([@goto] + @options.map(option => option.goto)).filter_map(goto => goto)
+}
 
 // The portrait and the color in effect. Games show messages in any order, so each starts afresh.
 pub data Look { portrait: Text = "none", color: Text = "default" }

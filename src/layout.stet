@@ -60,7 +60,7 @@ pub spec fn joined(words: [Word], box: TextBox) -> [Item] {
   }
 }
 
-fn space(box: TextBox) -> Item { :letter(Letter { text: " ", width: box.space_width }) }
+pub fn space(box: TextBox) -> Item { :letter(Letter { text: " ", width: box.space_width }) }
 
 pub fn Line.items(self, box: TextBox) -> List<Item> {
   claim result == joined(@words, box)

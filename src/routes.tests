@@ -6,7 +6,12 @@ const count = 5
 fn linked(targets: [Int]) -> List<Message> {
   List.filled_by(count, at => {
     goto = Goto { id: "m{targets[at]}", place: Place { line: 1, column: 1 } }
-    Message { id: "m{at}", words: [], goto: if targets[at] < count { goto } else { none } }
+    Message {
+      id: "m{at}",
+      words: [],
+      options: [],
+      goto: if targets[at] < count { goto } else { none },
+    }
   })
 }
 

@@ -2,7 +2,7 @@
 part script_branches, script_rules
 
 import unicode
-import ./dialogue { Goto, Item, Message, Place, Word, is_visible, letters, spellings }
+import ./dialogue { Goto, Item, Message, Option, Place, Word, is_visible, letters, spellings }
 import ./font
 import ./layout
 import ./routes
@@ -169,8 +169,11 @@ fn Reader.read_message(
     @report(place, "this message has only a [goto]")
   }
 
-  goto = @read_goto(pieces)
-  Message { id, words: @read_words(pieces, setup.box), goto }
+  text = pieces.split_where(piece => piece.meaning is :choice)[0]
+  options = @read_options(pieces, setup.box)
+  var words = @read_words(text, setup.box)
+  if not options.is_empty() { word_builder.drop_closing_breaks(edit words) }
+  Message { id, words, options, goto: @read_goto(text, is_allowed: options.is_empty()) }
 }
 
 fn split_lines(lines: [Str], first_number: Int, setup: Setup) -> List<Piece> {
@@ -220,13 +223,13 @@ fn Reader.check_pieces(edit self, pieces: [Piece]) {
   }
 }
 
-fn Reader.read_words(edit self, take pieces: List<Piece>, box: TextBox) -> List<Word> {
-  spec meanings = meanings_in(old pieces)
+fn Reader.read_words(edit self, pieces: [Piece], box: TextBox) -> List<Word> {
+  spec meanings = meanings_in(pieces)
   claim says(result, meanings)
   claim if @problems.is_empty() { (old @problems).is_empty() }
 
   var builder = WordBuilder.new(), word_start = Place { line: 1, column: 1 }
-  for at, piece in take pieces {
+  for at, piece in pieces {
     invariant has_read(builder, meanings[..at])
 
     proof one_more(meanings[..at], piece.meaning)
@@ -239,7 +242,7 @@ fn Reader.read_words(edit self, take pieces: List<Piece>, box: TextBox) -> List<
         @check_width(builder, word_start, box)
         builder.add_gap(gap)
       }
-      :goto(_) | :unknown_letter(_) | :mistake(_) => {}
+      :choice | :goto(_) | :unknown_letter(_) | :mistake(_) => {}
     }
   }
 

@@ -216,7 +216,7 @@ test "a [goto] comes last in its message, and doesn't affect its words" {
 test "nothing but whitespace may follow a [goto], and something has to come before it" {
   after = each("a", "\n\na", "[event x]", "[wrap]", "[line]", "[page]", "[goto b]")
   expect problems_in("== a\na[goto b]{after}\n== b\nb")
-    == ["2:2: [goto b] has to come last in its message or option"]
+    == ["2:2: [goto b] has to end an option, or a message that has none"]
   expect problems_in("== a\n[line] [goto b]\n== b\nb") == ["1:1: this message has only a [goto]"]
 }
 
@@ -230,5 +230,49 @@ test "each circle is reported once, without the messages that only lead into it"
   expect problems_in(source) == [
     "6:2: this [goto] traps the player in a circle of messages: c, b",
     "8:2: this [goto] traps the player in a circle of messages: d",
+  ]
+}
+
+fn options_of(body: Str) -> List<Text> {
+  parse("== test\n{body}", small_setup(lines: 3))[0].options.map(option => {
+    (option.label + option.events).map(item => item.written()).join("")
+      + (option.goto?.written() else "")
+  })
+}
+
+test "an option has a label, story events and a [goto], which may lead back" {
+  expect options_of("a[choice]b[event x]c[event y][goto test]\n\n[choice][name]")
+    == ["bc[event x][event y][goto test]", "[name]"]
+  expect options_of("a[choice] [event x] b \n\n# c\n [event y] d\ne [event z] \n\n")
+    == ["b d e[event x][event y][event z]"]
+}
+
+test "gaps and breaks before the options are ignored, and tags there join the last word" {
+  gap = each("", " ", "\n\n", "[wrap]", "[line]", "[line][line][line]", "[page][line][page]")
+  expect words_of("a[line][line]b{gap}[event x]{gap}[pause 1]{gap}[choice]c")
+    == "page:a line: line:b[event x][pause 1]"
+}
+
+test "an option can't have other tags" {
+  tag = each("wrap", "line", "page", "pause 1", "speed 1", "sound x", "portrait x", "color x")
+  expect problems_in("== a\na[choice]b[{tag}]")
+    == ["2:11: an option's only tags are [name], [event] and [goto]"]
+}
+
+test "options need a question, and each needs a label" {
+  expect problems_in("== a\n[event x][line]\n[choice]b\n[choice] [event y]\n[choice]") == [
+    "3:1: options need a letter or [name] before them",
+    "4:1: this option has no label",
+    "5:1: this option has no label",
+  ]
+
+  expect problems_in("== a\nz[choice]z") == [`2:1: the box file has no width for "z" (U+007A)`]
+}
+
+test "a message with options has a [goto] only at the end of one, and it has to name a message" {
+  expect problems_in("== a\na[goto b]\n[choice]a[goto b][event x]\n[choice]a[goto c]\n== b\nb") == [
+    "2:2: [goto b] has to end an option, or a message that has none",
+    "3:10: [goto b] has to end an option, or a message that has none",
+    "4:10: there's no message called c",
   ]
 }

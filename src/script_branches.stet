@@ -1,13 +1,60 @@
-// Reads where a message leads.
+// Reads a message's options, and where it leads.
 part of script
 
-fn Reader.read_goto(edit self, pieces: [Piece]) -> Goto? {
+// What has been reported already may be meant as a letter, so it isn't reported again as missing.
+fn Piece.may_be_drawn(self) -> Bool {
+  @meaning is :item(:letter(_) | :name) | :unknown_letter(_) | :mistake(_)
+}
+
+// `pieces` is the whole message.
+fn Reader.read_options(edit self, pieces: [Piece], box: TextBox) -> List<Option> {
+  parts = pieces.split_where(piece => piece.meaning is :choice)
+  if parts.size == 1 { return [] }
+  tags = pieces.filter(piece => piece.meaning is :choice)
+  if not parts[0].any(piece => piece.may_be_drawn()) {
+    @report(tags[0].place, "options need a letter or [name] before them")
+  }
+
+  var options = List<Option>()
+  for at, part in parts[1..] { options.push(@read_option(part, tags[at].place, box)) }
+  options
+}
+
+fn Reader.read_option(edit self, pieces: [Piece], start: Place, box: TextBox) -> Option {
+  if not pieces.any(piece => piece.may_be_drawn()) { @report(start, "this option has no label") }
+  for piece in pieces {
+    if piece.may_be_drawn() or piece.is_whitespace() { continue }
+    if piece.meaning is not :item(:event(_)) | :goto(_) {
+      @report(piece.place, "an option's only tags are [name], [event] and [goto]")
+    }
+  }
+
+  Option {
+    label: read_label(pieces, box),
+    events: items_among(pieces).filter(item => item is :event(_)),
+    goto: @read_goto(pieces, is_allowed: true),
+  }
+}
+
+fn read_label(pieces: [Piece], box: TextBox) -> List<Item> {
+  pieces
+    .split_where(piece => piece.meaning is :gap(_))
+    .map(run => items_among(run).filter(item => item.is_drawn()))
+    .filter(word => word.size > 0)
+    .join([layout.space(box)])
+}
+
+fn items_among(pieces: [Piece]) -> List<Item> {
+  pieces.filter_map(piece => if piece.meaning is :item(item) { item } else { none })
+}
+
+fn Reader.read_goto(edit self, pieces: [Piece], is_allowed: Bool) -> Goto? {
   last = pieces.find_last_where(piece => not piece.is_whitespace())
   var goto: Goto? = none
   for at, piece in pieces {
     :goto(id) = piece.meaning else continue
-    if at != last {
-      @report(piece.place, "[goto {id}] has to come last in its message or option")
+    if at != last or not is_allowed {
+      @report(piece.place, "[goto {id}] has to end an option, or a message that has none")
     }
 
     goto = Goto { id, place: piece.place }

@@ -63,7 +63,7 @@ spec fn has_read(builder: WordBuilder, meanings: [Meaning]) -> Bool {
 }
 
 pub spec fn is_understood(meanings: [Meaning]) -> Bool {
-  every meaning in meanings { meaning is :item(_) | :gap(_) | :goto(_) }
+  every meaning in meanings { meaning is :item(_) | :gap(_) | :choice | :goto(_) }
 }
 
 proof fn one_more(meanings: [Meaning], next: Meaning) {

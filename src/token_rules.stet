@@ -15,7 +15,7 @@ spec fn is_written_as(meaning: Meaning, source: [u8], setup: Setup) -> Bool {
     :gap(:space) => source.size > 0 and every byte in source { byte is ' ' | '\t' }
     :item(:letter(letter)) =>
       is_letter(letter.text, source) and letter.width == setup.font.width_of(letter.text)
-    :item(_) | :gap(_) | :goto(_) => is_tag(source)
+    :item(_) | :gap(_) | :choice | :goto(_) => is_tag(source)
       and is_tag_for(meaning, source[1..source.size - 1].word_list(), setup)
       and (if meaning is :item(item) { item.has_visible_words() })
       and if meaning is :goto(id) { is_visible(id) }
@@ -65,6 +65,7 @@ spec fn is_tag_for(meaning: Meaning, words: [[u8]], setup: Setup) -> Bool {
     :gap(:wrap) => kind == "wrap" and values.size == 0
     :gap(:line) => kind == "line" and values.size == 0
     :gap(:page) => kind == "page" and values.size == 0
+    :choice => kind == "choice" and values.size == 0
     :goto(id) => kind == "goto" and values == [id.bytes]
     :item(:letter(_)) | :gap(:space) | :unknown_letter(_) | :mistake(_) => false
   }

@@ -10,6 +10,7 @@ import ./text_box { Frames, Setup }
 pub type Meaning =
   | item(Item)
   | gap(Joint)
+  | choice
   | goto(Text)
   | unknown_letter(Text)  // The font has no width for it.
   | mistake(Text)
@@ -121,6 +122,7 @@ fn tag_meaning(tag: Str, setup: Setup) -> Meaning {
     ["wrap"] => :gap(:wrap)
     ["line"] => :gap(:line)
     ["page"] => :gap(:page)
+    ["choice"] => :choice
     ["goto", id] => :goto(id)
     ["pause", count] if parse_frames(count) is some(frames) => :item(:pause(frames))
     ["speed", "default"] => :item(:speed(setup.box.frames_per_letter))
@@ -138,7 +140,7 @@ fn parse_frames(digits: Str) -> Frames? { Frames.of(try digits.parse_digits(10))
 
 fn explain_bad_tag(name: Str) -> Text {
   match name {
-    "name" | "wrap" | "line" | "page" => "expected [{name}], with nothing else in it"
+    "name" | "wrap" | "line" | "page" | "choice" => "expected [{name}], with nothing else in it"
     "pause" => "expected [pause FRAMES], from 0 to {max_number}"
     "speed" => "expected [speed default] or [speed FRAMES], from 0 to {max_number}"
     "sound" | "portrait" | "color" => "expected [{name} NAME], where NAME is one word"

@@ -5,6 +5,7 @@ fn show(line: Str, setup: Setup = small_setup()) -> Text {
     .map(token => match token.meaning {
       :item(item) => "{token.column}:{item.written()}"
       :gap(joint) => "{token.column}:{joint.name}"
+      :choice => "{token.column}:[choice]"
       :goto(id) => "{token.column}:[goto {id}]"
       :unknown_letter(text) => "{token.column}:no {text}"
       :mistake(message) => "{token.column}:{message}"
@@ -30,6 +31,7 @@ test "a tag reads back as it was written" {
     "[color red]",
     "[event leave]",
     "[event give potion 2]",
+    "[choice]",
     "[goto bed]",
   )
 
@@ -46,6 +48,7 @@ test "a malformed tag is a mistake" {
   expect show("[color dark red]") == "1:expected [color NAME], where NAME is one word"
   expect show("[event]") == "1:expected [event NAME], with any arguments after NAME"
   expect show(each("[goto]", "[goto a b]")) == "1:expected [goto ID], where ID is one word"
+  expect show("[choice Yes]") == "1:expected [choice], with nothing else in it"
   expect show("[line 2]") == "1:expected [line], with nothing else in it"
   expect show("[evnet x][]") == "1:there's no tag [evnet]|10:there's no tag []"
   expect show("[event a[name]") == "1:this tag isn't closed with ]|9:[name]"

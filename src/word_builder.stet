@@ -79,3 +79,10 @@ fn WordBuilder.join_last_word(edit self) {
   last.items.append(replace(edit @unfinished, []))
   @words.push(last)
 }
+
+// Removes the blank lines after the last word, and gives it their tags.
+pub fn drop_closing_breaks(edit words: List<Word>) {
+  last = words.find_last_where(word => word.items.any(item => item.is_drawn())) else return
+  blank_lines = words.split_off(last + 1)
+  words[last].items.append(blank_lines.flat_map(word => word.items))
+}
