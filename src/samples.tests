@@ -2,10 +2,10 @@
 import ./text_box { Setup }
 
 // In this font, "i" is 1 wide, "W" is 3, and a space and most other letters are 2. A name is at
-// most two letters, so it needs 6.
+// most two letters, so it needs 6. An option's cursor takes 3.
 pub fn small_setup(width: Int = 20, lines: Int = 2) -> Setup {
   text_box.parse("""
     \{"width": {width}, "lines": {lines}, "frames_per_letter": 2, "name": \{"max_letters": 2},
-      "widths": \{"i": 1, "W": 3, " abcdefghé.#=[]\\\\": 2}}
+      "cursor_width": 3, "widths": \{"i": 1, "W": 3, " abcdefghé.#=[]\\\\": 2}}
     """)
 }

@@ -5,6 +5,7 @@ import unicode
 import ./dialogue { Goto, Item, Message, Option, Place, Word, is_visible, letters, spellings }
 import ./font
 import ./layout
+import ./menu
 import ./routes
 import ./text_box { Setup, TextBox }
 import ./tokens { Meaning, Token }

@@ -276,3 +276,17 @@ test "a message with options has a [goto] only at the end of one, and it has to 
     "4:10: there's no message called c",
   ]
 }
+
+test "an option has to fit on a line, with its cursor and the longest name" {
+  expect problems_in("== a\na[choice] [name]  aaaai ").is_empty()
+  expect problems_in("== a\na[choice][name] aaaaa\n[choice]aaaaaaaaaaa") == [
+    "2:2: this option is 21 wide with its cursor, but the box is 20",
+    "3:1: this option is 25 wide with its cursor, but the box is 20",
+  ]
+}
+
+test "options that can't share a line need one each" {
+  expect problems_in("== a\na[choice]a[choice]b[choice]W").is_empty()
+  expect problems_in("== a\na[choice]a[choice]W[choice]W")
+    == ["2:2: these options need 3 lines, but the box has 2"]
+}

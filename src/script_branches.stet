@@ -17,6 +17,11 @@ fn Reader.read_options(edit self, pieces: [Piece], box: TextBox) -> List<Option>
 
   var options = List<Option>()
   for at, part in parts[1..] { options.push(@read_option(part, tags[at].place, box)) }
+  lines = menu.line_count(options, box)
+  if lines > box.lines {
+    @report(tags[0].place, "these options need {lines} lines, but the box has {box.lines}")
+  }
+
   options
 }
 
@@ -29,11 +34,18 @@ fn Reader.read_option(edit self, pieces: [Piece], start: Place, box: TextBox) ->
     }
   }
 
-  Option {
+  option = Option {
     label: read_label(pieces, box),
     events: items_among(pieces).filter(item => item is :event(_)),
     goto: @read_goto(pieces, is_allowed: true),
   }
+
+  width = menu.width(option, box)
+  if width > box.width {
+    @report(start, "this option is {width} wide with its cursor, but the box is {box.width}")
+  }
+
+  option
 }
 
 fn read_label(pieces: [Piece], box: TextBox) -> List<Item> {

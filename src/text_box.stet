@@ -11,7 +11,8 @@ pub data TextBox {
   lines: Count,
   frames_per_letter: Frames,
   space_width: Pixels,
-  name_room: Pixels,  // the width of the longest player name
+  cursor_width: Pixels,  // what an option takes before its label
+  name_room: Pixels,     // the width of the longest player name
 }
 
 // The names that a player may choose. `font` has only the letters that are allowed in one.
@@ -33,6 +34,7 @@ data BoxFile is Json {
   frames_per_letter: Frames,
   widths: Map<Text, Pixels>,  // Each key lists letters that share a width.
   default_width: Pixels?,
+  cursor_width: Pixels = 0,
   name: NameEntry?,
 }
 
@@ -60,6 +62,7 @@ pub fn parse(source: Str) -> Setup {
     lines: file.lines,
     frames_per_letter: file.frames_per_letter,
     space_width: space.width,
+    cursor_width: file.cursor_width,
     name_room,
   }
 

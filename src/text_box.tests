@@ -11,10 +11,18 @@ fn refusal(fields: Str) -> Text {
 
 test "a box file gives the box's size and each letter's width" {
   setup = parse_with(usual_widths)
-  expect setup.box
-    == TextBox { width: 40, lines: 2, frames_per_letter: 3, space_width: 3, name_room: 0 }
+  expect setup.box == TextBox {
+    width: 40,
+    lines: 2,
+    frames_per_letter: 3,
+    space_width: 3,
+    cursor_width: 0,
+    name_room: 0,
+  }
+
   expect setup.font.letter("l")?.width == 2
   expect setup.name_rules is none
+  expect parse_with(usual_widths + `, "cursor_width": 7`).box.cursor_width == 7
 }
 
 fn name_room(fields: Str) -> Int { parse_with("{usual_widths}, {fields}").box.name_room }
@@ -31,6 +39,7 @@ test refusal {
   `"widths": {"a": 1}`                             => "the space has no width"
   `"widths": {" a": 1, "ba": 2}`                   => `"a" (U+0061) has two widths`
   `"widths": {" ": -1}`                            => `"widths.*": must be 0 to 2147483647`
+  `"widths": {" ": 1}, "cursor_width": -1`         => `"cursor_width": must be 0 to 2147483647`
   `"widths": {" ": 1}, "hieght": 2`                => "line 1: the name at column 71 isn't allowed here"
   `"widths": {" ": 9}, "name": {"max_letters": 5}` => "the longest name is 45 wide, but the box is 40"
   `"widths": {" ": 2147483647}, "name": {"max_letters": 2147483647}` => "the longest name is 4611686014132420609 wide, but the box is 40"
