@@ -1,8 +1,9 @@
-// Turns a message's words into timed pages.
-import ./dialogue { Item, Word, effects, letters }
+// Turns a message's words and options into timed pages.
+import ./dialogue { Item, Option, Word, effects, letters }
 import ./layout {
   Line, Sheet, all_lines, follows_page_break, has_letters, joined, tags_on, total_width,
 }
+import ./menu
 import ./player_name { PlayerName, spelled }
 import ./text_box { Frames, TextBox }
 import ./timeline {
@@ -10,20 +11,20 @@ import ./timeline {
   waits_out_pauses,
 }
 
-// Each word has to fit on a line, as those from `script.parse` do.
-pub fn compile(words: [Word], box: TextBox, name: PlayerName) -> List<Page> {
+// The words and the options have to fit in the box, as those from `script.parse` do.
+pub fn compile(words: [Word], options: [Option], box: TextBox, name: PlayerName) -> List<Page> {
   proved require name.fits(box)
 
   // Each line shows exactly the words that layout gave it, so no word changes lines partway.
   // Layout isn't told the name, so every name has the same lines and pages.
-  spec sheets = layout.lay_out(words, box)
+  spec sheets = layout.lay_out_above(words, menu.line_count(options, box), box)
   claim result.size == sheets.size and every at, page in result {
     shows(page, sheets[at], opening_tags(sheets, at), closing_tags(sheets, at), box, name)
   }
 
   // The player never has to dismiss an empty page, unless the writer asked for it.
   claim every at in 1..result.size {
-    follows_page_break(sheets[at].lines[0]) or has_text(result[at])
+    result[at].choices.size > 0 or follows_page_break(sheets[at].lines[0]) or has_text(result[at])
   }
 
   // Nothing is drawn outside the box.
@@ -46,7 +47,7 @@ pub fn compile(words: [Word], box: TextBox, name: PlayerName) -> List<Page> {
     == words.flat_map(word => effects(word.items))
 
   var pages = List<Page>(), speed: Frames = box.frames_per_letter
-  laid_out = layout.lay_out(words, box)
+  laid_out = layout.lay_out_above(words, menu.line_count(options, box), box)
   for at, sheet in laid_out {
     invariant pages.size == at and every done, page in pages {
       shows(
@@ -74,7 +75,12 @@ pub fn compile(words: [Word], box: TextBox, name: PlayerName) -> List<Page> {
 
     opening = if at > 0 { laid_out[at - 1].dropped_tags() } else { List<Item>() }
     closing = if at == laid_out.size - 1 { sheet.dropped_tags() } else { List<Item>() }
-    pages.push(compile_page(sheet, opening, closing, box, name, edit speed))
+    var page = compile_page(sheet, opening, closing, box, name, edit speed)
+    if at == laid_out.size - 1 {
+      page.choices = menu.place(options, sheet.lines.size, page.end_frame, box, name)
+    }
+
+    pages.push(page)
     proof letters_are_shown(pages[at], sheet, opening, closing, box, name)
   }
 
@@ -182,5 +188,5 @@ fn surround(edit lines: List<List<Item>>, opening: [Item], closing: [Item]) {
   }
 
   if not opening.is_empty() { lines[0] = opening + replace(edit lines[0], []) }
-  lines[lines.size - 1].extend(closing)
+  if not closing.is_empty() { lines[lines.size - 1].extend(closing) }
 }

@@ -12,7 +12,7 @@ fn timing(body: Str, width: Int = 20) -> Text {
 
 fn pages_of(body: Str, width: Int) -> List<Page> {
   setup = small_setup(width)
-  compile(script.parse("== test\n{body}", setup)[0].words, setup.box, PlayerName.unknown())
+  compile(script.parse("== test\n{body}", setup)[0].words, [], setup.box, PlayerName.unknown())
 }
 
 test "letters, spaces and the name each take the speed's frames" {
@@ -41,11 +41,49 @@ test "a word that won't fit starts on the next line from its first letter" {
 fn placed_with_name(text: Str) -> Text {
   setup = small_setup(12)
   name = PlayerName.parse(text, setup.name_rules else panic("the sample has a name"), setup.box)
-  page = compile(script.parse("== test\n[name]. ab", setup)[0].words, setup.box, name)[0]
+  page = compile(script.parse("== test\n[name]. ab", setup)[0].words, [], setup.box, name)[0]
   page.cues.map(cue => "{cue.frame},{cue.line},{cue.x}:{cue.item.written()}").join(" ")
 }
 
 test "a short name closes up the line, but doesn't move any word to another" {
   expect placed_with_name("WW") == "0,0,0:W 2,0,3:W 4,0,6:. 6,1,0:a 8,1,2:b"
   expect placed_with_name("i") == "0,0,0:i 2,0,1:. 4,1,0:a 6,1,2:b"
+}
+
+fn written(cues: [timeline.Cue]) -> Text { cues.map(cue => cue.item.written()).join("") }
+
+// Separates lines with "/" and pages with "|", and puts LINE,X> before each option.
+fn asked(body: Str, lines: Int, given_name: Str = "WW") -> Text {
+  setup = small_setup(lines: lines)
+  rules = setup.name_rules else panic("the sample has a name")
+  message = script.parse("== test\n{body}", setup)[0]
+  compile(message.words, message.options, setup.box, PlayerName.parse(given_name, rules, setup.box))
+    .map(page => {
+      page.cues.chunks_by(cue => cue.line).map(written).join("/")
+        + page.choices.map(choice => " {choice.line},{choice.x}>{written(choice.label)}").join("")
+    })
+    .join("|")
+}
+
+test "options share the line under the text if they fit on it, and otherwise have one each" {
+  expect asked("a[choice]bbb[choice]ccc", 3) == "a 1,0>bbb 1,11>ccc"
+  expect asked("a[choice]bbb[choice]ccci", 3) == "a 1,0>bbb 2,0>ccci"
+}
+
+test "options that don't fit take the text's last line to a new page, with its tags" {
+  expect asked("aaaaaaaaa [event x] [color y]b c\n\n[event z][choice]d", 2)
+    == "aaaaaaaaa[event x]|[color y]b c[event z] 1,0>d"
+  expect asked("[event x][line]a[choice]b", 2) == "[event x]|a 1,0>b"
+  expect asked("a[line]b[line][event x][line]c[line]d[choice]e", 2) == "a/b|[event x]c|d 1,0>e"
+}
+
+test "options that fill the box have a page to themselves" {
+  expect asked("a[line]b[line][line][event x][choice]cccc[choice]dddd", 2)
+    == "a/b[event x]| 0,0>cccc 1,0>dddd"
+  expect asked("a[choice]b[choice]c", 1) == "a| 0,0>b 0,7>c"
+}
+
+test "a short name closes up the options' line, but doesn't move any to another" {
+  expect asked("a[choice][name][choice]ccc", 3, "i") == "a 1,0>i 1,6>ccc"
+  expect asked("a[choice][name][choice]ccci", 3, "i") == "a 1,0>i 2,0>ccci"
 }

@@ -47,7 +47,12 @@ pub proof fn game_follows_script(
   require name.fits(setup.box)
   claim if script.parse(source, setup) returns messages
       and at < messages.size
-      and compiler.compile(messages[at].words, setup.box, name) returns pages {
+      and compiler.compile(
+        messages[at].words,
+        messages[at].options,
+        setup.box,
+        name,
+      ) returns pages {
     same_outcome(
       effects_run(printed_pages(pages), actions),
       items_in(meanings_of(sections(source)[at + 1], setup)),
@@ -56,7 +61,12 @@ pub proof fn game_follows_script(
 
   if script.parse(source, setup) returns messages
       and at < messages.size
-      and compiler.compile(messages[at].words, setup.box, name) returns pages {
+      and compiler.compile(
+        messages[at].words,
+        messages[at].options,
+        setup.box,
+        name,
+      ) returns pages {
     only_effects_matter(pages, messages[at].words)
     pages_are_faithful(pages)
     run_keeps_outcome(printed_pages(pages), pages, actions)

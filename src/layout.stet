@@ -140,6 +140,20 @@ pub fn lay_out(words: [Word], box: TextBox) -> List<Sheet> {
   paginate(wrap(words, box), box)
 }
 
+// Lays out the words so that the last sheet has `free` lines to spare, for a message's options.
+pub fn lay_out_above(words: [Word], free: Int, box: TextBox) -> List<Sheet> {
+  require 0 <= free <= box.lines
+
+  var sheets = lay_out(words, box)
+  if sheets.is_empty() or sheets[sheets.size - 1].lines.size + free <= box.lines { return sheets }
+
+  // The last line moves too, to keep the question in view, unless the options fill the box.
+  edit lines = sheets[sheets.size - 1].lines
+  moved = if free < box.lines { lines.split_off(lines.size - 1) } else { List<Line>() }
+  sheets.push(Sheet { lines: moved, dropped: [] })
+  sheets
+}
+
 fn wrap(words: [Word], box: TextBox) -> List<Line> {
   proved require every word in words { total_width(word.items, box) <= box.width }
   claim result.flat_map(line => line.words) == words

@@ -91,7 +91,7 @@ fn Project.find(self, id: Str) -> read Message {
 }
 
 fn Project.pages(self, message: Message) -> List<Page> {
-  compiler.compile(message.words, @box, @name)
+  compiler.compile(message.words, message.options, @box, @name)
 }
 
 fn Project.preview(self, message: Message) -> Text {

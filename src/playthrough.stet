@@ -17,7 +17,7 @@ pub fn play(words: [Word], box: TextBox, name: PlayerName, actions: [Action]) ->
   proved require name.fits(box)
   claim same_outcome(result, words.flat_map(word => word.items))
 
-  pages = compiler.compile(words, box, name)
+  pages = compiler.compile(words, [], box, name)
   proof only_effects_matter(pages, words)
   play_pages(pages, actions)
 }

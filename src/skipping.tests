@@ -5,7 +5,12 @@ import ./script
 
 fn pages_of(body: Str) -> List<Page> {
   setup = small_setup()
-  compiler.compile(script.parse("== test\n{body}", setup)[0].words, setup.box, PlayerName.unknown())
+  compiler.compile(
+    script.parse("== test\n{body}", setup)[0].words,
+    [],
+    setup.box,
+    PlayerName.unknown(),
+  )
 }
 
 fn shown(cues: [Cue]) -> Text { cues.map(cue => cue.item.written()).join("") }

@@ -1,13 +1,20 @@
 // Gives each item on a page its frame and its position.
-import ./dialogue { Item }
+import ./dialogue { Goto, Item }
 import ./layout { total_width }
 import ./text_box { Frames, TextBox }
 
 // Frames, lines and x all count from 0 on each page. Cues that share a frame run in list order.
 pub data Cue { frame: Int, line: Int, x: Int, item: Item }
 
+// An option as it's shown. `line` and `x` are its cursor's.
+pub data Choice { line: Int, x: Int, label: List<Cue>, events: List<Cue>, goto: Goto? }
+
 // At `end_frame` the page is complete, and waits for the player.
-pub type Page { pub readonly cues: List<Cue> = [], pub readonly end_frame: Int = 0 }
+pub type Page {
+  pub readonly cues: List<Cue> = [],
+  pub readonly end_frame: Int = 0,
+  pub choices: List<Choice> = [],
+}
   claim is_in_order(@cues)
   claim @end_frame >= 0 and every cue in @cues { 0 <= cue.frame <= @end_frame }
 
