@@ -232,6 +232,31 @@ test "a message's own [goto] is printed by each command, and isn't followed" wit
   })
 }
 
+const inn_box = """
+  \{"width": 48, "lines": 2, "frames_per_letter": 2, "cursor_width": 6, "name": \{"max_letters": 4},
+    "widths": \{" ": 2, "abcdefghijklmnopqrstuvwxyzABCDEFGHIJKLMNOPQRSTUVWXYZ5.,?!": 4}}
+  """
+
+const compiled_choice: [u8] = embed "../test/golden/choice.json"
+
+test "compile lists the options apart from their page's cues" with scenarios {
+  script = "== inn\n[color red]Bed?\n\n[choice]Yes[event pay 5][goto bed]\n[choice] No \n\n"
+    + "== bed\nZ[goto bye]\n\n== bye\n[event heal]\n"
+  with_tool(() => {
+    expect run_on(script, inn_box) == CommandResult { stdout: compiled_choice.utf8_lossy() }
+  })
+}
+
+test "a missing message or a circle is refused, even behind an option" with scenarios {
+  circle = "== ping\nA[goto pong]\n== pong\nB[goto ping]\n"
+  with_tool(() => {
+    expect run_on("== inn\nStay?\n[choice]Yes[goto bedroom]\n[choice]No\n== bed\nZ\n", inn_box)
+      == refused(1, "script:3:12: there's no message called bedroom")
+    expect run_on("== inn\nStay?\n[choice]Yes[goto ping]\n[choice]No[goto inn]\n{circle}", inn_box)
+      == refused(1, "script:6:2: this [goto] traps the player in a circle of messages: ping, pong")
+  })
+}
+
 // Returns none if the script is refused.
 fn compile_generated(pieces: [Piece], width: Int, lines: Int) -> List<model.Page>? {
   write_file("small", model.box_file(width, lines))

@@ -3,7 +3,7 @@ import json { Json }
 import ./dialogue { Event, Item, color_after, portrait_after }
 import ./skipping
 import ./text_box { Frames }
-import ./timeline { Cue, Page, all_items, items_of }
+import ./timeline { Choice, Cue, Page, all_items, items_of }
 
 pub type Kind = letter | name | pause | speed | sound | portrait | color | event
 
@@ -79,6 +79,15 @@ pub spec data PrintedPage {
   color: Text,
   cues: List<PrintedCue>,
   owed_on_skip: List<PrintedCue>,
+  choices: List<PrintedChoice>,
+}
+
+pub spec data PrintedChoice {
+  line: Int,
+  x: Int,
+  goto: Text?,
+  label: List<PrintedCue>,
+  events: List<PrintedCue>,
 }
 
 // A page opens with the portrait and color that the pages before it left in effect.
@@ -91,6 +100,17 @@ pub spec fn printed_page(page: Page, earlier: [Page]) -> PrintedPage {
     color: color_after(played),
     cues: printed_cues(page.cues, played),
     owed_on_skip: printed_cues(skipping.owed(page, 0), played),
+    choices: page.choices.map(choice => printed_choice(choice, played + items_of(page.cues))),
+  }
+}
+
+pub spec fn printed_choice(choice: Choice, played: [Item]) -> PrintedChoice {
+  PrintedChoice {
+    line: choice.line,
+    x: choice.x,
+    goto: choice.goto?.id,
+    label: printed_cues(choice.label, played),
+    events: printed_cues(choice.events, played),
   }
 }
 
