@@ -257,6 +257,21 @@ test "a missing message or a circle is refused, even behind an option" with scen
   })
 }
 
+const inn: [u8] = embed "../test/golden/inn.txt"
+const inn_preview: [u8] = embed "../test/golden/inn_preview.txt"
+const named_preview: [u8] = embed "../test/golden/named_preview.txt"
+
+test "preview draws the options, and says what each pick does" with scenarios {
+  named = "== fit\nWho?\n[choice][name]\n[choice]A cat\n"
+    + "== stack\nHm.[line]Who?\n[choice][name]\n[choice]Elder\n"
+  with_tool(() => {
+    expect run_on(inn.utf8_lossy(), inn_box, "preview")
+      == CommandResult { stdout: inn_preview.utf8_lossy() }
+    expect run_on(named, inn_box.replace(`"lines": 2`, `"lines": 3`), "preview --name Al")
+      == CommandResult { stdout: named_preview.utf8_lossy() }
+  })
+}
+
 // Returns none if the script is refused.
 fn compile_generated(pieces: [Piece], width: Int, lines: Int) -> List<model.Page>? {
   write_file("small", model.box_file(width, lines))

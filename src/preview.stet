@@ -13,6 +13,7 @@ pub fn message(id: Str, goto: Goto?, pages: [Page], box: TextBox) -> Text {
     out.add("{id}, page {at + 1} of {pages.size}\n")
     out.add(picture(page, box))
     out.add(schedule(page))
+    out.add(picks(page))
   }
 
   if goto is some(next) { out.add("Then: {next.written()}\n") }
@@ -23,13 +24,21 @@ pub fn message(id: Str, goto: Goto?, pages: [Page], box: TextBox) -> Text {
 fn picture(page: Page, box: TextBox) -> Text {
   var lines = List<Text>(), widths = List<Int>()
   for cue in page.cues {
-    while lines.size <= cue.line {
-      lines.push("")
-      widths.push(0)
-    }
-
+    lines.grow_to(cue.line + 1, "")
+    widths.grow_to(cue.line + 1, 0)
     if cue.item.is_drawn() { lines[cue.line].add(cue.item.written()) }
     widths[cue.line] += layout.width(cue.item, box)
+  }
+
+  for choice in page.choices {
+    if choice.line < lines.size { lines[choice.line].add(" ") }
+    lines.grow_to(choice.line + 1, "")
+    widths.grow_to(choice.line + 1, 0)
+    lines[choice.line].add("> ")
+    for cue in choice.label {
+      lines[cue.line].add(cue.item.written())
+      widths[cue.line] = cue.x + layout.width(cue.item, box)
+    }
   }
 
   columns = lines.map(line => unicode.display_width(line)).max() else 0
@@ -62,6 +71,16 @@ fn schedule(page: Page) -> Text {
     skipping.owed(page, 0).map(cue => Row { frames: span(0, cue.frame), what: cue.item.written() })
   listed("frames", "cue", rows)
     + if owed.is_empty() { "A skip owes nothing.\n" } else { listed("a skip at", "owes", owed) }
+}
+
+fn picks(page: Page) -> Text {
+  var out = ""
+  for at, choice in page.choices {
+    tags = choice.written_tags().join("")
+    out.add("Pick {at + 1}: {if tags.is_empty() { "nothing" } else { tags }}\n")
+  }
+
+  out
 }
 
 fn span(first: Int, last: Int) -> Text {
