@@ -10,7 +10,7 @@ import ./preview
 import ./script
 import ./skipping
 import ./text_box { Setup, TextBox }
-import ./timeline { Page }
+import ./timeline { Choice, Page }
 
 // Turns game dialogue into timed text boxes.
 type Command =
@@ -29,13 +29,14 @@ data Preview {
 }
 
 data Skip {
-  message: Text,         // the message's ID
-  page: PageNumber = 1,  // counted from 1
-  frame: FrameNumber,    // the page's first frame that doesn't play, counted from 0
-  all: Bool,             // leave the whole message, instead of finishing the page
+  message: Text,       // the message's ID
+  page: Ordinal = 1,   // counted from 1
+  frame: FrameNumber,  // the page's first frame that doesn't play, counted from 0
+  all: Bool,           // leave the whole message, instead of finishing the page
+  pick: Ordinal?,      // then pick this option, counted from 1
 }
 
-type PageNumber = Int where it >= 1, "has to be 1 or more"
+type Ordinal = Int where it >= 1, "has to be 1 or more"
 type FrameNumber = Int where it >= 0, "can't be negative"
 
 Command is cli.Cli
@@ -47,7 +48,7 @@ Source is cli.Cli {
 Preview is cli.Cli { message as "-m --message ID" }
 
 Skip is cli.Cli {
-  message as "-m --message ID", page as "-p --page N", frame as "-f --frame N"
+  message as "-m --message ID", page as "-p --page N", frame as "-f --frame N", pick as "--pick N"
 }
 
 table Exit    | code: u8 {
@@ -165,6 +166,15 @@ fn print_owed(project: Project, skip: Skip) {
   }
 
   var lines = owed.map(item => item.written())
+  stops_on = if skip.all { pages[pages.size - 1] } else { page }
+  lines.append(answer(stops_on.choices, skip.pick))
   if skip.all and message.goto is some(goto) { lines.push(goto.written()) }
   io.with_stdout(add => for line in lines { add("{line}\n") })
+}
+
+// A skip stops at the options that it reaches, and never picks one itself.
+fn answer(reached: [Choice], pick: Ordinal?) -> List<Text> {
+  number = pick else return if reached.is_empty() { [] } else { ["[choice]"] }
+  choice = reached.get(number - 1) else fail bad_request("this skip reaches no option {number}")
+  choice.written_tags()
 }

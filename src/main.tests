@@ -272,6 +272,32 @@ test "preview draws the options, and says what each pick does" with scenarios {
   })
 }
 
+fn skip_inn(options: Str) -> CommandResult { run_on(inn.utf8_lossy(), inn_box, "skip {options}") }
+
+test "a skip stops at the options, and only --pick plays one" with scenarios {
+  owed = "[event met]\n[color gold]\n[event asked]\n"
+  with_tool(() => {
+    expect skip_inn("-m inn -p 1 -f 1") == CommandResult { stdout: "[event met]\n" }
+    expect skip_inn("-m inn -p 1 -f 1 --all") == CommandResult { stdout: "{owed}[choice]\n" }
+    expect skip_inn("-m inn -p 1 -f 1 --all --pick 2") == CommandResult { stdout: owed }
+    expect skip_inn("-m inn -p 2 -f 99") == CommandResult { stdout: "[choice]\n" }
+    expect skip_inn("-m inn -p 2 -f 1 --pick 1")
+      == CommandResult { stdout: "[event asked]\n[event pay 5]\n[event heal]\n[goto bed]\n" }
+  })
+}
+
+test "--pick is refused if the skip reaches no such option" with scenarios {
+  with_tool(() => {
+    for moment in ["-m inn -p 1 -f 0", "-m menu -p 1 -f 0", "-m bed -f 0 --all"] {
+      expect skip_inn("{moment} --pick 1") == refused(2, "dialogue: this skip reaches no option 1")
+    }
+
+    expect skip_inn("-m inn -p 2 -f 0 --pick 3")
+      == refused(2, "dialogue: this skip reaches no option 3")
+    expect skip_inn("-m inn -p 2 -f 0 --pick 0").exit_code == 2
+  })
+}
+
 // Returns none if the script is refused.
 fn compile_generated(pieces: [Piece], width: Int, lines: Int) -> List<model.Page>? {
   write_file("small", model.box_file(width, lines))
