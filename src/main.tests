@@ -2,7 +2,7 @@
 import json
 import random
 import server/scenarios { CommandResult, run_command, start_command, write_file }
-import ./model { Lines, Name, Piece, Width }
+import ./model { Draft, Lines, Name, Option, Piece, Width }
 
 const box_file: [u8] = embed "../examples/box.json"
 const village: [u8] = embed "../examples/village.txt"
@@ -301,9 +301,9 @@ test "--pick is refused if the skip reaches no such option" with scenarios {
 // Returns none if the script is refused.
 fn compile_generated(pieces: [Piece], width: Int, lines: Int) -> List<model.Page>? {
   write_file("small", model.box_file(width, lines))
-  write_file("script", model.script_file([pieces]))
+  write_file("script", model.script_file([Draft { pieces }]))
   ran = run_command("compile script -b small")
-  expect ran.exit_code == if model.is_refused(pieces, width) { 1 } else { 0 }
+  expect ran.exit_code == if (Draft { pieces }).is_refused(width, lines) { 1 } else { 0 }
   if ran.exit_code != 0 { return none }
   json.decode_strict<model.Output>(ran.stdout).messages[0].pages
 }
@@ -314,7 +314,7 @@ test "the output matches a simple model" (words: Words, width: Width, lines: Lin
   with_tool(() => {
     pieces = model.pieces_of(words)
     pages = compile_generated(pieces, width, lines) else return
-    expect pages == model.expected_pages(pieces, width, lines)
+    expect pages == model.expected_pages(Draft { pieces }, width, lines)
   })
 }
 
@@ -325,7 +325,7 @@ test "any script is played whole, and no word is split" (pieces: Pieces, width: 
     with scenarios {
   with_tool(() => {
     pages = compile_generated(pieces, width, lines) else return
-    expect pages == model.expected_pages(pieces, width, lines)
+    expect pages == model.expected_pages(Draft { pieces }, width, lines)
 
     var played = List<(Int, model.Cue)>()
     for page in pages {
@@ -374,18 +374,33 @@ test "every longer mix of letters, tags and breaks matches the model" with scena
   check_every_mix([:letter(:wide), :tag(:give), :gap(:line), :gap(:page)], 7, 8, each(1, 2))
 }
 
-fn check_every_mix(kinds: [Piece], max_pieces: Int, width: Int, lines: Int) {
+// These options are too wide to share a line.
+test "every mix of letters, tags and breaks matches the model when options follow it"
+    with scenarios {
+  (count, lines) = each((1, 1), (1, 2), (2, 2), (1, 3), (2, 3))
+  options = List.filled(count, Option { pieces: [:letter(:wide)] })
+  check_every_mix([:letter(:wide), :tag(:red), :gap(:line), :gap(:page)], 6, 8, lines, options)
+}
+
+fn check_every_mix(
+  kinds: [Piece],
+  max_pieces: Int,
+  width: Int,
+  lines: Int,
+  options: [Option] = [],
+) {
   var mixes: List<List<Piece>> = [[]]
   for _ in 0..max_pieces {
     mixes = [List<Piece>()] + mixes.flat_map(mix => kinds.map(kind => mix + [kind]))
   }
 
-  mixes.retain(mix => not model.is_refused(mix, width))
+  drafts =
+    mixes.map(pieces => Draft { pieces, options }).filter(mix => not mix.is_refused(width, lines))
   with_tool(() => {
     write_file("small", model.box_file(width, lines))
-    write_file("script", model.script_file(mixes))
+    write_file("script", model.script_file(drafts))
     output = json.decode_strict<model.Output>(run_command("compile script -b small").stdout)
-    for at, mix in mixes {
+    for at, mix in drafts {
       expect (mix, output.messages[at].pages) == (mix, model.expected_pages(mix, width, lines))
     }
   })
@@ -393,16 +408,24 @@ fn check_every_mix(kinds: [Piece], max_pieces: Int, width: Int, lines: Int) {
 
 type Parts = List<model.Part> where it.size <= 20
 type Messages = List<Parts> where it.size <= 4
+type Options = List<Option> where it.size <= 4
 type RoomyWidth = Int where 12 <= it <= 24
 
 // A script of several messages, with the box and the name to run it with.
-data Job { parts: Messages, width: RoomyWidth, lines: Lines, name: Name }
+data Job { parts: Messages, options: Options, width: RoomyWidth, lines: Lines, name: Name }
 
-// Leaves out any empty message, since the whole script would be refused for it.
-fn Job.messages(self) -> List<List<Piece>> {
-  @parts
-    .map(parts => parts.flat_map(part => part.pieces()))
-    .filter(pieces => pieces.any(piece => piece is not :gap(_)))
+// Leaves out any empty message, since the whole script would be refused for it. Each message comes
+// again with the options, or if it can't have them, with a [goto].
+fn Job.messages(self) -> List<Draft> {
+  plain = @parts
+    .map(parts => Draft { pieces: parts.flat_map(part => part.pieces()) })
+    .filter(draft => draft.pieces.any(piece => piece is not :gap(_)))
+
+  plain + plain.map(draft => {
+    question = Draft { ..draft, options: @options }
+    can_ask = not @options.is_empty() and not question.is_refused(@width, @lines)
+    if can_ask { question } else { Draft { ..draft, goto: "m0" } }
+  })
 }
 
 fn Job.expected(self) -> model.Output { model.expected_output(@messages(), @width, @lines, @name) }
@@ -427,22 +450,57 @@ fn Job.check_skip(self, page_pick: Int, cue_pick: Int) {
     page = message.pages[at]
     frames = page.cues.map(cue => cue.frame) + [page.end_frame]
     picked = frames[cue_pick % frames.size]
+    choices = message.pages.last()?.choices else []
+    stop = if page.choices is none { "" } else { "[choice]\n" }
+    end = if message.goto is some(id) {
+      "[goto {id}]\n"
+    } else if choices.is_empty() {
+      ""
+    } else {
+      "[choice]\n"
+    }
+
     for frame in picked..=picked + 1 {
       command = "skip -m {message.id} -p {page.page} -f {frame}"
-      expect @run(command) == model.expected_skip([page], frame)
-      expect @run("{command} --all") == model.expected_skip(message.pages[at..], frame)
+      on_page = model.expected_skip([page], frame)
+      on_leaving = model.expected_skip(message.pages[at..], frame)
+      expect @run(command) == on_page + stop
+      expect @run("{command} --all") == on_leaving + end
+      if choices.is_empty() { continue }
+      option = (cue_pick + frame) % choices.size
+      tags = choices[option].tags().map(tag => "{tag}\n").join("")
+      expect @run("{command} --all --pick {option + 1}") == on_leaving + tags
+      if page.choices is not none {
+        expect @run("{command} --pick {option + 1}") == on_page + tags
+      }
     }
   }
 }
 
 fn Job.check_preview(self) {
   var previews = List<Text>()
-  for at, pieces in @messages() {
-    previews.push(model.expected_preview("m{at}", pieces, @width, @lines, @name))
+  for at, draft in @messages() {
+    previews.push(model.expected_preview("m{at}", draft, @width, @lines, @name))
     expect @run("preview -m m{at}") == previews[at]
   }
 
   expect @run("preview") == previews.join("\n")
+}
+
+test "any options are refused or laid out as in the model" (
+  word: model.Word,
+  options: Options,
+  width: RoomyWidth,
+  lines: Lines,
+) with scenarios {
+  draft = Draft { pieces: model.pieces_of([word]), options }
+  with_tool(() => {
+    ran = run_on(model.script_file([draft]), model.box_file(width, lines))
+    expect ran.exit_code == if draft.is_refused(width, lines) { 1 } else { 0 }
+    if ran.exit_code != 0 { return }
+    expect json.decode_strict<model.Output>(ran.stdout)
+      == model.expected_output([draft], width, lines, :unknown)
+  })
 }
 
 test "several messages match the model, with any name" (job: Job) with scenarios {
@@ -475,12 +533,26 @@ fn random_part(edit rng: random.Rng) -> model.Part {
   }
 }
 
+fn random_option(edit rng: random.Rng) -> Option {
+  others: List<Piece> = [
+    :letter(:narrow),
+    :gap(:space),
+    :gap(:blank_line),
+    :tag(:give),
+    :tag(:quoted),
+  ]
+  var pieces = List.filled_by(rng.below(5), _ => pick(edit rng, others))
+  pieces.insert(rng.below(pieces.size + 1), :letter(pick(edit rng, model.Letter.all)))
+  Option { pieces, leads_on: rng.below(2) == 0 }
+}
+
 // Generated lists are mostly too short to reach a page's third line.
 test "every command matches the model on messages that fill their pages" with scenarios {
   seed = each(0..36)
   var rng = random.new(u64(seed))
   parts: Messages = List.filled_by(3, _ => Parts(List.filled_by(20, _ => random_part(edit rng))))
-  job = Job { parts, width: 12 + seed % 13, lines: 1 + seed % 3, name: Name.all[seed % 4] }
+  options: Options = Options(List.filled_by(rng.below(4), _ => random_option(edit rng)))
+  job = Job { parts, options, width: 12 + seed % 13, lines: 1 + seed % 3, name: Name.all[seed % 4] }
   with_tool(() => {
     job.check_compile()
     job.check_preview()

@@ -50,9 +50,11 @@ pub fn Name.option(self) -> Text {
 pub type Width = Int where 6 <= it <= 24
 pub type Lines = Int where 1 <= it <= 3
 
+const cursor = 1
+
 pub fn box_file(width: Int, lines: Int) -> Text {
   `{"frames_per_letter": 2, "name": {"max_letters": 2}, "widths": {"i": 1, " ": 2, "W": 3}, `
-    + "\"width\": {width}, \"lines\": {lines}}"
+    + "\"cursor_width\": {cursor}, \"width\": {width}, \"lines\": {lines}}"
 }
 
 pub fn Piece.text(self) -> Text {
@@ -63,20 +65,74 @@ pub fn Piece.text(self) -> Text {
   }
 }
 
+// A message as it's written.
+pub data Draft { pieces: List<Piece>, options: List<Option> = [], goto: Text? = none }
+
+// `leads_on` gives it a [goto] to the first message.
+pub data Option { pieces: List<Piece>, leads_on: Bool = false }
+
+fn Option.goto(self) -> Text? {
+  if @leads_on { "m0" } else { none }
+}
+
+pub fn Piece.is_allowed_in_option(self) -> Bool {
+  if self is :tag(tag) { tag.kind == "event" } else { self is not :gap(:wrap | :line | :page) }
+}
+
+fn written(pieces: [Piece], goto: Text?) -> Text {
+  pieces.map(piece => piece.text()).join("") + if goto is some(id) { "[goto {id}]" } else { "" }
+}
+
 // The messages are called m0, m1 and so on.
-pub fn script_file(messages: [List<Piece>]) -> Text {
+pub fn script_file(messages: [Draft]) -> Text {
   var source = ""
-  for at, pieces in messages {
-    source.add("== m{at}\n{pieces.map(piece => piece.text()).join("")}")
+  for at, draft in messages {
+    source.add("== m{at}\n{written(draft.pieces, draft.goto)}")
+    for option in draft.options {
+      source.add("[choice]{written(option.pieces, option.goto())}")
+    }
+
     if at + 1 < messages.size { source.add("\n") }
   }
 
   source
 }
 
-pub fn is_refused(pieces: [Piece], width: Int) -> Bool {
-  pieces.all(piece => piece is :gap(_))
-    or pieces.split_where(piece => piece is :gap(_)).any(word => word_width(word) > width)
+pub fn Draft.is_refused(self, width: Int, lines: Int) -> Bool {
+  @pieces.all(piece => piece is :gap(_))
+    or @pieces.split_where(piece => piece is :gap(_)).any(word => word_width(word) > width)
+    or (not @options.is_empty() and word_width(@pieces) == 0)
+    or @options.any(option => option.is_refused(width))
+    or rows_of(@options, width).size > lines
+}
+
+fn Option.is_refused(self, width: Int) -> Bool {
+  @label(:unknown).is_empty()
+    or @width() > width
+    or @pieces.any(piece => not piece.is_allowed_in_option())
+}
+
+// Each letter's text and width.
+fn Option.label(self, name: Name) -> List<(Text, Int)> {
+  var label = List<(Text, Int)>(), follows_gap = false
+  for piece in @pieces {
+    if piece is :gap(_) { follows_gap = true }
+    :letter(letter) = piece else continue
+    if follows_gap and not label.is_empty() { label.push((" ", 2)) }
+    follows_gap = false
+    shown: List<Letter> = if letter is :player { name.letters } else { [letter] }
+    for each in shown { label.push((each.text, each.width)) }
+  }
+
+  label
+}
+
+fn Option.width(self) -> Int { cursor + @label(:unknown).sum(letter => letter.1) }
+
+fn rows_of(options: [Option], width: Int) -> List<List<Option>> {
+  if options.is_empty() { return [] }
+  all_fit = options.sum(option => option.width()) + 2 * (options.size - 1) <= width
+  options.chunks(if all_fit { options.size } else { 1 }).map(row => copy row)
 }
 
 fn word_width(word: [Piece]) -> Int {
@@ -85,7 +141,7 @@ fn word_width(word: [Piece]) -> Int {
 
 // The output, as a game reads it.
 pub data Output is Json { name_room: Int, messages: List<Message> }
-pub data Message is Json { id: Text, pages: List<Page> }
+pub data Message is Json { id: Text, goto: Text?, pages: List<Page> }
 
 pub data Page is Json {
   page: Int,
@@ -94,7 +150,10 @@ pub data Page is Json {
   color: Text,
   cues: List<Cue>,
   owed_on_skip: List<Cue>,
+  choices: List<Choice>? = none,
 }
+
+pub data Choice is Json { line: Int, x: Int, goto: Text?, label: List<Cue>, events: List<Cue> }
 
 pub data Cue {
   frame: Int,
@@ -210,28 +269,71 @@ type Pen {
   heights: List<Int> = [],  // each page's number of lines, as far as its last cue
   line: Int = 0,
   x: Int = 0,
-  reserved: Int = 0,  // what `x` would be with the longest name
+  reserved: Int = 0,                // what `x` would be with the longest name
+  if_line_moved: List<Piece> = [],  // the script, with a page break before the current line
   speed: Int = 2,
   portrait: Text = "none",
   color: Text = "default",
 }
 
-pub fn expected_output(messages: [List<Piece>], width: Int, lines: Int, name: Name) -> Output {
+pub fn expected_output(messages: [Draft], width: Int, lines: Int, name: Name) -> Output {
   Output {
     name_room: 6,
     messages: List.filled_by(messages.size, at => {
-      Message { id: "m{at}", pages: expected_pages(messages[at], width, lines, name) }
+      draft = messages[at]
+      Message { id: "m{at}", goto: draft.goto, pages: expected_pages(draft, width, lines, name) }
     }),
   }
 }
 
-pub fn expected_pages(
-  written: [Piece],
-  width: Int,
-  lines: Int,
-  name: Name = :unknown,
-) -> List<Page> {
-  write_out(with_blank_lines(written), width, lines, name).pages
+pub fn expected_pages(draft: Draft, width: Int, lines: Int, name: Name = :unknown) -> List<Page> {
+  write_message(draft, width, lines, name).pages
+}
+
+fn write_message(draft: Draft, width: Int, lines: Int, name: Name) -> Pen {
+  var pieces = with_blank_lines(draft.pieces)
+  rows = rows_of(draft.options, width)
+  if rows.is_empty() { return write_out(pieces, width, lines, name) }
+  last = pieces.find_last_where(piece => piece is :letter(_)) else panic("options follow a letter")
+  pieces = pieces[..last] + pieces[last..].filter(piece => piece is not :gap(_))
+  var pen = write_out(pieces, width, lines, name)
+  if rows.size == lines {
+    pen.turn_page()
+  } else {
+    if pen.line + rows.size >= lines { pen = write_out(pen.if_line_moved, width, lines, name) }
+    pen.line += 1
+  }
+
+  pen.offer(rows, name)
+  pen
+}
+
+fn Pen.offer(edit self, rows: [List<Option>], name: Name) {
+  frame = @pages[@pages.size - 1].end_frame
+  var choices = List<Choice>()
+  for row in rows {
+    var x = 0
+    for option in row {
+      var choice = Choice { line: @line, x, goto: option.goto(), label: [], events: [] }
+      x += cursor
+      for letter in option.label(name) {
+        choice.label.push(@letter_cue(letter.0, frame, x))
+        x += letter.1
+      }
+
+      for piece in option.pieces {
+        if piece is :tag(tag) { choice.events.push(tag.cue(frame)) }
+      }
+
+      choices.push(choice)
+      x += 2
+    }
+
+    @line += 1
+  }
+
+  @pages[@pages.size - 1].choices = choices
+  @heights[@pages.size - 1] = @line
 }
 
 fn write_out(pieces: [Piece], width: Int, lines: Int, name: Name) -> Pen {
@@ -256,6 +358,10 @@ fn write_out(pieces: [Piece], width: Int, lines: Int, name: Name) -> Pen {
     } else if space > 0 {
       pen.draw(" ", space)
       pen.reserved += space
+    }
+
+    if pen.reserved == 0 {
+      pen.if_line_moved = pieces[..block.start] + [Piece.gap(:page)] + pieces[block.start..]
     }
 
     pen.reserved += word_width(block.pieces)
@@ -289,26 +395,34 @@ fn Pen.turn_page(edit self) {
   @reserved = 0
 }
 
+fn Pen.letter_cue(self, text: Str, frame: Int, x: Int) -> Cue {
+  cue = Cue { frame, kind: "name", line: @line, x, color: @color }
+  if text == "[name]" { cue } else { Cue { ..cue, kind: "letter", text } }
+}
+
 fn Pen.draw(edit self, text: Str, width: Int) {
+  cue = @letter_cue(text, @pages[@pages.size - 1].end_frame, @x)
   edit page = @pages[@pages.size - 1]
-  cue = Cue { frame: page.end_frame, kind: "name", line: @line, x: @x, color: @color }
-  page.cues.push(if text == "[name]" { cue } else { Cue { ..cue, kind: "letter", text } })
+  page.cues.push(cue)
   page.end_frame += @speed
   @x += width
 }
 
-fn Pen.perform(edit self, tag: Tag) {
-  edit page = @pages[@pages.size - 1]
-  var cue = Cue { frame: page.end_frame, kind: tag.kind }
-  if tag.value.to_int() is some(frames) {
-    cue.frames = frames
-    if tag is :pause { page.end_frame += frames } else { @speed = frames }
-  } else {
-    cue.name = tag.value.cut(' ').0
+fn Tag.cue(self, frame: Int) -> Cue {
+  var cue = Cue { frame, kind: @kind, frames: @value.to_int() }
+  if cue.frames is none { cue.name = @value.cut(' ').0 }
+  if @kind == "event" {
+    cue.arguments = @value.words().list()[1..].map(word => Text(word))
   }
 
-  if tag.kind == "event" {
-    cue.arguments = tag.value.words().list()[1..].map(word => Text(word))
+  cue
+}
+
+fn Pen.perform(edit self, tag: Tag) {
+  edit page = @pages[@pages.size - 1]
+  cue = tag.cue(page.end_frame)
+  if cue.frames is some(frames) {
+    if tag is :pause { page.end_frame += frames } else { @speed = frames }
   }
 
   if tag.kind == "portrait" { @portrait = tag.value }
@@ -333,26 +447,43 @@ pub fn expected_skip(pages: [Page], frame: Int) -> Text {
   out
 }
 
-pub fn expected_preview(id: Str, pieces: [Piece], width: Int, lines: Int, name: Name) -> Text {
-  pen = write_out(with_blank_lines(pieces), width, lines, name)
-  pen.pages
+pub fn Choice.tags(self) -> List<Text> {
+  @events.map(cue => cue.written()) + if @goto is some(id) { ["[goto {id}]"] } else { [] }
+}
+
+pub fn expected_preview(id: Str, draft: Draft, width: Int, lines: Int, name: Name) -> Text {
+  pen = write_message(draft, width, lines, name)
+  var out = pen.pages
     .map(page => {
       "{id}, page {page.page} of {pen.pages.size}\n"
         + page.picture(pen.heights[page.page - 1], width)
         + page.schedule()
     })
     .join("\n")
+
+  for at, choice in pen.pages.last()?.choices else [] {
+    out.add("Pick {at + 1}: {choice.tags().join("")}")
+    out.add(if choice.tags().is_empty() { "nothing\n" } else { "\n" })
+  }
+
+  if draft.goto is some(next) { out.add("Then: [goto {next}]\n") }
+  out
 }
 
 fn Page.picture(self, height: Int, width: Int) -> Text {
   texts = List.filled_by(height, line => {
+    options = (@choices else []).filter(choice => choice.line == line)
     @cues.filter(cue => cue.line == line).map(cue => cue.written()).join("")
+      + options.map(choice => "> " + choice.label.map(cue => cue.written()).join("")).join(" ")
   })
 
   columns = texts.map(text => text.size).max() else 0
   edge = "─".repeat(columns + 2)
   rows = texts.map(text => {
-    pixels = 2 * text.count(" ") + Letter.all.sum(letter => letter.width * text.count(letter.text))
+    cursors = text.count("> ")
+    pixels = cursor * cursors
+      + 2 * (text.count(" ") - cursors)
+      + Letter.all.sum(letter => letter.width * text.count(letter.text))
     "│ {text.pad_end(columns)} │ {pixels}/{width}\n"
   })
 
