@@ -38,3 +38,23 @@ for shape, script in scripts.items():
 
     owed = run("skip", "--message", "m0", "--frame", "0", "--all")
     assert owed.count("[event ") == COUNT // len(messages), shape
+
+# A long chain of [goto]s is accepted if it ends in a choice, and refused if it closes into a circle.
+chain = "".join(f"== m{n}\nOn.[goto m{n + 1}]\n" for n in range(COUNT)) + f"== m{COUNT}\nAgain?"
+events = [f"[event give {n}]" for n in range(COUNT)]
+with open("script", "w") as file:
+    file.write(f"{chain}[choice]No[choice]Yes{''.join(events)}[goto m0]")
+
+[no, yes] = json.loads(run("compile"))["messages"][-1]["pages"][-1]["choices"]
+assert no["events"] == [] and event_numbers(yes["events"]) == list(range(COUNT))
+assert run("preview").count("Then: ") == COUNT
+picked = run("skip", "--message", f"m{COUNT}", "--frame", "0", "--pick", "2")
+assert picked.splitlines() == events + ["[goto m0]"]
+
+with open("script", "w") as file:
+    file.write(f"{chain}[goto m0]")
+
+command = [os.environ["PROGRAM"], "compile", "script", "--box", BOX]
+refused = subprocess.run(command, capture_output=True, text=True)
+assert refused.returncode == 1
+assert refused.stderr.endswith(", ".join(f"m{n}" for n in range(COUNT + 1)) + "\n")
