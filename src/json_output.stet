@@ -118,7 +118,7 @@ fn add_cues(
     if at > 0 { out.add(",") }
     out.add(margin)
     out.add("  ")
-    out.add(json.encode(PrintedCue.new(cue, look.color)))
+    json.encode_to(PrintedCue.new(cue, look.color), edit out)
     look.apply(cue.item, proof_only(played + items_of(cues[..at])))
   }
 

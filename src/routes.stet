@@ -2,12 +2,15 @@
 import ./dialogue { Goto, Message }
 
 pub fn dead_ends(messages: [Message]) -> List<Goto> {
+  gotos = messages.flat_map(message => message.gotos())
+  if gotos.is_empty() { return [] }
   positions = positions_by_id(messages)
-  messages.flat_map(message => message.gotos()).filter(goto => not positions.has(goto.id))
+  gotos.filter(goto => not positions.has(goto.id))
 }
 
 // Returns the positions of the messages on each circle that their own [goto]s form, as they'd play.
 pub fn circles(messages: [Message]) -> List<List<Int>> {
+  if messages.all(message => message.goto is none) { return [] }
   positions = positions_by_id(messages)
   var found = List<List<Int>>(), is_seen = List.filled(messages.size, false)
   for start in 0..messages.size {

@@ -162,7 +162,7 @@ fn Reader.read_message(
 
   place = Place { line: line_number, column: 1 }
   id = @read_id(heading, place)
-  pieces = split_lines(body, line_number + 1, setup)
+  var pieces = split_lines(body, line_number + 1, setup)
   @check_pieces(pieces)
   if pieces.all(piece => piece.meaning is :gap(_)) {
     @report(place, "this message is empty")
@@ -170,11 +170,12 @@ fn Reader.read_message(
     @report(place, "this message has only a [goto]")
   }
 
-  text = pieces.split_where(piece => piece.meaning is :choice)[0]
   options = @read_options(pieces, setup.box)
-  var words = @read_words(text, setup.box)
+  if pieces.find_where(piece => piece.meaning is :choice) is some(end) { pieces.truncate(end) }
+  goto = @read_goto(pieces, is_allowed: options.is_empty())
+  var words = @read_words(pieces, setup.box)
   if not options.is_empty() { word_builder.drop_closing_breaks(edit words) }
-  Message { id, words, options, goto: @read_goto(text, is_allowed: options.is_empty()) }
+  Message { id, words, options, goto }
 }
 
 fn split_lines(lines: [Str], first_number: Int, setup: Setup) -> List<Piece> {
@@ -200,6 +201,7 @@ fn add_line(edit pieces: List<Piece>, line: Str, number: Int, setup: Setup) {
 
   if not is_dialogue(line) { return }
   found = tokens.split(line, setup)
+  pieces.reserve(found.size + 1)
   spec meanings = found.map(token => token.meaning)
   for at, token in take found {
     invariant meanings_in(pieces) == meanings_in(old pieces) + meanings[..at]
@@ -224,13 +226,13 @@ fn Reader.check_pieces(edit self, pieces: [Piece]) {
   }
 }
 
-fn Reader.read_words(edit self, pieces: [Piece], box: TextBox) -> List<Word> {
-  spec meanings = meanings_in(pieces)
+fn Reader.read_words(edit self, take pieces: List<Piece>, box: TextBox) -> List<Word> {
+  spec meanings = meanings_in(old pieces)
   claim says(result, meanings)
   claim if @problems.is_empty() { (old @problems).is_empty() }
 
   var builder = WordBuilder.new(), word_start = Place { line: 1, column: 1 }
-  for at, piece in pieces {
+  for at, piece in take pieces {
     invariant has_read(builder, meanings[..at])
 
     proof one_more(meanings[..at], piece.meaning)

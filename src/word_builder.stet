@@ -65,7 +65,7 @@ fn WordBuilder.end_word(edit self) {
   claim @items() == (old self).items() and @unfinished.is_empty()
   claim @ended() == (old self).begun()
 
-  @words.push(Word { joint: @joint, items: replace(edit @unfinished, []) })
+  @words.push(Word { joint: @joint, items: @unfinished.split_off(0) })
   @has_text = false
 }
 
