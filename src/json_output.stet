@@ -116,14 +116,20 @@ fn add_cues(
         + comma_separated(printed_cues(cues, played)[..at].map(each => cue_text(each, margin)))
 
     if at > 0 { out.add(",") }
-    out.add(margin)
-    out.add("  ")
-    json.encode_to(PrintedCue.new(cue, look.color), edit out)
+    add_cue(edit out, PrintedCue.new(cue, look.color), margin)
     look.apply(cue.item, proof_only(played + items_of(cues[..at])))
   }
 
   if not cues.is_empty() { out.add(margin) }
   out.add("]")
+}
+
+fn add_cue(edit out: Text, cue: PrintedCue, margin: Str) {
+  claim out == (old out).bytes + cue_text(cue, margin)
+
+  out.add(margin)
+  out.add("  ")
+  out.add(json.encode(cue))
 }
 
 // The rest of this file gives the exact text, for the claims above.

@@ -2,7 +2,9 @@
 part script_branches, script_rules
 
 import unicode
-import ./dialogue { Goto, Item, Message, Option, Place, Word, is_visible, letters, spellings }
+import ./dialogue {
+  Goto, Item, Message, Option, Place, Word, effects, is_visible, letters, spellings,
+}
 import ./font
 import ./layout
 import ./menu
@@ -21,7 +23,7 @@ const other_line_breaks = ["\r", "\u{b}", "\u{c}", "\u{85}", "\u{2028}", "\u{202
 data Piece { place: Place, meaning: Meaning, is_blank_line: Bool = false }
 
 // Whether it's a gap that wasn't written as a tag.
-fn Piece.is_whitespace(self) -> Bool { @is_blank_line or @meaning is :gap(:space) }
+fn Piece.is_whitespace(self) -> Bool { @meaning is :gap(gap) and (gap is :space or @is_blank_line) }
 
 type Reader {
   problems: List<Problem> = [],
@@ -63,6 +65,7 @@ pub fn parse(source: Str, setup: Setup) -> List<Message> {
     invariant messages.size < all.size and all[messages.size + 1..] == sections_after(lines, start)
     invariant if reader.problems.is_empty() {
       items_in(meanings_of(all[0], setup)).size == 0
+        and every message in messages { is_visible(message.id) }
         and every at, message in messages { is_read_from(message, all[at + 1], setup) }
     }
 
@@ -155,9 +158,8 @@ fn Reader.read_message(
   line_number: Int,
   setup: Setup,
 ) -> Message {
-  claim says(result.words, meanings_of(body, setup))
   claim if @problems.is_empty() {
-    (old @problems).is_empty() and is_understood(meanings_of(body, setup)) and is_visible(result.id)
+    (old @problems).is_empty() and is_read_from(result, body, setup) and is_visible(result.id)
   }
 
   place = Place { line: line_number, column: 1 }
@@ -171,7 +173,12 @@ fn Reader.read_message(
   }
 
   options = @read_options(pieces, setup.box)
+  spec whole = pieces
   if pieces.find_where(piece => piece.meaning is :choice) is some(end) { pieces.truncate(end) }
+  prove meanings_in(pieces) == parts_of(meanings_of(body, setup))[0] by {
+    split_pieces(whole, meaning => meaning is :choice)
+  }
+
   goto = @read_goto(pieces, is_allowed: options.is_empty())
   var words = @read_words(pieces, setup.box)
   if not options.is_empty() { word_builder.drop_closing_breaks(edit words) }

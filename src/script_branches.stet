@@ -8,6 +8,11 @@ fn Piece.may_be_drawn(self) -> Bool {
 
 // `pieces` is the whole message.
 fn Reader.read_options(edit self, pieces: [Piece], box: TextBox) -> List<Option> {
+  claim if @problems.is_empty() {
+    (old @problems).is_empty() and are_options_of(result, parts_of(meanings_in(pieces))[1..], box)
+  }
+
+  proof split_pieces(pieces, meaning => meaning is :choice)
   parts = pieces.split_where(piece => piece.meaning is :choice)
   if parts.size == 1 { return [] }
   tags = pieces.filter(piece => piece.meaning is :choice)
@@ -26,8 +31,18 @@ fn Reader.read_options(edit self, pieces: [Piece], box: TextBox) -> List<Option>
 }
 
 fn Reader.read_option(edit self, pieces: [Piece], start: Place, box: TextBox) -> Option {
+  claim if @problems.is_empty() {
+    (old @problems).is_empty() and is_option_of(result, meanings_in(pieces), box)
+  }
+
   if not pieces.any(piece => piece.may_be_drawn()) { @report(start, "this option has no label") }
-  for piece in pieces {
+  for at, piece in pieces {
+    invariant if @problems.is_empty() {
+      (old @problems).is_empty() and every item in items_in(meanings_in(pieces[..at])) {
+        item.is_drawn() or item is :event(_)
+      }
+    }
+
     if piece.may_be_drawn() or piece.is_whitespace() { continue }
     if piece.meaning is not :item(:event(_)) | :goto(_) {
       @report(piece.place, "an option's only tags are [name], [event] and [goto]")
@@ -36,7 +51,7 @@ fn Reader.read_option(edit self, pieces: [Piece], start: Place, box: TextBox) ->
 
   option = Option {
     label: read_label(pieces, box),
-    events: items_among(pieces).filter(item => item is :event(_)),
+    events: items_among(pieces).filter(item => not item.is_drawn()),
     goto: @read_goto(pieces, is_allowed: true),
   }
 
@@ -49,21 +64,43 @@ fn Reader.read_option(edit self, pieces: [Piece], start: Place, box: TextBox) ->
 }
 
 fn read_label(pieces: [Piece], box: TextBox) -> List<Item> {
-  pieces
-    .split_where(piece => piece.meaning is :gap(_))
-    .map(run => items_among(run).filter(item => item.is_drawn()))
-    .filter(word => word.size > 0)
-    .join([layout.space(box)])
+  claim result == spaced(runs(meanings_in(pieces)), box)
+
+  proof split_pieces(pieces, meaning => meaning is :gap(_))
+  var label = List<Item>()
+  for at, run in pieces.split_where(piece => piece.meaning is :gap(_)) {
+    invariant label == spaced(runs(meanings_in(pieces))[..at], box)
+
+    word = items_among(run).filter(item => item.is_drawn())
+    if not label.is_empty() and not word.is_empty() { label.push(layout.space(box)) }
+    label.append(word)
+  }
+
+  label
 }
 
 fn items_among(pieces: [Piece]) -> List<Item> {
+  claim result == items_in(meanings_in(pieces))
+
   pieces.filter_map(piece => if piece.meaning is :item(item) { item } else { none })
 }
 
 fn Reader.read_goto(edit self, pieces: [Piece], is_allowed: Bool) -> Goto? {
+  claim if @problems.is_empty() {
+    (old @problems).is_empty()
+      and is_goto_of(result, meanings_in(pieces))
+      and (is_allowed or result is none)
+  }
+
   last = pieces.find_last_where(piece => not piece.is_whitespace())
   var goto: Goto? = none
   for at, piece in pieces {
+    invariant if @problems.is_empty() {
+      (old @problems).is_empty()
+        and is_goto_of(goto, meanings_in(pieces[..at]))
+        and (goto is none or (is_allowed and last is some(end) and end < at))
+    }
+
     :goto(id) = piece.meaning else continue
     if at != last or not is_allowed {
       @report(piece.place, "[goto {id}] has to end an option, or a message that has none")
@@ -76,6 +113,8 @@ fn Reader.read_goto(edit self, pieces: [Piece], is_allowed: Bool) -> Goto? {
 }
 
 fn Reader.check_routes(edit self, messages: [Message]) {
+  claim if @problems.is_empty() { (old @problems).is_empty() }
+
   for goto in routes.dead_ends(messages) {
     @report(goto.place, "there's no message called {goto.id}")
   }

@@ -19,7 +19,46 @@ pub spec fn is_one_line(text: Str) -> Bool {
 }
 
 pub spec fn is_read_from(message: Message, body: [Str], setup: Setup) -> Bool {
-  is_understood(meanings_of(body, setup)) and says(message.words, meanings_of(body, setup))
+  parts = parts_of(meanings_of(body, setup))
+  is_understood(meanings_of(body, setup))
+    and says(message.words, parts[0])
+    and is_goto_of(message.goto, parts[0])
+    and are_options_of(message.options, parts[1..], setup.box)
+    and (message.goto is none or message.options.size == 0)
+}
+
+// A message's text, and then each of its options.
+pub spec fn parts_of(meanings: [Meaning]) -> [[Meaning]] {
+  meanings.split_where(meaning => meaning is :choice)
+}
+
+pub spec fn are_options_of(options: [Option], parts: [[Meaning]], box: TextBox) -> Bool {
+  options.size == parts.size
+    and every at, option in options { is_option_of(option, parts[at], box) }
+}
+
+// The label has its words, with one space between them. All of its effects are story events.
+pub spec fn is_option_of(option: Option, meanings: [Meaning], box: TextBox) -> Bool {
+  option.label == spaced(runs(meanings), box)
+    and option.events == effects(items_in(meanings))
+    and every item in option.events { item is :event(_) }
+    and is_goto_of(option.goto, meanings)
+}
+
+spec fn spaced(words: [[Item]], box: TextBox) -> [Item] {
+  last = words.last() else return []
+  before = spaced(words[..words.size - 1], box)
+  if before.size > 0 and last.size > 0 {
+    before + [:letter(font.Letter { text: " ", width: box.space_width })] + last
+  } else {
+    before + last
+  }
+}
+
+pub spec fn is_goto_of(goto: Goto?, meanings: [Meaning]) -> Bool {
+  (if goto is some(next) { meanings.has(:goto(next.id)) }) and every meaning in meanings {
+    if meaning is :goto(id) { goto?.id == id }
+  }
 }
 
 // All the letters, tags and gaps in these lines.
@@ -77,6 +116,15 @@ proof fn one_more(meanings: [Meaning], next: Meaning) {
 
   if meanings.find_where(meaning => meaning is :gap(_)) is some(at) {
     one_more(meanings[at + 1..], next)
+  }
+}
+
+proof fn split_pieces(pieces: [Piece], is_cut: fn(Meaning) -> Bool) {
+  claim meanings_in(pieces).split_where(is_cut)
+    == pieces.split_where(piece => is_cut(piece.meaning)).map(part => meanings_in(part))
+
+  if pieces.find_where(piece => is_cut(piece.meaning)) is some(at) {
+    split_pieces(pieces[at + 1..], is_cut)
   }
 }
 

@@ -82,7 +82,18 @@ fn WordBuilder.join_last_word(edit self) {
 
 // Removes the blank lines after the last word, and gives it their tags.
 pub fn drop_closing_breaks(edit words: List<Word>) {
+  claim words.flat_map(word => word.items) == (old words).flat_map(word => word.items)
+  claim spellings(words) == spellings(old words)
+
   last = words.find_last_where(word => word.items.any(item => item.is_drawn())) else return
   blank_lines = words.split_off(last + 1)
+  proof blank_lines_spell_nothing(blank_lines)
   words[last].items.append(blank_lines.flat_map(word => word.items))
+}
+
+proof fn blank_lines_spell_nothing(words: [Word]) {
+  require every word in words { not word.items.any(item => item.is_drawn()) }
+  claim spellings(words).size == 0 and letters(words.flat_map(word => word.items)).size == 0
+
+  if words.size > 0 { blank_lines_spell_nothing(words[..words.size - 1]) }
 }
