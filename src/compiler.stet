@@ -27,6 +27,17 @@ pub fn compile(words: [Word], options: [Option], box: TextBox, name: PlayerName)
     result[at].choices.size > 0 or follows_page_break(sheets[at].lines[0]) or has_text(result[at])
   }
 
+  // All of the options are on the last page, just under its text.
+  claim every at, page in result {
+    if at == result.size - 1 {
+      offers(page, options, sheets[at].lines.size, box, name)
+    } else {
+      page.choices.size == 0
+    }
+  }
+
+  claim if options.size > 0 { result.size > 0 }
+
   // Nothing is drawn outside the box.
   claim every page in result {
     every cue in page.cues { is_inside(cue, box) }
@@ -65,7 +76,15 @@ pub fn compile(words: [Word], options: [Option], box: TextBox, name: PlayerName)
       == tags_on(all_lines(laid_out[..at]))
 
     invariant every done, page in pages {
-      if has_letters(laid_out[done].lines[0]) { has_text(page) }
+      if opens_with_letters(laid_out[done]) { has_text(page) }
+    }
+
+    invariant every done, page in pages {
+      if done == laid_out.size - 1 {
+        offers(page, options, laid_out[done].lines.size, box, name)
+      } else {
+        page.choices.size == 0
+      }
     }
 
     invariant speed == speed_after(all_items(pages), box.frames_per_letter)
@@ -75,6 +94,8 @@ pub fn compile(words: [Word], options: [Option], box: TextBox, name: PlayerName)
 
     opening = if at > 0 { laid_out[at - 1].dropped_tags() } else { List<Item>() }
     closing = if at == laid_out.size - 1 { sheet.dropped_tags() } else { List<Item>() }
+    proof tags_take_no_room(opening, box)
+    proof tags_take_no_room(closing, box)
     var page = compile_page(sheet, opening, closing, box, name, edit speed)
     if at == laid_out.size - 1 {
       page.choices = menu.place(options, sheet.lines.size, page.end_frame, box, name)
@@ -114,12 +135,30 @@ spec fn shows(
   }
 }
 
+spec fn offers(page: Page, options: [Option], top: Int, box: TextBox, name: PlayerName) -> Bool {
+  opaque
+
+  menu.are_shown(page.choices, options, page.end_frame, box, name)
+    and menu.are_arranged(page.choices, top, menu.fit_one_line(options, box), box)
+    and menu.are_clear(page.choices, top, box)
+    and every cue in page.cues { cue.line < top }
+}
+
+spec fn opens_with_letters(sheet: Sheet) -> Bool {
+  sheet.lines.size > 0 and has_letters(sheet.lines[0])
+}
+
 spec fn has_text(page: Page) -> Bool {
   any cue in page.cues { cue.item.is_drawn() }
 }
 
 spec fn are_tags(items: [Item], box: TextBox) -> Bool {
   effects(items) == items and total_width(items, box) == 0
+}
+
+proof fn tags_take_no_room(items: [Item], box: TextBox) {
+  require every item in items { not item.is_drawn() }
+  claim are_tags(items, box)
 }
 
 proof fn spelling_keeps_letters(line: [Item], name: PlayerName) {
@@ -136,9 +175,10 @@ proof fn letters_are_shown(
   box: TextBox,
   name: PlayerName,
 ) {
-  require shows(page, sheet, opening, closing, box, name) and sheet.lines.size > 0
-  claim if has_letters(sheet.lines[0]) { has_text(page) }
+  require shows(page, sheet, opening, closing, box, name)
+  claim if opens_with_letters(sheet) { has_text(page) }
 
+  if sheet.lines.size == 0 { return }
   spelling_keeps_letters(joined(sheet.lines[0].words, box), name)
   prove if has_letters(sheet.lines[0]) {
     letters(items_of(page.cues.filter(cue => cue.line == 0))).size > 0
@@ -154,7 +194,8 @@ fn compile_page(
   name: PlayerName,
   edit speed: Frames,
 ) -> Page {
-  proved require name.fits(box) and 1 <= sheet.lines.size <= box.lines
+  proved require name.fits(box) and sheet.lines.size <= box.lines
+  proved require sheet.lines.size > 0 or opening.size + closing.size == 0
   proved require every line in sheet.lines { layout.fits(line.words, box) }
   proved require are_tags(opening, box) and are_tags(closing, box)
 
@@ -164,6 +205,7 @@ fn compile_page(
   claim is_timed(result, old speed) and waits_out_pauses(result)
   claim speed == speed_after(items_of(result.cues), old speed)
   claim effects(items_of(result.cues)) == opening + tags_on(sheet.lines) + closing
+  claim result.choices.size == 0
 
   var lines = List<List<Item>>()
   for at, line in sheet.lines {
@@ -181,7 +223,7 @@ fn compile_page(
 }
 
 fn surround(edit lines: List<List<Item>>, opening: [Item], closing: [Item]) {
-  proved require lines.size > 0
+  proved require lines.size > 0 or opening.size + closing.size == 0
   claim lines.flat_map(line => line) == opening + (old lines).flat_map(line => line) + closing
   claim lines.size == (old lines).size and every at, line in lines {
     line == surrounded((old lines)[at], at, lines.size, opening, closing)

@@ -19,6 +19,7 @@ pub spec fn tags_on(lines: [Line]) -> [Item] {
 
 pub fn Sheet.dropped_tags(self) -> List<Item> {
   claim result == tags_on(@dropped)
+  claim every item in result { not item.is_drawn() }
 
   @dropped
     .flat_map(line => line.words)
@@ -140,17 +141,83 @@ pub fn lay_out(words: [Word], box: TextBox) -> List<Sheet> {
   paginate(wrap(words, box), box)
 }
 
+// Only the last page of the text may change, and only by losing its last line to a new one.
+spec fn makes_room(sheets: [Sheet], text: [Sheet], free: Int, box: TextBox) -> Bool {
+  end = text.size - 1
+  if end < 0 or text[end].lines.size + free <= box.lines { return sheets == text }
+  sheets.size == end + 2
+    and sheets[..end] == text[..end]
+    and sheets[end].lines + sheets[end + 1].lines == text[end].lines
+    and sheets[end + 1].lines.size == if free == box.lines { 0 } else { 1 }
+}
+
+spec fn end_with_letters(sheets: [Sheet]) -> Bool {
+  sheets.last() is some(sheet)
+    and sheet.dropped.size == 0
+    and sheet.lines.last() is some(line)
+    and has_letters(line)
+}
+
+proof fn last_word_is_on_last_line(sheets: [Sheet], words: [Word], box: TextBox) {
+  require words.last() is some(word) and word.items.any(item => item.is_drawn())
+  require all_lines(sheets).flat_map(line => line.words) == words
+  require are_well_wrapped(all_lines(sheets), box)
+  require every sheet in sheets { sheet.lines.size > 0 and drops_only_overflow(sheet, box) }
+  claim end_with_letters(sheets)
+
+  prove sheets.size > 0
+
+  spec sheet = sheets[sheets.size - 1]
+  spec lines = all_lines(sheets)
+  prove lines == all_lines(sheets[..sheets.size - 1]) + sheet.lines + sheet.dropped
+  spec line = lines[lines.size - 1]
+  prove words == lines[..lines.size - 1].flat_map(each => each.words) + line.words
+  prove line.words.last() == words.last()
+  prove has_letters(line)
+}
+
 // Lays out the words so that the last sheet has `free` lines to spare, for a message's options.
 pub fn lay_out_above(words: [Word], free: Int, box: TextBox) -> List<Sheet> {
   require 0 <= free <= box.lines
+  require free == 0 or (words.last() is some(word) and word.items.any(item => item.is_drawn()))
+
+  claim makes_room(result, lay_out(words, box), free, box)
+  claim free == 0 or (result.last() is some(last) and last.lines.size + free <= box.lines)
+
+  // Making room loses no word, spills nothing, and empties no page of the text.
+  claim all_lines(result).flat_map(line => line.words) == words
+  claim every sheet in result {
+    sheet.lines.size <= box.lines and every line in sheet.lines { fits(line.words, box) }
+  }
+
+  claim every at, sheet in result {
+    if sheet.lines.first() is some(line) {
+      at == 0 or follows_page_break(line) or has_letters(line)
+    } else {
+      free == box.lines
+        and 0 < at
+        and at == result.size - 1
+        and result[at - 1].dropped.size == 0
+        and sheet.dropped.size == 0
+    }
+  }
 
   var sheets = lay_out(words, box)
+  prove if free > 0 { end_with_letters(sheets) } by {
+    last_word_is_on_last_line(sheets, words, box)
+  }
+
   if sheets.is_empty() or sheets[sheets.size - 1].lines.size + free <= box.lines { return sheets }
 
   // The last line moves too, to keep the question in view, unless the options fill the box.
+  spec text = sheets
+  spec end = sheets.size - 1
   edit lines = sheets[sheets.size - 1].lines
   moved = if free < box.lines { lines.split_off(lines.size - 1) } else { List<Line>() }
   sheets.push(Sheet { lines: moved, dropped: [] })
+  prove all_lines(text) == all_lines(text[..end]) + text[end].lines
+  prove sheets == text[..end] + [sheets[end], sheets[end + 1]]
+  prove all_lines(sheets) == all_lines(text)
   sheets
 }
 

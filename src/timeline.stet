@@ -102,7 +102,7 @@ pub fn time_page(lines: [List<Item>], box: TextBox, edit speed: Frames) -> Page 
   proved require lines.size <= box.lines
   proved require every line in lines { total_width(line, box) <= box.width }
 
-  claim items_of(result.cues) == lines.flat_map(line => line)
+  claim items_of(result.cues) == lines.flat_map(line => line) and result.choices.size == 0
   claim every at, line in lines { items_of(result.cues.filter(cue => cue.line == at)) == line }
   claim every cue in result.cues { cue.line < lines.size and is_inside(cue, box) }
   claim is_packed(result.cues, box) and has_no_overlap(result.cues, box)
