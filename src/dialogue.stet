@@ -82,6 +82,11 @@ pub data Option { label: List<Item>, events: List<Item>, goto: Goto? }
 pub data Message { id: Text, words: List<Word>, options: List<Option>, goto: Goto? }
 
 pub fn Message.gotos(self) -> List<Goto> {
+  claim if @goto is some(goto) { result.has(goto) }
+  claim every option in @options {
+    if option.goto is some(goto) { result.has(goto) }
+  }
+
   ([@goto] + @options.map(option => option.goto)).filter_map(goto => goto)
 }
 

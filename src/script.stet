@@ -46,6 +46,11 @@ pub fn parse(source: Str, setup: Setup) -> List<Message> {
     every message in result { is_visible(message.id) }
   }
 
+  // Every [goto] leads to a message, and following them always reaches a choice or an end.
+  claim if succeeds {
+    routes.have_no_dead_end(result) and routes.have_no_trap(result)
+  }
+
   // What the writer sees as two lines is never read as one, so a comment can't hide dialogue.
   claim if succeeds {
     every line in source.lines() { is_one_line(line.trim()) }

@@ -113,7 +113,11 @@ fn Reader.read_goto(edit self, pieces: [Piece], is_allowed: Bool) -> Goto? {
 }
 
 fn Reader.check_routes(edit self, messages: [Message]) {
-  claim if @problems.is_empty() { (old @problems).is_empty() }
+  claim if @problems.is_empty() {
+    (old @problems).is_empty()
+      and routes.have_no_dead_end(messages)
+      and routes.have_no_trap(messages)
+  }
 
   for goto in routes.dead_ends(messages) {
     @report(goto.place, "there's no message called {goto.id}")
