@@ -4,14 +4,18 @@
 part game_proofs
 
 import ./compiler
-import ./dialogue { Item, color_after, effects, portrait_after }
+import ./dialogue { Item, Option, color_after, effects, portrait_after }
+import ./menu
 import ./player_name { PlayerName }
 import ./playthrough { Action, letters_are_ignored, only_effects_matter }
-import ./printed { PrintedCue, PrintedPage, printed_cues, printed_page, printed_pages }
-import ./script { items_in, meanings_of, sections }
+import ./printed {
+  PrintedChoice, PrintedCue, PrintedPage, printed_choice, printed_cues, printed_page, printed_pages,
+}
+import ./script { items_in, meanings_of, parts_of, sections }
 import ./skipping { outcomes_join, played_before, same_outcome }
-import ./text_box { Setup }
-import ./timeline { Cue, Page, all_items, items_of }
+import ./text_box { Setup, TextBox }
+import ./timeline { Choice, Cue, Page, all_items, items_of }
+import ./tokens { Meaning }
 
 // The effects that the game runs. The player watches any page that has no action.
 pub spec fn effects_run(pages: [PrintedPage], actions: [Action]) -> [Item] {
@@ -35,8 +39,9 @@ spec fn effects_in(cues: [PrintedCue]) -> [Item] {
   cues.flat_map(cue => if cue.effect() is some(item) { [item] } else { [] })
 }
 
-// However the player skips, the game fires the story events that are written under a heading, once
-// and in order, and ends with the last portrait and color that are written there.
+// However the player skips, the game fires the story events of a message's text, once and in order,
+// and ends with the last portrait and color that are written there. It fires no option's events
+// until the player picks one, on the last page, and then it fires just that one's.
 pub proof fn game_follows_script(
   source: Str,
   setup: Setup,
@@ -46,31 +51,37 @@ pub proof fn game_follows_script(
 ) {
   require name.fits(setup.box)
   claim if script.parse(source, setup) returns messages
-      and at < messages.size
-      and compiler.compile(
-        messages[at].words,
-        messages[at].options,
-        setup.box,
-        name,
-      ) returns pages {
-    same_outcome(
-      effects_run(printed_pages(pages), actions),
-      items_in(meanings_of(sections(source)[at + 1], setup)),
-    )
+      and messages.get(at) is some(message)
+      and compiler.compile(message.words, message.options, setup.box, name) returns pages {
+    follows(printed_pages(pages), actions, parts_of(meanings_of(sections(source)[at + 1], setup)))
   }
 
   if script.parse(source, setup) returns messages
-      and at < messages.size
-      and compiler.compile(
-        messages[at].words,
-        messages[at].options,
-        setup.box,
-        name,
-      ) returns pages {
-    only_effects_matter(pages, messages[at].words)
+      and messages.get(at) is some(message)
+      and compiler.compile(message.words, message.options, setup.box, name) returns pages {
+    spec parts = parts_of(meanings_of(sections(source)[at + 1], setup))
+    only_effects_matter(pages, message.words)
     pages_are_faithful(pages)
     run_keeps_outcome(printed_pages(pages), pages, actions)
+    options_are_printed(pages, message.options, parts[1..], setup.box, name)
   }
+}
+
+spec fn follows(pages: [PrintedPage], actions: [Action], parts: [[Meaning]]) -> Bool {
+  text = parts.first() else return false
+  same_outcome(effects_run(pages, actions), items_in(text)) and end_with_options(pages, parts[1..])
+}
+
+spec fn end_with_options(pages: [PrintedPage], options: [[Meaning]]) -> Bool {
+  last = pages.last() else return options.size == 0
+  every page in pages[..pages.size - 1] { page.choices.size == 0 }
+    and last.choices.size == options.size
+    and every pick, choice in last.choices { plays(choice, options[pick]) }
+}
+
+spec fn plays(choice: PrintedChoice, option: [Meaning]) -> Bool {
+  effects_in(choice.events) == effects(items_in(option))
+    and every id: Text { (choice.goto == id) == option.has(:goto(id)) }
 }
 
 // However the player got to a page, it opens with the portrait and color that the game already has.

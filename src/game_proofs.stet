@@ -111,3 +111,40 @@ proof fn run_keeps_outcome(printed: [PrintedPage], pages: [Page], actions: [Acti
     outcomes_join(effects_in(printed[0].cues), first, effects_run(printed[1..], []), rest)
   }
 }
+
+proof fn option_is_printed(choice: Choice, played: [Item], written: [Meaning]) {
+  require items_of(choice.events) == effects(items_in(written))
+  require script.is_goto_of(choice.goto, written)
+  claim plays(printed_choice(choice, played), written)
+
+  cues_are_printed(choice.events, played)
+  same_effects(printed_cues(choice.events, played), choice.events, _ => true)
+}
+
+proof fn options_are_printed(
+  pages: [Page],
+  options: [Option],
+  written: [[Meaning]],
+  box: TextBox,
+  name: PlayerName,
+) {
+  require script.are_options_of(options, written, box) and (options.size == 0 or pages.size > 0)
+  require every at, page in pages {
+    if at == pages.size - 1 {
+      menu.are_shown(page.choices, options, page.end_frame, box, name)
+    } else {
+      page.choices.size == 0
+    }
+  }
+
+  claim end_with_options(printed_pages(pages), written)
+
+  if pages.size == 0 { return }
+  spec last = pages[pages.size - 1]
+  spec played = all_items(pages[..pages.size - 1]) + items_of(last.cues)
+  prove every at in 0..written.size {
+    plays(printed_choice(last.choices[at], played), written[at])
+  } by {
+    option_is_printed(last.choices[at], played, written[at])
+  }
+}

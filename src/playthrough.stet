@@ -2,7 +2,7 @@
 // a game does with the answers of `skip`. game.stet does the same for one that follows the JSON.
 // The command doesn't call this. It's here to be proved.
 import ./compiler
-import ./dialogue { Item, Word, effects }
+import ./dialogue { Item, Option, Word, effects }
 import ./player_name { PlayerName }
 import ./skipping { played_before, same_outcome }
 import ./text_box { TextBox }
@@ -11,13 +11,19 @@ import ./timeline { Page, all_items, items_of }
 // What a player does on one page. A frame after the page's end means that they watched all of it.
 pub data Action { skips_at: Int, leaves: Bool }
 
-// Returns all that a game does, given what the player does on each page. They watch any page that
-// has no action.
-pub fn play(words: [Word], box: TextBox, name: PlayerName, actions: [Action]) -> List<Item> {
+// Returns all that a game does before any option is picked, given what the player does on each
+// page. They watch any page that has no action.
+pub fn play(
+  words: [Word],
+  options: [Option],
+  box: TextBox,
+  name: PlayerName,
+  actions: [Action],
+) -> List<Item> {
   proved require name.fits(box)
   claim same_outcome(result, words.flat_map(word => word.items))
 
-  pages = compiler.compile(words, [], box, name)
+  pages = compiler.compile(words, options, box, name)
   proof only_effects_matter(pages, words)
   play_pages(pages, actions)
 }

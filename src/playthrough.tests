@@ -4,8 +4,14 @@ import ./script
 fn played(skips_at: Int, leaves: Bool) -> Text {
   setup = small_setup()
   source = "== test\na[sound bell][event one]b[pause 5][page][portrait x]c[portrait y][event two]"
-  words = script.parse(source, setup)[0].words
-  play(words, setup.box, PlayerName.unknown(), [Action { skips_at, leaves }; 2])
+  message = script.parse(source + each("", "[choice]d[event unpicked]"), setup)[0]
+  play(
+    message.words,
+    message.options,
+    setup.box,
+    PlayerName.unknown(),
+    [Action { skips_at, leaves }; 2],
+  )
     .map(item => item.written())
     .join("")
 }
