@@ -75,6 +75,7 @@ pub fn PlayerName.spell_in(self, take line: List<Item>, box: TextBox) -> List<It
   claim effects(result) == effects(old line)
 
   var items = List<Item>()
+  items.reserve(line.size)
   for at, item in take line {
     invariant items == spelled((old line)[..at], self)
     invariant total_width(items, box) <= total_width((old line)[..at], box)

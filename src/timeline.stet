@@ -143,6 +143,7 @@ fn Page.add_line(
   claim speed == speed_after(items_of(@cues), opening_speed)
 
   var x = 0
+  @cues.reserve(items.size)
   for at, item in items {
     invariant x == total_width(items[..at], box)
 
