@@ -117,7 +117,6 @@ proof fn option_is_printed(choice: Choice, played: [Item], written: [Meaning]) {
   require script.is_goto_of(choice.goto, written)
   claim plays(printed_choice(choice, played), written)
 
-  cues_are_printed(choice.events, played)
   same_effects(printed_cues(choice.events, played), choice.events, _ => true)
 }
 

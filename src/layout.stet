@@ -165,14 +165,10 @@ proof fn last_word_is_on_last_line(sheets: [Sheet], words: [Word], box: TextBox)
   require every sheet in sheets { sheet.lines.size > 0 and drops_only_overflow(sheet, box) }
   claim end_with_letters(sheets)
 
-  prove sheets.size > 0
-
   spec sheet = sheets[sheets.size - 1]
   spec lines = all_lines(sheets)
   prove lines == all_lines(sheets[..sheets.size - 1]) + sheet.lines + sheet.dropped
   spec line = lines[lines.size - 1]
-  prove words == lines[..lines.size - 1].flat_map(each => each.words) + line.words
-  prove line.words.last() == words.last()
   prove has_letters(line)
 }
 
@@ -215,7 +211,6 @@ pub fn lay_out_above(words: [Word], free: Int, box: TextBox) -> List<Sheet> {
   edit lines = sheets[sheets.size - 1].lines
   moved = if free < box.lines { lines.split_off(lines.size - 1) } else { List<Line>() }
   sheets.push(Sheet { lines: moved, dropped: [] })
-  prove all_lines(text) == all_lines(text[..end]) + text[end].lines
   prove sheets == text[..end] + [sheets[end], sheets[end + 1]]
   prove all_lines(sheets) == all_lines(text)
   sheets

@@ -40,14 +40,13 @@ pub fn place(
   var choices = List<Choice>(), line = top, x = 0
   for at, option in options {
     invariant are_shown(choices, options[..at], frame, box, name)
-    invariant are_arranged(choices, top, is_shared, box)
-    invariant are_clear(choices, top, box)
     invariant if is_shared {
       line == top and x == next_x(choices, box) and 0 <= x <= side_by_side(options[..at], box)
     } else {
       line == top + at and x == 0
     }
 
+    // Every option so far is above this one, or to its left, so none can overlap it.
     invariant every choice in choices { is_before(choice, line, x, box) }
 
     prove side_by_side(options[..at + 1], box) <= side_by_side(options, box)
@@ -60,8 +59,6 @@ pub fn place(
       goto: option.goto,
     }
 
-    prove is_shown(choice, option, frame, box, name)
-    prove is_whole(choice, box)
     choices.push(choice)
     if is_shared {
       x += box.cursor_width + layout.measure(label, box) + box.space_width
@@ -84,8 +81,7 @@ fn in_a_row(items: [Item], frame: Int, line: Int, left: Int, box: TextBox) -> Li
   }
 
   var cues = List<Cue>(), x = left
-  for at, item in items {
-    invariant x == left + total_width(items[..at], box)
+  for item in items {
     invariant every cue in cues {
       cue.line == line and left <= cue.x and right_edge(cue, box) <= x
     }

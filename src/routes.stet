@@ -29,10 +29,7 @@ pub fn circles(messages: [Message]) -> List<List<Int>> {
     // A walk stops at a message that any walk has seen, so each is only visited once.
     var path = List<Int>(), next: Int? = start
     while next is some(at) and not is_seen[at] {
-      invariant is_walk(messages, path, next)
       invariant is_seen.size == messages.size and (is_seen[start] or next == start)
-      invariant every i, seen in is_seen { seen == (was_seen[i] or path.has(i)) }
-      invariant is_seen.count(seen => seen) == was_seen.count(seen => seen) + path.size
 
       is_seen[at] = true
       path.push(at)
@@ -41,12 +38,6 @@ pub fn circles(messages: [Message]) -> List<List<Int>> {
 
     proof walk_keeps_all_stopping(messages, was_seen, is_seen, path, next)
     if next is some(at) and path.find(at) is some(entry) { found.push(path[entry..]) }
-  }
-
-  prove if found.is_empty() {
-    every at in 0..messages.size { stops_within(messages, at, messages.size) }
-  } by {
-    prove is_seen.count(seen => seen) == messages.size
   }
 
   found

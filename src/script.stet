@@ -178,11 +178,8 @@ fn Reader.read_message(
   }
 
   options = @read_options(pieces, setup.box)
-  spec whole = pieces
   if pieces.find_where(piece => piece.meaning is :choice) is some(end) { pieces.truncate(end) }
-  prove meanings_in(pieces) == parts_of(meanings_of(body, setup))[0] by {
-    split_pieces(whole, meaning => meaning is :choice)
-  }
+  prove meanings_in(pieces) == parts_of(meanings_of(body, setup))[0]
 
   goto = @read_goto(pieces, is_allowed: options.is_empty())
   var words = @read_words(pieces, setup.box)
@@ -194,11 +191,7 @@ fn split_lines(lines: [Str], first_number: Int, setup: Setup) -> List<Piece> {
   claim meanings_in(result) == meanings_of(lines, setup)
 
   var pieces = List<Piece>()
-  for at, line in lines {
-    invariant meanings_in(pieces) == meanings_of(lines[..at], setup)
-
-    add_line(edit pieces, line, first_number + at, setup)
-  }
+  for at, line in lines { add_line(edit pieces, line, first_number + at, setup) }
 
   pieces
 }
