@@ -1,7 +1,11 @@
 # Notes
 
 ## Open questions about the spec
-None.
+- What if `continue_mark` doesn't fit after a page's last word? Its ticket doesn't say, and rule 2
+  forbids drawing it there. For now, the fewest words move on to the next line that leave room for the
+  mark, or leave punctuation last. If even the line's first word is too wide for that, none moves and
+  the page has no mark. Never moving a word would keep the pages as they are without a mark, but in
+  the example box, about two in five of the pages that need one would lose it.
 
 ## Rules that must always hold
 1. A word never jumps to the next line while it's being revealed.
@@ -24,6 +28,8 @@ None.
 13. All of a message's options are on its last page, whole, inside the box and overlapping nothing,
     whatever the player's name.
 14. Every accepted `[goto]` leads to a message, and following them always reaches a choice or an end.
+15. A page has the continue mark at most once, and only if its text runs on to the next page.
+16. The continue mark never changes which story events fire, or their order.
 
 ## Other rules
 - Each message starts at the box file's speed, with the portrait "none" and the color "default".
@@ -65,3 +71,5 @@ None.
 - A circle is reported once, at one of its `[goto]`s. Messages that only lead into it aren't named.
 - When the text's last line moves to the options' page, a blank line above it stays behind, even if
   that leaves its page with no letters.
+- A `continue_mark` of `null` isn't text, so it's refused. One that's wider than the box is accepted,
+  and never shown.
