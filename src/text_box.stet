@@ -1,6 +1,7 @@
 // The box that dialogue is shown in, and the JSON file that describes it.
 import json { Json }
-import ./font { Font, Pixels, max_number }
+import ./continue_mark { ContinueMark }
+import ./font { Font, Letter, Pixels, max_number }
 
 pub type Frames = Int where 0 <= it <= max_number
 pub type Count = Int where 1 <= it <= max_number
@@ -13,6 +14,7 @@ pub data TextBox {
   space_width: Pixels,
   cursor_width: Pixels,  // what an option takes before its label
   name_room: Pixels,     // the width of the longest player name
+  continue_mark: ContinueMark,
 }
 
 // The names that a player may choose. `font` has only the letters that are allowed in one.
@@ -36,6 +38,7 @@ data BoxFile is Json {
   default_width: Pixels?,
   cursor_width: Pixels = 0,
   name: NameEntry?,
+  continue_mark: Text??,  // The inner none is a null.
 }
 
 data NameEntry is Json { max_letters: Count, letters: Text? }
@@ -64,6 +67,7 @@ pub fn parse(source: Str) -> Setup {
     space_width: space.width,
     cursor_width: file.cursor_width,
     name_room,
+    continue_mark: read_mark(file.continue_mark, typeface),
   }
 
   Setup { box, font: typeface, name_rules }
@@ -103,4 +107,22 @@ fn rules_for(entry: NameEntry, typeface: Font) -> NameRules {
   }
 
   NameRules { max_letters: entry.max_letters, font: Font(widths) }
+}
+
+fn read_mark(entry: Text??, typeface: Font) -> ContinueMark {
+  given = entry else return ContinueMark([])
+  mark = given else fail BadBox { message: `"continue_mark" can't be null` }
+  if mark.is_empty() { fail BadBox { message: `"continue_mark" can't be empty` } }
+
+  var letters = List<Letter>()
+  for text in font.split_letters(mark) {
+    letter = typeface.letter(text) else {
+      reason = if font.has_control(text) { "is a control character" } else { "has no width" }
+      fail BadBox { message: "{font.describe(text)} is in \"continue_mark\", but {reason}" }
+    }
+
+    letters.push(letter)
+  }
+
+  ContinueMark(letters)
 }

@@ -18,6 +18,7 @@ test "a box file gives the box's size and each letter's width" {
     space_width: 3,
     cursor_width: 0,
     name_room: 0,
+    continue_mark: ContinueMark([]),
   }
 
   expect setup.font.letter("l")?.width == 2
@@ -51,4 +52,24 @@ test "characters are shared in composed form, however the box file spells them" 
   typeface = parse_with(`"widths": {" e\u0301q\u0308": 3}, "default_width": 5`).font
   expect ["é", "e", "\u{301}", "ä"].map(text => typeface.letter(text)?.width) == [3, 5, 5, 5]
   expect typeface.letter(each("q", "\u{308}", "x\u{308}", "é\u{301}")) is none
+}
+
+test "a continue mark's letters are taken as they stand, and are as wide as in dialogue" {
+  fields = `"default_width": 7, "continue_mark": " [a]\\e\u0301"`
+  mark = parse_with("{usual_widths}, {fields}").box.continue_mark
+  expect mark.letters.map(letter => letter.text) == [" ", "[", "a", "]", "\\", "é"]
+  expect mark.letters.map(letter => letter.width) == [3, 7, 5, 7, 7, 7]
+}
+
+fn mark_refusal(mark: Str) -> Text { refusal(`"widths": {" .\t": 1}, "continue_mark": ` + mark) }
+
+test mark_refusal {
+  `"..."`    => "accepted"
+  `""`       => `"continue_mark" can't be empty`
+  `null`     => `"continue_mark" can't be null`
+  `3`        => `"continue_mark": must be a string`
+  `["."]`    => `"continue_mark": must be a string`
+  `"\u0000"` => `U+0000 is in "continue_mark", but is a control character`
+  `".\t"`    => `U+0009 is in "continue_mark", but is a control character`
+  `".▼"`     => `"▼" (U+25BC) is in "continue_mark", but has no width`
 }
