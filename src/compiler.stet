@@ -93,7 +93,7 @@ pub fn compile(words: [Word], options: [Option], box: TextBox, name: PlayerName)
       == tags_on(all_lines(laid_out[..at])) + tags_on(sheet.lines) + tags_on(sheet.dropped)
 
     opening = if at > 0 { laid_out[at - 1].dropped_tags() } else { List<Item>() }
-    closing = if at == laid_out.size - 1 { sheet.dropped_tags() } else { List<Item>() }
+    closing = closing_items(laid_out, at, box)
     proof tags_take_no_room(opening, box)
     proof tags_take_no_room(closing, box)
     var page = compile_page(sheet, opening, closing, box, name, edit speed)
@@ -106,6 +106,11 @@ pub fn compile(words: [Word], options: [Option], box: TextBox, name: PlayerName)
   }
 
   pages
+}
+
+fn closing_items(sheets: [Sheet], at: Int, box: TextBox) -> List<Item> {
+  next = sheets.get(at + 1) else return sheets[at].dropped_tags()
+  if sheets[at].has_mark(next, box) { box.continue_mark.items() } else { [] }
 }
 
 // A dropped line's tags go with the next word, or with the word before if there's no next one.
@@ -185,7 +190,8 @@ proof fn letters_are_shown(
   }
 }
 
-// `opening` and `closing` are tags to play before the page's first word, and after its last.
+// `opening` has tags to play before the page's first word, and `closing` has tags or the continue
+// mark, to play after its last.
 fn compile_page(
   sheet: Sheet,
   opening: [Item],

@@ -52,9 +52,12 @@ test "a short name closes up the line, but doesn't move any word to another" {
 
 fn written(cues: [timeline.Cue]) -> Text { cues.map(cue => cue.item.written()).join("") }
 
-// Separates lines with "/" and pages with "|", and puts LINE,X> before each option.
 fn asked(body: Str, lines: Int, given_name: Str = "WW") -> Text {
-  setup = small_setup(lines: lines)
+  shown(body, small_setup(lines: lines), given_name)
+}
+
+// Separates lines with "/" and pages with "|", and puts LINE,X> before each option.
+fn shown(body: Str, setup: text_box.Setup, given_name: Str) -> Text {
   rules = setup.name_rules else panic("the sample has a name")
   message = script.parse("== test\n{body}", setup)[0]
   compile(message.words, message.options, setup.box, PlayerName.parse(given_name, rules, setup.box))
@@ -86,4 +89,29 @@ test "options that fill the box have a page to themselves" {
 test "a short name closes up the options' line, but doesn't move any to another" {
   expect asked("a[choice][name][choice]ccc", 3, "i") == "a 1,0>i 1,6>ccc"
   expect asked("a[choice][name][choice]ccci", 3, "i") == "a 1,0>i 2,0>ccci"
+}
+
+// A line has room for five letters, and the mark is as wide as one.
+fn marked(body: Str, lines: Int = 1, given_name: Str = "WW") -> Text {
+  shown(body, small_setup(10, lines, `"default_width": 2, "continue_mark": "~",`), given_name)
+}
+
+test "only the listed punctuation stands in for the mark, even with tags after it" {
+  for c in ".,;:!?…。、！？".chars {
+    expect marked("aa{c}[pause 1] [event x] bbb") == "aa{c}[pause 1][event x]|bbb"
+  }
+
+  for c in "\")-，~".chars { expect marked("a.{c} bbb") == "a.{c}~|bbb" }
+}
+
+test "only a page's last line has the mark, and only if no break follows it" {
+  expect marked("aaa bbb\nccc ddd[wrap]eee", 2) == "aaa/bbb~|ccc/ddd~|eee"
+  expect marked("aaa [line] bbb [page] ccc [line][event x][line] ddd ")
+    == "aaa|bbb|ccc|[event x]ddd"
+}
+
+test "the mark is left out after a word that leaves no room for it, with the longest name" {
+  expect marked("aaaa b") == "aaaa~|b"
+  expect marked("aaaai b") == "aaaai|b"
+  expect marked("[name]aa b", given_name: "i") == "iaa|b"
 }

@@ -1,4 +1,5 @@
 // Decides which line and page each word goes on, before any letter is revealed.
+import ./continue_mark
 import ./dialogue { Item, Word, effects, letters }
 import ./font { Letter, Pixels }
 import ./text_box { TextBox }
@@ -214,6 +215,17 @@ pub fn lay_out_above(words: [Word], free: Int, box: TextBox) -> List<Sheet> {
   prove sheets == text[..end] + [sheets[end], sheets[end + 1]]
   prove all_lines(sheets) == all_lines(text)
   sheets
+}
+
+// Whether the continue mark goes at the end of this sheet. It's left out if it would spill.
+pub fn Sheet.has_mark(self, next: Sheet, box: TextBox) -> Bool {
+  if box.continue_mark.letters.is_empty() { return false }
+  line = @lines.last() else return false
+  next_line = next.lines.first() else return false
+  line.words.last() is some(last)
+    and next_line.words.first() is some(first)
+    and continue_mark.is_called_for(last, first)
+    and measure(line.items(box), box) + box.continue_mark.width <= box.width
 }
 
 fn wrap(words: [Word], box: TextBox) -> List<Line> {

@@ -298,6 +298,74 @@ test "--pick is refused if the skip reaches no such option" with scenarios {
   })
 }
 
+fn marked_box(width: Int, lines: Int, mark: Str = "…", more: Str = "") -> Text {
+  """
+    \{"width": {width}, "lines": {lines}, "frames_per_letter": 2, "continue_mark": "{mark}", {more}
+      "widths": \{"abcdefghijklmnopqrstuvwxyzABCDEFGHIJKLMNOPQRSTUVWXYZ5?": 5, ".,!": 2, " ": 3, "…": 6}}
+    """
+}
+
+const with_name = `"name": {"max_letters": 4, "letters": "Jr."},`
+const with_cursor = `"cursor_width": 4,`
+
+const compiled_mark: [u8] = embed "../test/golden/mark.json"
+const mark_speeds: [u8] = embed "../test/golden/mark_speeds_preview.txt"
+
+test "the continue mark follows a page's tags, in the color and speed that they leave"
+    with scenarios {
+  key = "== a\nA [color gold]key[color default][event give key][pause 10] awaits\n"
+  spell = "== a\n[speed 5]Abra[wrap]cada[speed 0][wrap]bra!\n"
+  with_tool(() => {
+    expect run_on(key, marked_box(40, 1)) == CommandResult { stdout: compiled_mark.utf8_lossy() }
+    expect run_on(spell, marked_box(30, 1, "..."), "preview")
+      == CommandResult { stdout: mark_speeds.utf8_lossy() }
+  })
+}
+
+const mark_breaks: [u8] = embed "../test/golden/mark_breaks_preview.txt"
+const mark_name: [u8] = embed "../test/golden/mark_name_preview.txt"
+const mark_options: [u8] = embed "../test/golden/mark_options_preview.txt"
+
+test "there's no mark at a break, at the text's end or after punctuation, which a name never is"
+    with scenarios {
+  breaks = "== inn\nA room is 5G a night. So, traveler, stay[line]here\n\nand rest[goto bye]\n"
+    + "== bye\nBye\n"
+  named = "== a\nWell met, old [name] returns\n"
+  with_tool(() => {
+    expect run_on(breaks, marked_box(50, 1), "preview")
+      == CommandResult { stdout: mark_breaks.utf8_lossy() }
+    expect run_on(named, marked_box(50, 2, more: with_name), "preview --name Jr.")
+      == CommandResult { stdout: mark_name.utf8_lossy() }
+  })
+}
+
+test "a page has the mark if its sentence goes on above the options" with scenarios {
+  script = "== moved\nWill you stay here?\n[choice]Yes[event pay 5]\n[choice]No\n"
+    + "== broken\nWill you[line]stay?\n[choice]Yes\n[choice]No\n"
+    + "== filled\nI want\n[choice]a room\n[choice]a meal\n"
+  with_tool(() => {
+    expect run_on(script, marked_box(50, 2, more: with_cursor), "preview")
+      == CommandResult { stdout: mark_options.utf8_lossy() }
+  })
+}
+
+test "a skip during the mark doesn't owe the events before it" with scenarios {
+  script = "== a\nA key[event give key] awaits[portrait glad][event done]\n"
+  with_tool(() => {
+    expect run_on(script, marked_box(40, 1, "..."), "skip -m a -p 1 -f 11 --all")
+      == CommandResult { stdout: "[portrait glad]\n[event done]\n" }
+  })
+}
+
+test "a bad mark is a mistake in the box file" with scenarios {
+  with_tool(() => {
+    expect run_on("== a\nHi\n", marked_box(40, 1, "▼"))
+      == refused(1, `other: "▼" (U+25BC) is in "continue_mark", but has no width`)
+    expect run_on("== a\nHi\n", marked_box(40, 1, ""))
+      == refused(1, `other: "continue_mark" can't be empty`)
+  })
+}
+
 // Returns none if the script is refused.
 fn compile_generated(pieces: [Piece], width: Int, lines: Int) -> List<model.Page>? {
   write_file("small", model.box_file(width, lines))
