@@ -73,3 +73,6 @@
   that leaves its page with no letters.
 - A `continue_mark` of `null` isn't text, so it's refused. One that's wider than the box is accepted,
   and never shown.
+- Room for the continue mark is decided for the longest name, so every name has it on the same pages.
+- Words that make room for the mark ahead of the options' page join the text's last line. If that no
+  longer fits, it wraps again, and it's the new last line that moves to the options.

@@ -115,3 +115,25 @@ test "the mark is left out after a word that leaves no room for it, with the lon
   expect marked("aaaai b") == "aaaai|b"
   expect marked("[name]aa b", given_name: "i") == "iaa|b"
 }
+
+test "the fewest words move on that leave room for the mark, or leave punctuation last" {
+  expect marked("aa b cc") == "aa b~|cc"
+  expect marked("aa [event x]bb [event y] cc") == "aa~|[event x]bb[event y] cc"
+  expect marked("aaaa[wrap]i[wrap]i b") == "aaaa~|ii b"
+  expect marked("a, bb cc") == "a,|bb cc"
+  expect marked("aa bb cc dd ee") == "aa~|bb~|cc~|dd ee"
+  expect marked("a [name] b", given_name: "i") == "a~|i b"
+}
+
+test "no word moves from a line that needs no mark, or if that wouldn't make room" {
+  expect marked("aa bb cc dd ee", 2) == "aa bb/cc~|dd ee"
+  expect marked("aa b. cc dd[line]ee ff") == "aa b.|cc dd|ee ff"
+  expect marked("aaaai[wrap]i b") == "aaaaii|b"
+}
+
+test "a word that makes room for the mark joins the line above the options, if it fits there" {
+  expect marked("aa bb c?[choice]d", 3) == "aa bb/c? 2,0>d"
+  expect marked("aa bb c?[choice]d", 2) == "aa~|bb c? 1,0>d"
+  expect marked("aa bb ccc?[choice]d", 2) == "aa/bb~|ccc? 1,0>d"
+  expect marked("aa bb c?[choice]d[choice]e", 2) == "aa bb/c?| 0,0>d 1,0>e"
+}

@@ -1,4 +1,6 @@
 // Decides which line and page each word goes on, before any letter is revealed.
+part layout_mark
+
 import ./continue_mark
 import ./dialogue { Item, Word, effects, letters }
 import ./font { Letter, Pixels }
@@ -123,7 +125,8 @@ spec fn drops_only_overflow(sheet: Sheet, box: TextBox) -> Bool {
   }
 }
 
-pub fn lay_out(words: [Word], box: TextBox) -> List<Sheet> {
+// `free` is how many lines the options will need, which decides where the last page turns.
+pub fn lay_out(words: [Word], free: Int, box: TextBox) -> List<Sheet> {
   require every word in words { word.items.sum(item => width(item, box)) <= box.width }
 
   // Each word is on one line, whole, and they're all there in order.
@@ -139,7 +142,16 @@ pub fn lay_out(words: [Word], box: TextBox) -> List<Sheet> {
   claim open_with_letters(result)
   claim every sheet in result { drops_only_overflow(sheet, box) }
 
-  paginate(wrap(words, box), box)
+  var sheets = List<Sheet>(), start = 0
+  while start < words.size {
+    rest = words[start..]
+    row = next_row(sheets, rest[0], box)
+    count = words_on_row(rest, row, free, box)
+    add_line(edit sheets, Line { words: rest[..count] }, row)
+    start += count
+  }
+
+  sheets
 }
 
 // Only the last page of the text may change, and only by losing its last line to a new one.
@@ -178,7 +190,7 @@ pub fn lay_out_above(words: [Word], free: Int, box: TextBox) -> List<Sheet> {
   require 0 <= free <= box.lines
   require free == 0 or (words.last() is some(word) and word.items.any(item => item.is_drawn()))
 
-  claim makes_room(result, lay_out(words, box), free, box)
+  claim makes_room(result, lay_out(words, free, box), free, box)
   claim free == 0 or (result.last() is some(last) and last.lines.size + free <= box.lines)
 
   // Making room loses no word, spills nothing, and empties no page of the text.
@@ -199,7 +211,7 @@ pub fn lay_out_above(words: [Word], free: Int, box: TextBox) -> List<Sheet> {
     }
   }
 
-  var sheets = lay_out(words, box)
+  var sheets = lay_out(words, free, box)
   prove if free > 0 { end_with_letters(sheets) } by {
     last_word_is_on_last_line(sheets, words, box)
   }
@@ -215,38 +227,6 @@ pub fn lay_out_above(words: [Word], free: Int, box: TextBox) -> List<Sheet> {
   prove sheets == text[..end] + [sheets[end], sheets[end + 1]]
   prove all_lines(sheets) == all_lines(text)
   sheets
-}
-
-// Whether the continue mark goes at the end of this sheet. It's left out if it would spill.
-pub fn Sheet.has_mark(self, next: Sheet, box: TextBox) -> Bool {
-  if box.continue_mark.letters.is_empty() { return false }
-  line = @lines.last() else return false
-  next_line = next.lines.first() else return false
-  line.words.last() is some(last)
-    and next_line.words.first() is some(first)
-    and continue_mark.is_called_for(last, first)
-    and measure(line.items(box), box) + box.continue_mark.width <= box.width
-}
-
-fn wrap(words: [Word], box: TextBox) -> List<Line> {
-  proved require every word in words { total_width(word.items, box) <= box.width }
-  claim result.flat_map(line => line.words) == words
-  claim every line in result { fits(line.words, box) }
-  claim are_well_wrapped(result, box)
-
-  var lines = List<Line>(), start = 0
-  while start < words.size {
-    invariant if lines.last() is some(last) and start < words.size {
-      words[start].joint.starts_line or not fits(last.words + [words[start]], box)
-    }
-
-    rest = words[start..]
-    count = words_on_line(rest, box)
-    lines.push(Line { words: rest[..count] })
-    start += count
-  }
-
-  lines
 }
 
 // Returns how many of these words go on a line that starts with the first of them.
@@ -273,42 +253,20 @@ fn words_on_line(words: [Word], box: TextBox) -> Int {
   words.size
 }
 
-fn paginate(take lines: List<Line>, box: TextBox) -> List<Sheet> {
-  claim all_lines(result) == old lines
-  claim every sheet in result {
-    1 <= sheet.lines.size <= box.lines and every line in sheet.lines { (old lines).has(line) }
+// Returns the place on its page, from 0, of a new line that starts with this word.
+fn next_row(sheets: [Sheet], first: Word, box: TextBox) -> Int {
+  sheet = sheets.last() else return 0
+  if first.joint is :page or sheet.lines.size == box.lines { 0 } else { sheet.lines.size }
+}
+
+fn add_line(edit sheets: List<Sheet>, take line: Line, row: Int) {
+  if row > 0 {
+    sheets[sheets.size - 1].lines.push(line)
+  } else if not sheets.is_empty() and line.is_blank() and not line.starts_page() {
+    sheets[sheets.size - 1].dropped.push(line)
+  } else {
+    sheets.push(Sheet { lines: [line], dropped: [] })
   }
-
-  claim are_well_paged(result, box)
-  claim open_with_letters(result)
-  claim every sheet in result { drops_only_overflow(sheet, box) }
-
-  var sheets = List<Sheet>(), current = Sheet { lines: [], dropped: [] }
-  for at, line in take lines {
-    // Each line so far is either shown or dropped, once and in order.
-    invariant all_lines(sheets) + current.lines + current.dropped == (old lines)[..at]
-    invariant drops_only_overflow(current, box)
-    invariant if current.lines.is_empty() {
-      sheets.is_empty()
-    } else {
-      are_well_paged(sheets + [current], box) and open_with_letters(sheets + [current])
-    }
-
-    is_full = current.lines.size == box.lines
-    if is_full and line.is_blank() and not line.starts_page() {
-      current.dropped.push(line)
-      continue
-    }
-
-    if is_full or (not current.lines.is_empty() and line.starts_page()) {
-      sheets.push(replace(edit current, Sheet { lines: [], dropped: [] }))
-    }
-
-    current.lines.push(line)
-  }
-
-  if not current.lines.is_empty() { sheets.push(current) }
-  sheets
 }
 
 fn Line.starts_page(self) -> Bool { @words.first()?.joint == :page }

@@ -13,7 +13,7 @@ fn word(joint: Joint, text: Str) -> Word {
 // Separates lines with "/", and pages with "|".
 fn shown(words: [Word], box_width: Int) -> Text {
   box = small_setup(box_width).box
-  lay_out(words, box)
+  lay_out(words, 0, box)
     .map(sheet => {
       sheet.lines.map(line => line.items(box).map(item => item.written()).join("")).join("/")
     })
