@@ -2,7 +2,7 @@
 import json
 import random
 import server/scenarios { CommandResult, run_command, start_command, write_file }
-import ./model { Draft, Lines, Name, Option, Piece, Width }
+import ./model { Draft, Lines, Mark, Name, Option, Piece, Width }
 
 const box_file: [u8] = embed "../examples/box.json"
 const village: [u8] = embed "../examples/village.txt"
@@ -450,12 +450,21 @@ test "every mix of letters, tags and breaks matches the model when options follo
   check_every_mix([:letter(:wide), :tag(:red), :gap(:line), :gap(:page)], 6, 8, lines, options)
 }
 
+// "W W" fills a line, and the mark fits after "W ." or "WW", but not after ".WW".
+test "every mix of letters, stops and gaps gets the model's continue marks" with scenarios {
+  (count, lines) = each((0, 1), (0, 2), (1, 2), (2, 2), (2, 3))
+  options = List.filled(count, Option { pieces: [:letter(:wide)] })
+  kinds: List<Piece> = [:letter(:wide), :letter(:stop), :gap(:space), :gap(:line)]
+  check_every_mix(kinds, 6, 8, lines, options, :tilde)
+}
+
 fn check_every_mix(
   kinds: [Piece],
   max_pieces: Int,
   width: Int,
   lines: Int,
   options: [Option] = [],
+  mark: Mark = :absent,
 ) {
   var mixes: List<List<Piece>> = [[]]
   for _ in 0..max_pieces {
@@ -465,11 +474,12 @@ fn check_every_mix(
   drafts =
     mixes.map(pieces => Draft { pieces, options }).filter(mix => not mix.is_refused(width, lines))
   with_tool(() => {
-    write_file("small", model.box_file(width, lines))
+    write_file("small", model.box_file(width, lines, mark))
     write_file("script", model.script_file(drafts))
     output = json.decode_strict<model.Output>(run_command("compile script -b small").stdout)
     for at, mix in drafts {
-      expect (mix, output.messages[at].pages) == (mix, model.expected_pages(mix, width, lines))
+      expect (mix, output.messages[at].pages)
+        == (mix, model.expected_pages(mix, width, lines, :unknown, mark))
     }
   })
 }
@@ -480,7 +490,14 @@ type Options = List<Option> where it.size <= 4
 type RoomyWidth = Int where 12 <= it <= 24
 
 // A script of several messages, with the box and the name to run it with.
-data Job { parts: Messages, options: Options, width: RoomyWidth, lines: Lines, name: Name }
+data Job {
+  parts: Messages,
+  options: Options,
+  width: RoomyWidth,
+  lines: Lines,
+  name: Name,
+  mark: Mark,
+}
 
 // Leaves out any empty message, since the whole script would be refused for it. Each message comes
 // again with the options, or if it can't have them, with a [goto].
@@ -496,11 +513,13 @@ fn Job.messages(self) -> List<Draft> {
   })
 }
 
-fn Job.expected(self) -> model.Output { model.expected_output(@messages(), @width, @lines, @name) }
+fn Job.expected(self) -> model.Output {
+  model.expected_output(@messages(), @width, @lines, @name, @mark)
+}
 
 // Returns what the command prints.
 fn Job.run(self, command: Str) -> Text {
-  write_file("small", model.box_file(@width, @lines))
+  write_file("small", model.box_file(@width, @lines, @mark))
   write_file("script", model.script_file(@messages()))
   ran = run_command("{command} script -b small {@name.option()}")
   expect ran.exit_code == 0 and ran.stderr == ""
@@ -548,7 +567,7 @@ fn Job.check_skip(self, page_pick: Int, cue_pick: Int) {
 fn Job.check_preview(self) {
   var previews = List<Text>()
   for at, draft in @messages() {
-    previews.push(model.expected_preview("m{at}", draft, @width, @lines, @name))
+    previews.push(model.expected_preview("m{at}", draft, @width, @lines, @name, @mark))
     expect @run("preview -m m{at}") == previews[at]
   }
 
@@ -620,10 +639,39 @@ test "every command matches the model on messages that fill their pages" with sc
   var rng = random.new(u64(seed))
   parts: Messages = List.filled_by(3, _ => Parts(List.filled_by(20, _ => random_part(edit rng))))
   options: Options = Options(List.filled_by(rng.below(4), _ => random_option(edit rng)))
-  job = Job { parts, options, width: 12 + seed % 13, lines: 1 + seed % 3, name: Name.all[seed % 4] }
+  name = Name.all[seed % 5]
+  mark = each(Mark.absent, Mark.all[1 + seed / 12])
+  job = Job { parts, options, width: 12 + seed % 13, lines: 1 + seed % 3, name, mark }
   with_tool(() => {
     job.check_compile()
     job.check_preview()
     for page in 0..3 { job.check_skip(page, seed) }
+  })
+}
+
+// Short words often have to make room for the mark, and then the line above the options wraps
+// again.
+test "questions of many short words get the model's continue marks" with scenarios {
+  (count, lines) = each((1, 2), (1, 3), (2, 3), (3, 3))
+  mark = each(Mark.all)
+  options = List.filled(count, Option { pieces: [:letter(:player)] })
+  endings: List<Piece> = [:letter(:narrow), :letter(:wide), :gap(:wrap), :tag(:give)]
+  var rng = random.new(1)
+  drafts = List.filled_by(200, _ => {
+    var pieces = List<Piece>()
+    for _ in 0..=rng.below(10) {
+      pieces += [:letter(pick(edit rng, model.Letter.all)), pick(edit rng, endings), :gap(:space)]
+    }
+
+    Draft { pieces, options }
+  })
+
+  with_tool(() => {
+    ran = run_on(model.script_file(drafts), model.box_file(12, lines, mark))
+    output = json.decode_strict<model.Output>(ran.stdout)
+    for at, draft in drafts {
+      expect (draft, output.messages[at].pages)
+        == (draft, model.expected_pages(draft, 12, lines, :unknown, mark))
+    }
   })
 }

@@ -6,6 +6,7 @@ import json { Json }
 pub table Letter | text: Str | width: Int {
   narrow         | "i"       | 1
   wide           | "W"       | 3
+  stop           | "."       | 1
   player         | "[name]"  | 6
 }
 
@@ -40,6 +41,7 @@ pub table Name | letters: List<Letter> {
   unknown      | [:player]
   shortest     | [:narrow]
   mixed        | [:wide, :narrow]
+  initial      | [:wide, :stop]
   longest      | [:wide, :wide]
 }
 
@@ -47,13 +49,36 @@ pub fn Name.option(self) -> Text {
   if self is :unknown { "" } else { "--name {@letters.map(letter => letter.text).join("")}" }
 }
 
+// The box file's continue_mark. The longest is wider than the narrowest box.
+pub table Mark | text: Str {
+  absent       | ""
+  tilde        | "~"
+  dots         | "..."
+  long         | " ~W"
+}
+
+// Each letter's text and width.
+fn Mark.letters(self) -> List<(Text, Int)> {
+  @text.char_list().map(
+    c => (
+      "{c}",
+      match c {
+        '.' => 1
+        'W' => 3
+        else => 2
+      },
+    )
+  )
+}
+
 pub type Width = Int where 6 <= it <= 24
 pub type Lines = Int where 1 <= it <= 3
 
 const cursor = 1
 
-pub fn box_file(width: Int, lines: Int) -> Text {
-  `{"frames_per_letter": 2, "name": {"max_letters": 2}, "widths": {"i": 1, " ": 2, "W": 3}, `
+pub fn box_file(width: Int, lines: Int, mark: Mark = :absent) -> Text {
+  `{"frames_per_letter": 2, "name": {"max_letters": 2}, "widths": {"i.": 1, " ~": 2, "W": 3}, `
+    + (if mark is :absent { "" } else { "\"continue_mark\": \"{mark.text}\", " })
     + "\"cursor_width\": {cursor}, \"width\": {width}, \"lines\": {lines}}"
 }
 
@@ -269,38 +294,59 @@ type Pen {
   heights: List<Int> = [],  // each page's number of lines, as far as its last cue
   line: Int = 0,
   x: Int = 0,
-  reserved: Int = 0,                // what `x` would be with the longest name
-  if_line_moved: List<Piece> = [],  // the script, with a page break before the current line
+  reserved: Int = 0,           // what `x` would be with the longest name
+  line_start: Int = 0,         // how many letters the script has before the current line
+  last_stop: Int? = none,      // the same, for the last gap in this line where a page could end
+  early_ends: List<Int> = [],  // the same, for each gap where a line ends to make room for the mark
   speed: Int = 2,
   portrait: Text = "none",
   color: Text = "default",
 }
 
-pub fn expected_output(messages: [Draft], width: Int, lines: Int, name: Name) -> Output {
+pub fn expected_output(
+  messages: [Draft],
+  width: Int,
+  lines: Int,
+  name: Name,
+  mark: Mark = :absent,
+) -> Output {
   Output {
     name_room: 6,
     messages: List.filled_by(messages.size, at => {
       draft = messages[at]
-      Message { id: "m{at}", goto: draft.goto, pages: expected_pages(draft, width, lines, name) }
+      Message {
+        id: "m{at}",
+        goto: draft.goto,
+        pages: expected_pages(draft, width, lines, name, mark),
+      }
     }),
   }
 }
 
-pub fn expected_pages(draft: Draft, width: Int, lines: Int, name: Name = :unknown) -> List<Page> {
-  write_message(draft, width, lines, name).pages
+pub fn expected_pages(
+  draft: Draft,
+  width: Int,
+  lines: Int,
+  name: Name = :unknown,
+  mark: Mark = :absent,
+) -> List<Page> {
+  write_message(draft, width, lines, name, mark).pages
 }
 
-fn write_message(draft: Draft, width: Int, lines: Int, name: Name) -> Pen {
+fn write_message(draft: Draft, width: Int, lines: Int, name: Name, mark: Mark) -> Pen {
   var pieces = with_blank_lines(draft.pieces)
   rows = rows_of(draft.options, width)
-  if rows.is_empty() { return write_out(pieces, width, lines, name) }
+  if rows.is_empty() { return write_out(pieces, width, lines, name, mark) }
   last = pieces.find_last_where(piece => piece is :letter(_)) else panic("options follow a letter")
   pieces = pieces[..last] + pieces[last..].filter(piece => piece is not :gap(_))
-  var pen = write_out(pieces, width, lines, name)
+  var pen = write_out(pieces, width, lines, name, mark)
   if rows.size == lines {
     pen.turn_page()
   } else {
-    if pen.line + rows.size >= lines { pen = write_out(pen.if_line_moved, width, lines, name) }
+    while pen.line + rows.size >= lines {
+      pen = write_out(pieces, width, lines, name, mark, pen.early_ends, pen.line_start)
+    }
+
     pen.line += 1
   }
 
@@ -336,34 +382,56 @@ fn Pen.offer(edit self, rows: [List<Option>], name: Name) {
   @heights[@pages.size - 1] = @line
 }
 
-fn write_out(pieces: [Piece], width: Int, lines: Int, name: Name) -> Pen {
-  var pen = Pen {}
+// `moved` is the `line_start` of a line that goes to a new page, to join the options.
+fn write_out(
+  pieces: [Piece],
+  width: Int,
+  lines: Int,
+  name: Name,
+  mark: Mark,
+  early_ends: [Int] = [],
+  moved: Int? = none,
+) -> Pen {
+  var pen = Pen { early_ends }
   blocks = blocks_of(pieces)
   for at, block in blocks {
     between = pieces[if at == 0 { 0 } else { blocks[at - 1].end }..block.start]
     space =
       between.filter_map(piece => if piece is :gap(gap) { gap.width } else { none }).max() else 0
+    earlier = pieces[..block.start].filter(piece => piece is :letter(_))
+    wants_mark = not between.any(piece => piece.is_break()) and earlier.last() != :letter(:stop)
+    can_stop = not wants_mark or pen.reserved + mark.letters().sum(letter => letter.1) <= width
     if at == 0 or between.any(piece => piece.is_page_break()) {
       pen.turn_page()
-    } else if between.has(:gap(:line)) or pen.reserved + space + word_width(block.pieces) > width {
-      pen.line += 1
-      pen.x = 0
-      pen.reserved = 0
-      if pen.line == lines and block.start == block.end {
+    } else if between.has(:gap(:line))
+        or pen.reserved + space + word_width(block.pieces) > width
+        or early_ends.has(earlier.size) {
+      is_blank = block.start == block.end
+      if pen.line + 1 == lines and is_blank {
         // This blank line doesn't fit, so it's as if the [line] that made it weren't written.
-        return write_out(pieces[..block.start] + pieces[block.start + 1..], width, lines, name)
+        without = pieces[..block.start] + pieces[block.start + 1..]
+        return write_out(without, width, lines, name, mark, early_ends, moved)
       }
 
-      if pen.line == lines { pen.turn_page() }
-    } else if space > 0 {
-      pen.draw(" ", space)
+      if pen.line + 1 < lines and (is_blank or moved != earlier.size) {
+        pen.start_line(pen.line + 1)
+      } else if not can_stop and pen.last_stop is some(stop) {
+        // The mark doesn't fit, so start over, and end this line sooner.
+        return write_out(pieces, width, lines, name, mark, early_ends + [stop])
+      } else {
+        if wants_mark and can_stop {
+          for letter in mark.letters() { pen.draw(letter.0, letter.1) }
+        }
+
+        pen.turn_page()
+      }
+    } else {
+      if can_stop { pen.last_stop = earlier.size }
+      if space > 0 { pen.draw(" ", space) }
       pen.reserved += space
     }
 
-    if pen.reserved == 0 {
-      pen.if_line_moved = pieces[..block.start] + [Piece.gap(:page)] + pieces[block.start..]
-    }
-
+    if pen.reserved == 0 { pen.line_start = earlier.size }
     pen.reserved += word_width(block.pieces)
     if not block.pieces.is_empty() { pen.heights[pen.pages.size - 1] = pen.line + 1 }
     for piece in block.pieces {
@@ -390,9 +458,14 @@ fn Pen.turn_page(edit self) {
   })
 
   @heights.push(0)
-  @line = 0
+  @start_line(0)
+}
+
+fn Pen.start_line(edit self, line: Int) {
+  @line = line
   @x = 0
   @reserved = 0
+  @last_stop = none
 }
 
 fn Pen.letter_cue(self, text: Str, frame: Int, x: Int) -> Cue {
@@ -451,8 +524,15 @@ pub fn Choice.tags(self) -> List<Text> {
   @events.map(cue => cue.written()) + if @goto is some(id) { ["[goto {id}]"] } else { [] }
 }
 
-pub fn expected_preview(id: Str, draft: Draft, width: Int, lines: Int, name: Name) -> Text {
-  pen = write_message(draft, width, lines, name)
+pub fn expected_preview(
+  id: Str,
+  draft: Draft,
+  width: Int,
+  lines: Int,
+  name: Name,
+  mark: Mark,
+) -> Text {
+  pen = write_message(draft, width, lines, name, mark)
   var out = pen.pages
     .map(page => {
       "{id}, page {page.page} of {pen.pages.size}\n"
@@ -482,7 +562,7 @@ fn Page.picture(self, height: Int, width: Int) -> Text {
   rows = texts.map(text => {
     cursors = text.count("> ")
     pixels = cursor * cursors
-      + 2 * (text.count(" ") - cursors)
+      + 2 * (text.count(" ") - cursors + text.count("~"))
       + Letter.all.sum(letter => letter.width * text.count(letter.text))
     "│ {text.pad_end(columns)} │ {pixels}/{width}\n"
   })
