@@ -8,8 +8,8 @@ BOX = os.path.join(os.path.dirname(__file__), "..", "examples", "box.json")
 COUNT = 20_000
 
 
-def run(*arguments):
-    command = [os.environ["PROGRAM"], *arguments, "script", "--box", BOX]
+def run(*arguments, box=BOX):
+    command = [os.environ["PROGRAM"], *arguments, "script", "--box", box]
     return subprocess.run(command, check=True, stdout=subprocess.PIPE, text=True).stdout
 
 
@@ -58,3 +58,23 @@ command = [os.environ["PROGRAM"], "compile", "script", "--box", BOX]
 refused = subprocess.run(command, capture_output=True, text=True)
 assert refused.returncode == 1
 assert refused.stderr.endswith(", ".join(f"m{n}" for n in range(COUNT + 1)) + "\n")
+
+# In one long sentence, every page but the last ends with the continue mark, inside the box.
+with open(BOX, encoding="utf-8") as file:
+    marked = {**json.load(file), "continue_mark": "…"}
+with open("marked", "w") as file:
+    json.dump(marked, file)
+with open("script", "w") as file:
+    words = ["a" * (1 + n * n % 11) + event for n, event in enumerate(events)]
+    file.write(f"== m0\n{' '.join(words)}[choice]Yes")
+
+pages = json.loads(run("compile", box="marked"))["messages"][0]["pages"]
+for page in pages:
+    marks = [cue for cue in page["cues"] if cue.get("text") == "…"]
+    assert marks == ([] if page is pages[-1] else page["cues"][-1:]), page
+    assert all(mark["x"] + marked["widths"]["MWmw…"] <= marked["width"] for mark in marks), page
+
+assert event_numbers(cue for page in pages for cue in page["cues"]) == list(range(COUNT))
+assert run("preview", box="marked").count('…"') == len(pages) - 1
+owed = run("skip", "--message", "m0", "--frame", "0", "--all", box="marked")
+assert owed.splitlines() == events + ["[choice]"]
