@@ -1,5 +1,6 @@
 // Turns a message's words and options into timed pages.
 import ./dialogue { Item, Option, Word, effects, letters }
+import ./font { Letter }
 import ./layout {
   Line, Sheet, all_lines, follows_page_break, has_letters, joined, tags_on, total_width,
 }
@@ -19,7 +20,7 @@ pub fn compile(words: [Word], options: [Option], box: TextBox, name: PlayerName)
   // Layout isn't told the name, so every name has the same lines and pages.
   spec sheets = layout.lay_out_above(words, menu.line_count(options, box), box)
   claim result.size == sheets.size and every at, page in result {
-    shows(page, sheets[at], opening_tags(sheets, at), closing_tags(sheets, at), box, name)
+    shows(page, sheets[at], opening_tags(sheets, at), ending(sheets, at, box), box, name)
   }
 
   // The player never has to dismiss an empty page, unless the writer asked for it.
@@ -65,7 +66,7 @@ pub fn compile(words: [Word], options: [Option], box: TextBox, name: PlayerName)
         page,
         laid_out[done],
         opening_tags(laid_out, done),
-        closing_tags(laid_out, done),
+        ending(laid_out, done, box),
         box,
         name,
       )
@@ -95,7 +96,6 @@ pub fn compile(words: [Word], options: [Option], box: TextBox, name: PlayerName)
     opening = if at > 0 { laid_out[at - 1].dropped_tags() } else { List<Item>() }
     closing = closing_items(laid_out, at, box)
     proof tags_take_no_room(opening, box)
-    proof tags_take_no_room(closing, box)
     var page = compile_page(sheet, opening, closing, box, name, edit speed)
     if at == laid_out.size - 1 {
       page.choices = menu.place(options, sheet.lines.size, page.end_frame, box, name)
@@ -109,6 +109,13 @@ pub fn compile(words: [Word], options: [Option], box: TextBox, name: PlayerName)
 }
 
 fn closing_items(sheets: [Sheet], at: Int, box: TextBox) -> List<Item> {
+  proved require 0 <= at < sheets.size
+    and every line in sheets[at].lines { layout.fits(line.words, box) }
+  claim result == ending(sheets, at, box) and has_room_for(sheets[at], result, box)
+  claim effects(result) == closing_tags(sheets, at)
+
+  proof tags_take_no_room(sheets[at].dropped_tags(), box)
+  proof mark_is_only_letters(box.continue_mark.letters, box)
   next = sheets.get(at + 1) else return sheets[at].dropped_tags()
   if sheets[at].has_mark(next, box) { box.continue_mark.items() } else { [] }
 }
@@ -120,6 +127,20 @@ spec fn opening_tags(sheets: [Sheet], at: Int) -> [Item] {
 
 spec fn closing_tags(sheets: [Sheet], at: Int) -> [Item] {
   if 0 <= at and at == sheets.size - 1 { tags_on(sheets[at].dropped) } else { [] }
+}
+
+// A page's words are followed by one continue mark, or by none.
+spec fn ending(sheets: [Sheet], at: Int, box: TextBox) -> [Item] {
+  if 0 <= at < sheets.size - 1 and layout.is_marked(sheets[at], sheets[at + 1], box) {
+    box.continue_mark.letters.map(letter => Item.letter(letter))
+  } else {
+    closing_tags(sheets, at)
+  }
+}
+
+spec fn has_room_for(sheet: Sheet, closing: [Item], box: TextBox) -> Bool {
+  last = sheet.lines.last() else return true
+  total_width(joined(last.words, box), box) + total_width(closing, box) <= box.width
 }
 
 spec fn surrounded(line: [Item], at: Int, count: Int, opening: [Item], closing: [Item]) -> [Item] {
@@ -166,6 +187,11 @@ proof fn tags_take_no_room(items: [Item], box: TextBox) {
   claim are_tags(items, box)
 }
 
+proof fn mark_is_only_letters(mark: [Letter], box: TextBox) {
+  spec items = mark.map(letter => Item.letter(letter))
+  claim effects(items).size == 0 and total_width(items, box) == mark.sum(letter => letter.width)
+}
+
 proof fn spelling_keeps_letters(line: [Item], name: PlayerName) {
   claim letters(spelled(line, name)).size >= letters(line).size
 
@@ -203,14 +229,14 @@ fn compile_page(
   proved require name.fits(box) and sheet.lines.size <= box.lines
   proved require sheet.lines.size > 0 or opening.size + closing.size == 0
   proved require every line in sheet.lines { layout.fits(line.words, box) }
-  proved require are_tags(opening, box) and are_tags(closing, box)
+  proved require are_tags(opening, box) and has_room_for(sheet, closing, box)
 
   claim shows(result, sheet, opening, closing, box, name)
     and every cue in result.cues { is_inside(cue, box) }
   claim is_packed(result.cues, box) and has_no_overlap(result.cues, box)
   claim is_timed(result, old speed) and waits_out_pauses(result)
   claim speed == speed_after(items_of(result.cues), old speed)
-  claim effects(items_of(result.cues)) == opening + tags_on(sheet.lines) + closing
+  claim effects(items_of(result.cues)) == opening + tags_on(sheet.lines) + effects(closing)
   claim result.choices.size == 0
 
   var lines = List<List<Item>>()
@@ -219,12 +245,23 @@ fn compile_page(
       lines[done] == spelled(joined(sheet.lines[done].words, box), name)
     }
 
+    invariant every done in 0..at {
+      total_width(lines[done], box) <= total_width(joined(sheet.lines[done].words, box), box)
+    }
+
     invariant effects(lines.flat_map(each => each)) == tags_on(sheet.lines[..at])
 
     lines.push(name.spell_in(line.items(box), box))
   }
 
+  spec bare = lines
   surround(edit lines, opening, closing)
+  prove every at in 0..lines.size {
+    total_width(lines[at], box)
+      == total_width(bare[at], box)
+        + if at == lines.size - 1 { total_width(closing, box) } else { 0 }
+  }
+
   timeline.time_page(lines, box, edit speed)
 }
 

@@ -1,5 +1,5 @@
 // Decides which line and page each word goes on, before any letter is revealed.
-part layout_mark
+part layout_mark, layout_mark_rules
 
 import ./continue_mark
 import ./dialogue { Item, Word, effects, letters }
@@ -82,14 +82,20 @@ pub spec fn fits(words: [Word], box: TextBox) -> Bool {
   total_width(joined(words, box), box) <= box.width
 }
 
-// A line ends where the writer asked, and otherwise only when the next word doesn't fit.
+proof fn fewer_words_fit(words: [Word], count: Int, box: TextBox) {
+  require 0 <= count <= words.size
+  claim if fits(words, box) { fits(words[..count], box) }
+
+  if count < words.size { fewer_words_fit(words[..words.size - 1], count, box) }
+}
+
+// A line ends where the writer asked, and otherwise only when the next word doesn't fit with any
+// continue mark. `fills_upper_lines` says where the mark doesn't count.
 spec fn are_well_wrapped(lines: [Line], box: TextBox) -> Bool {
   every at, line in lines {
     line.words.size > 0
       and every i in 1..line.words.size { line.words[i].joint is :wrap | :space }
-      and (at == 0
-        or line.words[0].joint is :line | :page
-        or not fits(lines[at - 1].words + [line.words[0]], box))
+      and (at == 0 or is_full_with_mark(lines[at - 1].words, line.words, box))
   }
 }
 
@@ -125,8 +131,31 @@ spec fn drops_only_overflow(sheet: Sheet, box: TextBox) -> Bool {
   }
 }
 
+spec fn are_laid_out(sheets: [Sheet], free: Int, box: TextBox) -> Bool {
+  are_well_wrapped(all_lines(sheets), box)
+    and are_well_paged(sheets, box)
+    and open_with_letters(sheets)
+    and leave_room_for_marks(sheets, box)
+    and every sheet in sheets {
+      1 <= sheet.lines.size <= box.lines
+        and every line in sheet.lines { fits(line.words, box) }
+        and drops_only_overflow(sheet, box)
+        and fills_upper_lines(sheet, free, box)
+    }
+}
+
+// The last line so far ends where it should, given the `rest` of the message.
+spec fn can_go_on(sheets: [Sheet], rest: [Word], free: Int, box: TextBox) -> Bool {
+  sheet = sheets.last() else return true
+  line = (sheet.lines + sheet.dropped).last() else return false
+  if sheet.dropped.size > 0 { return is_full_with_mark(line.words, rest, box) }
+  ends_well(line.words, rest, sheet.lines.size - 1, free, box)
+    and (rest.size > 0 or can_lose_last_line(sheet, free, box))
+}
+
 // `free` is how many lines the options will need, which decides where the last page turns.
 pub fn lay_out(words: [Word], free: Int, box: TextBox) -> List<Sheet> {
+  require 0 <= free <= box.lines
   require every word in words { word.items.sum(item => width(item, box)) <= box.width }
 
   // Each word is on one line, whole, and they're all there in order.
@@ -142,12 +171,30 @@ pub fn lay_out(words: [Word], free: Int, box: TextBox) -> List<Sheet> {
   claim open_with_letters(result)
   claim every sheet in result { drops_only_overflow(sheet, box) }
 
+  // There's room for the mark wherever a page will end, and other lines are as full as ever.
+  claim leave_room_for_marks(result, box)
+  claim if result.last() is some(last) {
+    last.dropped.size > 0 or can_lose_last_line(last, free, box)
+  }
+
+  claim every sheet in result { fills_upper_lines(sheet, free, box) }
+
   var sheets = List<Sheet>(), start = 0
   while start < words.size {
+    invariant all_lines(sheets).flat_map(line => line.words) == words[..start]
+    invariant are_laid_out(sheets, free, box) and can_go_on(sheets, words[start..], free, box)
+
     rest = words[start..]
     row = next_row(sheets, rest[0], box)
     count = words_on_row(rest, row, free, box)
-    add_line(edit sheets, Line { words: rest[..count] }, row)
+    add_line(
+      edit sheets,
+      Line { words: rest[..count] },
+      row,
+      proof_only(rest[count..]),
+      proof_only(free),
+      proof_only(box),
+    )
     start += count
   }
 
@@ -192,6 +239,7 @@ pub fn lay_out_above(words: [Word], free: Int, box: TextBox) -> List<Sheet> {
 
   claim makes_room(result, lay_out(words, free, box), free, box)
   claim free == 0 or (result.last() is some(last) and last.lines.size + free <= box.lines)
+  claim leave_room_for_marks(result, box)
 
   // Making room loses no word, spills nothing, and empties no page of the text.
   claim all_lines(result).flat_map(line => line.words) == words
@@ -239,6 +287,7 @@ fn words_on_line(words: [Word], box: TextBox) -> Int {
   claim result == words.size
     or words[result].joint.starts_line
     or not fits(words[..result + 1], box)
+  claim (result == words.size) == is_one_line(words, box)
 
   var used = measure(words[0].items, box)
   for at in 1..words.size {
@@ -247,6 +296,7 @@ fn words_on_line(words: [Word], box: TextBox) -> Int {
     word = words[at]
     if word.joint.starts_line { return at }
     used += measure(word.items, box) + if word.joint is :space { box.space_width } else { 0 }
+    proof fewer_words_fit(words, at + 1, box)
     if used > box.width { return at }
   }
 
@@ -259,7 +309,20 @@ fn next_row(sheets: [Sheet], first: Word, box: TextBox) -> Int {
   if first.joint is :page or sheet.lines.size == box.lines { 0 } else { sheet.lines.size }
 }
 
-fn add_line(edit sheets: List<Sheet>, take line: Line, row: Int) {
+fn add_line(
+  edit sheets: List<Sheet>,
+  take line: Line,
+  row: Int,
+  rest: ProofOnly<List<Word>>,
+  free: ProofOnly<Int>,
+  box: ProofOnly<TextBox>,
+) {
+  proved require is_one_line(line.words, box) and row == next_row(sheets, line.words[0], box)
+  proved require free >= 0 and ends_well(line.words, rest, row, free, box)
+  proved require are_laid_out(sheets, free, box) and can_go_on(sheets, line.words + rest, free, box)
+  claim all_lines(sheets) == all_lines(old sheets) + [old line]
+  claim are_laid_out(sheets, free, box) and can_go_on(sheets, rest, free, box)
+
   if row > 0 {
     sheets[sheets.size - 1].lines.push(line)
   } else if not sheets.is_empty() and line.is_blank() and not line.starts_page() {

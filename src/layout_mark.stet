@@ -3,6 +3,8 @@ part of layout
 
 // Whether the continue mark goes at the end of this sheet. It's left out if it would spill.
 pub fn Sheet.has_mark(self, next: Sheet, box: TextBox) -> Bool {
+  claim result == (box.continue_mark.letters.size > 0 and is_marked(self, next, box))
+
   if box.continue_mark.letters.is_empty() or not @dropped.is_empty() { return false }
   line = @lines.last() else return false
   next_line = next.lines.first() else return false
@@ -15,11 +17,18 @@ pub fn Sheet.has_mark(self, next: Sheet, box: TextBox) -> Bool {
 // Like `words_on_line`, but if that line would end its page, this leaves room for the mark.
 // `row` is the line's place on the page, from 0.
 fn words_on_row(words: [Word], row: Int, free: Int, box: TextBox) -> Int {
+  proved require words.size > 0 and 0 <= row < box.lines
+  proved require every word in words { total_width(word.items, box) <= box.width }
+  claim 1 <= result <= words.size and is_one_line(words[..result], box)
+  claim ends_well(words[..result], words[result..], row, free, box)
+
   count = words_on_line(words, box)
   if box.continue_mark.width > 0
       and count < words.size
       and ends_page(row, words[count..], free, box) {
-    words_before_mark(words, count, box)
+    fewer = words_before_mark(words, count, box)
+    proof fewer_words_fit(words[..count], fewer, box)
+    fewer
   } else {
     count
   }
@@ -27,6 +36,9 @@ fn words_on_row(words: [Word], row: Int, free: Int, box: TextBox) -> Int {
 
 // A line ends its page if it's at the bottom, or if just one follows, which moves to the options.
 fn ends_page(row: Int, rest: [Word], free: Int, box: TextBox) -> Bool {
+  proved require rest.size > 0 and total_width(rest[0].items, box) <= box.width
+  claim result == is_last_row(row, rest, free, box)
+
   row + 1 == box.lines
     or (free < box.lines < row + 2 + free and words_on_line(rest, box) == rest.size)
 }
@@ -34,8 +46,20 @@ fn ends_page(row: Int, rest: [Word], free: Int, box: TextBox) -> Bool {
 // Returns the most words, up to `count`, after which the mark either fits or isn't called for.
 // If there's no such place, moving words wouldn't help, so all `count` of them stay.
 fn words_before_mark(words: [Word], count: Int, box: TextBox) -> Int {
+  proved require 1 <= count < words.size
+  claim 1 <= result <= count and leaves_room(words[..result], words[result..], box)
+  claim every more in result + 1..=count { lacks_room(words[..more], words[more..], box) }
+  claim result == count or not lacks_room(words[..result], words[result..], box)
+
   var best = count, used = 0
   for at in 0..count {
+    invariant used == total_width(joined(words[..at], box), box) and 1 <= best <= count
+    invariant best == count or (best <= at and not lacks_room(words[..best], words[best..], box))
+    invariant every more in 1..=at {
+      lacks_room(words[..more], words[more..], box)
+        or (more <= best <= at and not lacks_room(words[..best], words[best..], box))
+    }
+
     word = words[at]
     used += measure(word.items, box)
       + if at > 0 and word.joint is :space { box.space_width } else { 0 }

@@ -2,6 +2,7 @@
 // a game does with the answers of `skip`. game.stet does the same for one that follows the JSON.
 // The command doesn't call this. It's here to be proved.
 import ./compiler
+import ./continue_mark { ContinueMark }
 import ./dialogue { Item, Option, Word, effects }
 import ./player_name { PlayerName }
 import ./skipping { played_before, same_outcome }
@@ -26,6 +27,27 @@ pub fn play(
   pages = compiler.compile(words, options, box, name)
   proof only_effects_matter(pages, words)
   play_pages(pages, actions)
+}
+
+// The same story events fire in the same order with any continue mark, or with none, even though
+// the pages may turn elsewhere and the player may skip at other moments.
+pub proof fn mark_keeps_the_story(
+  words: [Word],
+  options: [Option],
+  box: TextBox,
+  mark: ContinueMark,
+  name: PlayerName,
+  actions: [Action],
+  other_actions: [Action],
+) {
+  spec marked = TextBox { ..box, continue_mark: mark }
+
+  require name.fits(box) and name.fits(marked)
+
+  claim if play(words, options, marked, name, actions) returns with_mark
+      and play(words, options, box, name, other_actions) returns otherwise {
+    same_outcome(with_mark, otherwise)
+  }
 }
 
 fn play_pages(pages: [Page], actions: [Action]) -> List<Item> {
