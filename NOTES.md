@@ -3,9 +3,9 @@
 ## Open questions about the spec
 - What if `continue_mark` doesn't fit after a page's last word? Its ticket doesn't say, and rule 2
   forbids drawing it there. For now, the fewest words move on to the next line that leave room for the
-  mark, or leave punctuation last. If even the line's first word is too wide for that, none moves and
-  the page has no mark. Never moving a word would keep the pages as they are without a mark, but in
-  the example box, about two in five of the pages that need one would lose it.
+  mark, or leave punctuation last. If no gap in the line would do, as with one very wide word, none
+  moves and the page has no mark. Never moving a word would keep the pages as they are without a mark,
+  but on sample prose in the example box, two in five of the pages that need one would lose it.
 
 ## Rules that must always hold
 1. A word never jumps to the next line while it's being revealed.

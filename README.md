@@ -99,6 +99,19 @@ form) with a listed one. So that key leaves `ﾝ` with no width, and listing `�
 Such a letter is refused in a script, in `letters` and in `--name` until it's listed, under a key of
 its own if need be. Every other unlisted letter has the default, so listing `e` doesn't affect `é`.
 
+### The continue mark
+
+With `"continue_mark": "…"`, a page ends with that mark if its text runs on to the next page at a
+space or a `[wrap]`, even if that's to join the options. There's none at `[line]`, `[page]`, a blank
+line or the text's end, or after one of `. , ; : ! ? … 。 、 ！ ？`, which a `[name]` never counts as.
+
+The mark is one or more letters, with no tags or escapes, and each needs a width. They're the page's
+last cues, and are ordinary letters, in the color and at the speed then in effect.
+
+If the mark wouldn't fit, the fewest words move on that leave room for it, or leave such punctuation
+last. If no gap in the line would do, as with one very wide word, the page has no mark. A `[wrap]` in
+that word mends it.
+
 ## The output
 
 It has `name_room`, in pixels, and `messages`, each with an `id` and `pages`. A page has its number
@@ -157,8 +170,10 @@ These hold for every script, box and name that's accepted.
 **Layout and timing** (src/layout.stet, src/compiler.stet)
 - Each word is shown whole on one line, so it never jumps. The lines and pages are the same for
   every player name.
-- A line ends at a break, and otherwise only when the next word doesn't fit. A page ends at a page
-  break, and otherwise only when it's full or the options don't fit on it.
+- A line ends at a break, and otherwise only when the next word doesn't fit. On a page's bottom line,
+  or one with too little under it for another line and the options, it may also end when that word
+  doesn't fit with the continue mark. A page ends at a page break, and otherwise only when it's full
+  or the options don't fit on it.
 - A page has neither letters nor options, or opens with a blank line, only at the start of a message
   or after a page break. A line is dropped only if it's blank, its page is full, and it doesn't follow
   a page break. Its tags are played first on the next page, or last on its own if there's no next one.
@@ -172,6 +187,13 @@ These hold for every script, box and name that's accepted.
   whatever the name. They appear on its `end_frame`, just under its text.
 - They share a line exactly when they'd all fit on it with the longest name. If they need a new page,
   just the text's last line moves with them, or nothing if they fill the box.
+
+**The continue mark** (src/layout_mark_rules.stet, src/compiler.stet, src/playthrough.stet)
+- A page has the mark at most once, as its last cues, and only if its text runs on to the next page
+  at a space or a `[wrap]`.
+- If it runs on from a word that doesn't end in punctuation, it has the mark, unless even the first
+  word of its last line is too wide to have the mark after it, with the longest name.
+- The same story events fire in the same order with any mark or none, however the player skips.
 
 **The JSON** (src/printed.stet, src/json_output.stet)
 - A message's text lists exactly those pages, cues and options, and each cue reads back as JSON.
@@ -198,12 +220,15 @@ Only tested:
 - That the sizes and widths are those in the box file, and which characters make up one letter.
 - Which gaps become a space or a break, which are ignored before options, and which page gets a tag
   at a break.
+- That the continue mark's letters are those in the box file, which letters count as punctuation,
+  and that no more words move than the mark needs.
 - That a `[goto]` has to come last, and that an option needs a label and can't have a break.
 - That the output as a whole is valid JSON, and opens with the `name_room` that was worked out.
 - The text of `preview` and `skip`, and which `[choice]`, picked option or `[goto]` a `skip` prints.
 - src/main.stet, which joins the proved steps, picks the message and page, and prints.
 
 `compile`, `preview`, `skip` and `skip --all` are compared with a separate model (src/model.tests) on
-generated scripts, with and without options, `--pick` and `--name`. `compile` is also compared on
-every mix of up to five letters, events and gaps that fits the test's box, of up to seven letters,
-events and breaks, and of up to six letters, colors and breaks before options.
+generated scripts, with and without options, a continue mark, `--pick` and `--name`. `compile` is also
+compared on every mix of up to five letters, events and gaps that fits the test's box, of up to seven
+letters, events and breaks, of up to six letters, colors and breaks before options, and of up to six
+letters, full stops, spaces and line breaks with a continue mark.
