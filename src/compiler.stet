@@ -1,6 +1,5 @@
 // Turns a message's words and options into timed pages.
 import ./dialogue { Item, Option, Word, effects, letters }
-import ./font { Letter }
 import ./layout {
   Line, Sheet, all_lines, follows_page_break, has_letters, joined, tags_on, total_width,
 }
@@ -115,7 +114,6 @@ fn closing_items(sheets: [Sheet], at: Int, box: TextBox) -> List<Item> {
   claim effects(result) == closing_tags(sheets, at)
 
   proof tags_take_no_room(sheets[at].dropped_tags(), box)
-  proof mark_is_only_letters(box.continue_mark.letters, box)
   next = sheets.get(at + 1) else return sheets[at].dropped_tags()
   if sheets[at].has_mark(next, box) { box.continue_mark.items() } else { [] }
 }
@@ -185,11 +183,6 @@ spec fn are_tags(items: [Item], box: TextBox) -> Bool {
 proof fn tags_take_no_room(items: [Item], box: TextBox) {
   require every item in items { not item.is_drawn() }
   claim are_tags(items, box)
-}
-
-proof fn mark_is_only_letters(mark: [Letter], box: TextBox) {
-  spec items = mark.map(letter => Item.letter(letter))
-  claim effects(items).size == 0 and total_width(items, box) == mark.sum(letter => letter.width)
 }
 
 proof fn spelling_keeps_letters(line: [Item], name: PlayerName) {
