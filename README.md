@@ -145,7 +145,9 @@ them is in the page's `cues` or `owed_on_skip`.
 
 ## What's proved
 
-These hold for every script, box and name that's accepted.
+These hold for every script, box and name that's accepted. The rules on layout and the continue mark
+share one gap. It's proved where each word ends, but only tested that layout is told what was written
+there: a space, a `[wrap]`, a line break or a page break.
 
 **Reading** (src/token_rules.stet, src/script_rules.stet)
 - Each message has every letter and effect that's written between its heading and its options,
@@ -170,17 +172,17 @@ These hold for every script, box and name that's accepted.
 **Layout and timing** (src/layout.stet, src/compiler.stet)
 - Each word is shown whole on one line, so it never jumps. The lines and pages are the same for
   every player name.
-- A line ends at a break, and otherwise only when the next word doesn't fit. On a page's bottom line,
-  or one with too little under it for another line and the options, it may also end when that word
-  doesn't fit with the continue mark. A page ends at a page break, and otherwise only when it's full
-  or the options don't fit on it.
-- A page has neither letters nor options, or opens with a blank line, only at the start of a message
-  or after a page break. A line is dropped only if it's blank, its page is full, and it doesn't follow
-  a page break. Its tags are played first on the next page, or last on its own if there's no next one.
+- A line ends at a break, and otherwise only when the next word doesn't fit. If the line could be
+  the last before a page turns, that word may have to fit with the continue mark too.
+- A page ends at a page break, and otherwise only when it's full or the options don't fit on it.
+- A page can be empty, or open with a blank line, only at the start of a message or after a page
+  break. A page with options isn't empty.
+- A line is dropped only if it's blank, its page is full, and it doesn't follow a page break. Its
+  tags are played at the start of the next page, or at the end of the message if there's none.
 - Nothing is drawn outside the box. Each line of text starts at x 0, each letter starts where the one
   before it ends, and no two overlap.
 - Every letter and effect of the text is played once and in order, on the frame that the speeds and
-  pauses before it add up to. Nothing plays during a pause, and a page doesn't end in one.
+  pauses before it add up to. Nothing plays during a pause, and a page waits for its last pause.
 
 **Options** (src/menu_rules.stet, src/layout.stet, src/compiler.stet)
 - All of a message's options are on its last page, whole, inside the box and overlapping nothing,
@@ -191,12 +193,13 @@ These hold for every script, box and name that's accepted.
 **The continue mark** (src/layout_mark_rules.stet, src/compiler.stet, src/playthrough.stet)
 - A page has the mark at most once, as its last cues, and only if its text runs on to the next page
   at a space or a `[wrap]`.
-- If it runs on from a word that doesn't end in punctuation, it has the mark, unless even the first
-  word of its last line is too wide to have the mark after it, with the longest name.
+- A page that runs on has the mark, with two exceptions: it ends in punctuation, or the mark wouldn't
+  fit even after the first word of its last line. A `[name]` counts as the longest name.
 - The same story events fire in the same order with any mark or none, however the player skips.
 
 **The JSON** (src/printed.stet, src/json_output.stet)
-- A message's text lists exactly those pages, cues and options, and each cue reads back as JSON.
+- Each message's JSON has exactly the pages, cues and options that were worked out for it, and each
+  cue is valid JSON. The spelling of a cue's keys and of its `type` is only tested.
 - A page opens with the portrait and color that the earlier pages left, however they were skipped.
   Each letter has the last color that was set before it.
 
@@ -215,13 +218,14 @@ fit in the box and follow a letter, all of which is also checked as the script i
 splitting a script into letters reaches its end.
 
 Only tested:
-- That a good script, box or name is accepted, what's said about a bad one, and each message's ID.
+- That a good script, box or name is accepted, and what's said about a bad one.
+- That each message has the ID in its heading, and that no two have the same one.
 - That a heading or a comment with an unseen character before it is refused, and not played.
 - That the sizes and widths are those in the box file, and which characters make up one letter.
-- Which gaps become a space or a break, which are ignored before options, and which page gets a tag
-  at a break.
-- That the continue mark's letters are those in the box file, which letters count as punctuation,
-  and that no more words move than the mark needs.
+- Which space or break counts where several meet, that those before options are ignored, and which
+  page gets a tag at a break.
+- That the continue mark has the letters and widths in the box file, which letters count as
+  punctuation, and that no more words move than the mark needs.
 - That a `[goto]` has to come last, and that an option needs a label and can't have a break.
 - That the output as a whole is valid JSON, and opens with the `name_room` that was worked out.
 - The text of `preview` and `skip`, and which `[choice]`, picked option or `[goto]` a `skip` prints.
