@@ -49,3 +49,57 @@ Each of these follows README.md or NOTES.md, and exits 0 with no warning. The fi
    player and fires nothing, if the box has a `default_width`.
 8. **A blank line above a question can become an empty page.** `[line]Stay?[choice]Y` makes the
    player dismiss a page with no letters.
+
+## 2027-01-08, a second review, at a558380
+
+One more small bug, in an error message. The first review's bug is still there. I found no lost or
+repeated event, panic or slow case.
+
+### What I tried
+- 16,000 random messages, with zero-width letters and spaces, and boxes of up to eight lines or of
+  2,147,483,647. Removing effects, respacing the script, reordering messages and scaling every width
+  changed nothing else. `preview` drew what the JSON holds, and `--name` put letters and cursors where
+  README.md tells a game to move them.
+- 10,000 games that follow README.md's steps across `[goto]`s, with random skips and picks.
+- Every printable character of Unicode 14 as a letter and as a key of `widths`, composed and
+  decomposed, and 100,000 stacks of accents, against Python's NFC. Thai, Hindi, Arabic and emoji too.
+- Odd, repeated and huge values for the options, escapes in the box file, and the line and column
+  given for each of 15 mistakes in one script.
+- 16 more shapes of large input, such as a font of 21,000 kanji, 100,000 options, 200,000 mistakes
+  and one letter with 100,000 accents. Each took under half a second.
+
+The cases below use the first review's box and heading.
+
+### Bugs
+1. **One kind of bad `continue_mark` isn't named.** This is rare, and very minor.
+   - Input: `"continue_mark": "\ud83d"`, which is an emoji's escape without its second half.
+   - Right answer: exit 1, naming `continue_mark`. The ticket asks that for a mark that isn't text.
+   - What it did: exit 1 with `"*": has half of a surrogate pair`, which gives no key and no line.
+
+### For the owner to decide
+The first seven exit 0 with no warning, and README.md and NOTES.md don't rule them out.
+1. **The next speaker's portrait can appear a page early.** Take the three lines
+   `[portrait ann]It is so very late.`, `[portrait bob]` and `Goodnight.` The first page waits for the
+   player with Ann's words and Bob's face, even after a skip, as a lone tag goes with the word before.
+   Should a tag that starts a line of the script go with the next word?
+2. **A `#` can lose an event, or fail to turn one off.** In the two lines `You are` and
+   `#1 now.[event rank]`, the second is a comment, so the event never fires. `Hi. # [event old]` shows
+   the `#` and fires the event. Should a comment need a space after its `#`?
+3. **A mistyped heading joins two messages.** In the three lines `Hi.`, `= b` and
+   `Take it.[event give key]`, the second is shown as text, and playing `a` gives the key. So it is with
+   a full-width `＝＝ b`. Nothing is reported unless a `[goto]` or a width gives it away.
+4. **A choice can trap the player.** `Again?[choice]Yes[event pay][goto a]` is accepted, though no pick
+   ever ends it, and each pays again. Should a circle with no way out be refused?
+5. **A name can be any length on screen.** With `"name": {"max_letters": 6}`, `--name` takes `ｱ` and 30
+   of `ﾞ` as one letter, 1 wide, though each `ﾞ` takes its own room when drawn. A game that lets players
+   type that would spill. Giving `letters`, or no `default_width`, prevents it.
+6. **A control character is accepted in a key of `widths`.** With `{"/\b": 3}`, where the writer didn't
+   double the backslash, `b` gets the default width, so ten of them go on one line. Such a key also
+   counts towards the name's room: `{"\t": 4}` with `max_letters` 3 is refused as too wide, though no
+   name can hold a tab.
+7. **Japanese text gets a space at the end of each script line.** `一二三[wrap]` and then `四五六` on the
+   next line show as `一二三 四五六`. So a page of such text has to be written on one line, or broken by
+   hand with `[line]`.
+8. **A bad width doesn't say which letters it's for.** `{"abc": 1.5}` is refused with
+   `"widths.*": must be a whole number`. The line is given only if the box file has several, so in a
+   font exported on one line, the writer has to hunt for it.
