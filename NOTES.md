@@ -1,11 +1,7 @@
 # Notes
 
 ## Open questions about the spec
-- What if `continue_mark` doesn't fit after a page's last word? Its ticket doesn't say, and rule 2
-  forbids drawing it there. For now, the fewest words move on to the next line that leave room for the
-  mark, or leave punctuation last. If no gap in the line would do, as with one very wide word, none
-  moves and the page has no mark. Never moving a word would keep the pages as they are without a mark,
-  but on sample prose in the example box, two in five of the pages that need one would lose it.
+None.
 
 ## Rules that must always hold
 1. A word never jumps to the next line while it's being revealed.
@@ -73,6 +69,8 @@
   that leaves its page with no letters.
 - A `continue_mark` of `null` isn't text, so it's refused. One that's wider than the box is accepted,
   and never shown.
+- If the continue mark doesn't fit after a page's last word, the fewest words move on. Where no gap
+  helps, none moves and the page has no mark.
 - Room for the continue mark is decided for the longest name, so every name has it on the same pages.
 - Words that make room for the mark ahead of the options' page join the text's last line. If that no
   longer fits, it wraps again, and it's the new last line that moves to the options.
