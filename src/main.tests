@@ -366,6 +366,32 @@ test "a bad mark is a mistake in the box file" with scenarios {
   })
 }
 
+const ten_letter_box =
+  `{"width": 10, "lines": 2, "frames_per_letter": 1, "widths": {}, "default_width": 1}`
+
+test "a ruled line or a mistyped heading is refused" with scenarios {
+  expected = `expected "== ID", with a space before ID`
+  (line, mistake) = each(
+    ("=====", "{expected}. To show =, write \\="),
+    ("= b", "{expected}. To show =, write \\="),
+    ("==b", "{expected}. To show =, write \\="),
+    ("＝＝ b", "{expected}. To show ＝, write \\＝"),
+    ("=\u{200b}= b", "a heading can't have \"\u{200b}\" (U+200B)"),
+  )
+
+  with_tool(() => {
+    expect run_on("== a\nHi.\n{line}\nTake it.[event give key]\n", ten_letter_box)
+      == refused(1, "script:3:1: {mistake}")
+  })
+}
+
+test "a backslash shows either equals sign, anywhere in a line" with scenarios {
+  with_tool(() => {
+    expect cues_of("== a\n\\＝a\\＝\n\\=\n", ten_letter_box)
+      == ["0:＝@0,0 1:a@0,1 2:＝@0,2 3: @0,3 4:=@0,4"]
+  })
+}
+
 // Returns none if the script is refused.
 fn compile_generated(pieces: [Piece], width: Int, lines: Int) -> List<model.Page>? {
   write_file("small", model.box_file(width, lines))
