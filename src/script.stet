@@ -56,6 +56,11 @@ pub fn parse(source: Str, setup: Setup) -> List<Message> {
     every line in source.lines() { is_one_line(line.trim()) }
   }
 
+  // A ruled line never starts a message, and a mistyped heading never joins two.
+  claim if succeeds {
+    every line in source.lines() { is_clear_if_heading(line) }
+  }
+
   lines = source.lines()
   var reader = Reader {}, messages = List<Message>(), start = next_heading(lines, 0)
   reader.check_lines(lines)

@@ -159,6 +159,35 @@ test "nothing unseen at the start of a line changes which events a message fires
   }
 }
 
+// Every line of up to five of these characters whose first visible one is among `signs`.
+fn lines_starting_with(signs: [Str]) -> List<Text> {
+  characters = ["=", "＝", "#", "b", " ", "\t", "\u{c}", "\u{3000}", "\u{200b}"]
+  var lines: List<Text> = [""]
+  for _ in 0..5 {
+    lines = [Text("")] + lines.flat_map(line => characters.map(c => "{line}{c}"))
+  }
+
+  lines.filter(
+    line => signs.any(sign => unicode.trim(line.replace("\u{200b}", "")).starts_with(sign))
+  )
+}
+
+test "a line that starts with an equals sign is a proper heading, or else is refused" {
+  for line in lines_starting_with(["=", "＝"]) {
+    source = "== a\na[event one]\n{line}\nb[event two]"
+    words = line.trim_start()
+      .replace("\t", " ")
+      .split(' ')
+      .filter(word => word != "")
+      .map(word => Text(word))
+    if words is ["==", id] and id.chars.all(c => c is '=' | '＝' | '#' | 'b') {
+      expect story_of(parse(source, lenient_setup())) == ["a[event one]", "{id}[event two]"]
+    } else {
+      expect (line, refused_lines(source)) == (line, [3])
+    }
+  }
+}
+
 test "nothing unseen is accepted anywhere in a tag, or after a heading's ==" {
   setup = lenient_setup()
 
