@@ -26,6 +26,7 @@ None.
 14. Every accepted `[goto]` leads to a message, and following them always reaches a choice or an end.
 15. A page has the continue mark at most once, and only if its text runs on to the next page.
 16. The continue mark never changes which story events fire, or their order.
+17. A line that starts with `=` or `＝` is a proper heading or a reported mistake, and is never played.
 
 ## Other rules
 - Each message starts at the box file's speed, with the portrait "none" and the color "default".
@@ -49,7 +50,7 @@ None.
 - Lines end with LF or CR LF. A line with another kind of break inside it (a lone CR, a vertical tab,
   a form feed, U+0085, U+2028 or U+2029) is refused, since in a comment that could hide dialogue.
 - A Unicode space or an invisible character, such as a byte-order mark after the file's start, is
-  refused before a heading or a comment. If the line is meant as dialogue, write `\=` or `\#`.
+  refused before a heading or a comment. If the line is meant as dialogue, write `\=`, `\＝` or `\#`.
 - The same characters, apart from the plain space and the tab, are refused in a tag and after a
   heading's `==`, as is a form feed or a lone CR that ends a heading. The mistake names the first.
 - A letter with no width is reported once, where it first appears.

@@ -32,8 +32,11 @@ mistakes are all listed, with line and column.
     [portrait elder]Ah, [name].[pause 20] The road is dark, so take
     [color gold]Mira's key[color default].[sound fanfare][event give key 1]
 
-`== ID` starts a message, and `#` starts a comment line. Text wraps at spaces, a line break is just
-a space, and a blank line starts a new page. A backslash shows one of `[ ] \ # =` as it is.
+`== ID` starts a message, and needs a space or a tab before ID. Any other line that starts with `=` or
+`＝`, past any spaces and invisible characters, is a mistake. `#` starts a comment line.
+
+Text wraps at spaces, a line break is just a space, and a blank line starts a new page. A backslash
+shows one of `[ ] \ # = ＝` as it is.
 In a tag or a heading, words are separated by plain spaces or tabs. Any other Unicode space, or an
 invisible character, is a mistake there, though in dialogue it's a letter.
 
@@ -156,6 +159,8 @@ there: a space, a `[wrap]`, a line break or a page break.
   message's own `[goto]` is the one written in it, and it has none if it has options.
 - A word ends at each space, line end, `[wrap]`, `[line]`, `[page]` and `[choice]`, and at no other tag.
 - No line has another kind of line break inside it, so a comment can't hide the line after it.
+- A line whose first visible character is `=` or `＝` starts a message, and opens with `==` and a
+  space or a tab.
 - No message ID, and no name or argument in a tag, holds a space or an invisible character.
 
 **Branches** (src/routes.stet)

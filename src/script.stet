@@ -73,8 +73,10 @@ pub fn parse(source: Str, setup: Setup) -> List<Message> {
   proof only_dialogue_has_items(lines[..start], setup)
   while start < lines.size {
     invariant messages.size < all.size and all[messages.size + 1..] == sections_after(lines, start)
+    invariant start == lines.size or is_heading(lines[start])
     invariant if reader.problems.is_empty() {
       items_in(meanings_of(all[0], setup)).size == 0
+        and every line in lines { is_clear_if_heading(line) }
         and every message in messages { is_visible(message.id) }
         and every at, message in messages { is_read_from(message, all[at + 1], setup) }
     }
@@ -95,8 +97,20 @@ pub fn parse(source: Str, setup: Setup) -> List<Message> {
 fn next_heading(lines: [Str], from: Int) -> Int {
   claim is_section(lines, from, result)
 
-  at = lines[from..].find_where(line => line.trim().starts_with("==")) else return lines.size
+  at = lines[from..].find_where(looks_like_heading) else return lines.size
   from + at
+}
+
+// Such a line is never dialogue, so it's a mistake if it doesn't open as a heading should.
+fn looks_like_heading(line: Str) -> Bool {
+  claim result == is_heading(line)
+
+  line.chars.first_where(c => not font.is_unseen(c)) is some('=' | '＝')
+}
+
+fn opens_heading(line: Str) -> Bool {
+  text = line.trim_start()
+  text.starts_with("== ") or text.starts_with("==\t")
 }
 
 // Unlike Str.is_blank, this doesn't pass over a no-break space, which is a letter.
@@ -113,13 +127,13 @@ fn Reader.report(edit self, place: Place, take message: Text) {
 // Reports the lines that wouldn't be read as they look.
 fn Reader.check_lines(edit self, lines: [Str]) {
   claim if @problems.is_empty() {
-    every line in lines { is_one_line(line.trim()) }
+    every line in lines { is_one_line(line.trim()) and is_clear_if_heading(line) }
   }
 
   for at, line in lines {
     start = Place { line: at + 1, column: line.size - line.trim_start().size + 1 }
     @check_line_breaks(line.trim(), start)
-    @check_line_start(line.trim(), start)
+    @check_line_start(line, start)
   }
 }
 
@@ -134,17 +148,34 @@ fn Reader.check_line_breaks(edit self, text: Str, start: Place) {
   }
 }
 
-// A byte-order mark or a Unicode space is a letter, so it would make a heading or a comment into
-// dialogue.
-fn Reader.check_line_start(edit self, text: Str, start: Place) {
-  (unseen, rest) = unicode.split_prefix_where(text, font.is_unseen)
-  if not unseen.is_empty() and (rest.starts_with("==") or is_comment(rest)) {
+fn Reader.check_line_start(edit self, line: Str, start: Place) {
+  claim if @problems.is_empty() { (old @problems).is_empty() and is_clear_if_heading(line) }
+
+  // A byte-order mark or a Unicode space is a letter, so the line may have been meant as dialogue.
+  (unseen, rest) = unicode.split_prefix_where(line.trim(), font.is_unseen)
+  if not unseen.is_empty() and (looks_like_heading(line) or is_comment(rest)) {
     @report(start, "{font.describe(unseen)} can't come before a heading or a comment")
+  } else if looks_like_heading(line) and not opens_heading(line) {
+    @report(Place { ..start, column: 1 }, explain_bad_heading(line.trim_start()))
   }
 }
 
+fn explain_bad_heading(text: Str) -> Text {
+  if font.first_unseen(text.split_in(tokens.blanks).list()) is some(unseen) {
+    return "a heading can't have {font.describe(unseen)}"
+  }
+
+  sign = if text.starts_with("=") { "=" } else { "＝" }
+  "expected \"== ID\", with a space before ID. To show {sign}, write \\{sign}"
+}
+
 fn Reader.read_id(edit self, heading: Str, place: Place) -> Text {
-  claim if @problems.is_empty() { (old @problems).is_empty() and is_visible(result) }
+  claim if @problems.is_empty() {
+    (old @problems).is_empty() and if opens_heading(heading) { is_visible(result) }
+  }
+
+  // This has been reported already. Guessing its ID saves reporting each [goto] to it as well.
+  if not opens_heading(heading) { return heading.replace("=", " ").words().last() else "" }
 
   words =
     heading.trim_start().trim_prefix("==").split_in(tokens.blanks).filter(word => word.size > 0)
@@ -169,7 +200,9 @@ fn Reader.read_message(
   setup: Setup,
 ) -> Message {
   claim if @problems.is_empty() {
-    (old @problems).is_empty() and is_read_from(result, body, setup) and is_visible(result.id)
+    (old @problems).is_empty()
+      and is_read_from(result, body, setup)
+      and if opens_heading(heading) { is_visible(result.id) }
   }
 
   place = Place { line: line_number, column: 1 }
@@ -177,7 +210,8 @@ fn Reader.read_message(
   var pieces = split_lines(body, line_number + 1, setup)
   @check_pieces(pieces)
   if pieces.all(piece => piece.meaning is :gap(_)) {
-    @report(place, "this message is empty")
+    // A ruled line wasn't meant to start a message.
+    if opens_heading(heading) { @report(place, "this message is empty") }
   } else if pieces.all(piece => piece.meaning is :gap(_) | :goto(_)) {
     @report(place, "this message has only a [goto]")
   }

@@ -20,7 +20,7 @@ fn problems_in(source: Str) -> List<Text> {
 
 test "a script has messages, comments and any line endings" {
   messages =
-    parse("\u{feff}# about\r\n\r\n== one\r\na\r\n # b\r\nc\r\n  ==two \r\nd", small_setup())
+    parse("\u{feff}# about\r\n\r\n== one\r\na\r\n # b\r\nc\r\n  == two \r\nd", small_setup())
   expect messages.map(message => "{message.id} {message.words.size}") == ["one 2", "two 1"]
   expect parse("", small_setup()).is_empty()
 }
@@ -67,6 +67,22 @@ test "every mistake is reported, in order" {
 }
 
 expect problems_in("== a\u{1b}\na") == [`1:1: expected "== ID", where ID is one word`]
+
+test "a bad heading is listed once with the other mistakes, and causes no more" {
+  mistake = `expected "== ID", with a space before ID. To show =, write \=`
+  expect problems_in("=====\n== a\n[nod][goto b]\n  ==b\nb[goto c]\n=====\n= c\nc[nod]\n==\na") == [
+    "1:1: {mistake}",
+    "3:1: there's no tag [nod]",
+    "4:1: {mistake}",
+    "6:1: {mistake}",
+    "7:1: {mistake}",
+    "8:2: there's no tag [nod]",
+    "9:1: {mistake}",
+  ]
+
+  expect problems_in("== a\na\n \u{a0}== b\nb")
+    == ["3:2: \"\u{a0}\" (U+00A0) can't come before a heading or a comment"]
+}
 
 test "a line that only looks blank isn't taken for a page break" {
   expect problems_in("== a\na\n\u{a0}\nb\n\u{b}\nc") == [
@@ -127,7 +143,7 @@ test "a heading or a comment isn't played because something unseen comes before 
 }
 
 test "dialogue may start with something unseen, and with a backslash it may look like a comment" {
-  expect refused_lines("== a\n\u{3000}a # b\n\u{200f}\\#1\n\u{a0}\\== b\n\u{a0}= c").is_empty()
+  expect refused_lines("== a\n\u{3000}a # b\n\u{200f}\\#1\n\u{a0}\\== b\n\u{a0}\\= c").is_empty()
   expect problems_in("== a\na\n \u{a0}# b")[0]
     == "3:2: \"\u{a0}\" (U+00A0) can't come before a heading or a comment"
 }

@@ -6,7 +6,7 @@ pub spec fn sections(source: Str) -> [[Str]] {
   source.lines().split_where(line => is_heading(line))
 }
 
-pub spec fn is_heading(line: Str) -> Bool { line.trim().starts_with("==") }
+pub spec fn is_heading(line: Str) -> Bool { first_visible(line) is some('=' | '＝') }
 
 spec fn first_visible(line: Str) -> Char? {
   line.char_list().first_where(c => not c.is_space() and not unicode.is_default_ignorable(c))
@@ -15,7 +15,7 @@ spec fn first_visible(line: Str) -> Char? {
 // A line that a writer would take for a heading is written as one.
 pub spec fn is_clear_if_heading(line: Str) -> Bool {
   text = line.trim_start()
-  first_visible(line) is not some('=' | '＝') or text.starts_with("== ") or text.starts_with("==\t")
+  not is_heading(line) or text.starts_with("== ") or text.starts_with("==\t")
 }
 
 // Besides LF, these are all the characters at which Unicode says that a line has to end.

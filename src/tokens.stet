@@ -21,7 +21,7 @@ pub data Token { column: Int, meaning: Meaning, source: ProofOnly<List<u8>> }
 pub const blanks = ascii_set(" \t")
 const brackets = ascii_set("[]")
 const special = ascii_set(" \t[]\\")
-const escapable = ["[", "]", "\\", "#", "="]
+const escapable = ["[", "]", "\\", "#", "=", "＝"]
 
 pub fn split(line: Str, setup: Setup) -> List<Token> {
   // Every byte of the line is in one token, and each token means what its bytes say.
@@ -97,7 +97,7 @@ fn read_special(edit scanner: scan.Scanner, setup: Setup) -> Meaning {
       if scanner.eat(escaped) { return letter_meaning(escaped, setup) }
     }
 
-    return :mistake(`a backslash has to come before one of [ ] \ # =`)
+    return :mistake(`a backslash has to come before one of [ ] \ # = ＝`)
   }
 
   scanner.skip_while(blanks)

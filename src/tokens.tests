@@ -54,7 +54,7 @@ test "a malformed tag is a mistake" {
   expect show("[event a[name]") == "1:this tag isn't closed with ]|9:[name]"
   expect show("[event a\u{1b}]") == "1:this tag has a control character"
   expect show("a]") == `1:a|2:this ] closes no tag. To show one, write \]`
-  expect show(`\`) == `1:a backslash has to come before one of [ ] \ # =`
+  expect show(`\`) == `1:a backslash has to come before one of [ ] \ # = ＝`
   expect show("[name]", Setup { ..small_setup(), name_rules: none })
     == `1:[name] needs a "name" in the box file`
 }
