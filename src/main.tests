@@ -392,6 +392,13 @@ test "a backslash shows either equals sign, anywhere in a line" with scenarios {
   })
 }
 
+test "a line of dialogue isn't taken for a comment" with scenarios {
+  with_tool(() => {
+    expect run_on("== a\nYou are\n#1 now.[event rank]\n", ten_letter_box)
+      == refused(1, `script:3:1: for a comment, add a space after #. To show one, write \#`)
+  })
+}
+
 // Returns none if the script is refused.
 fn compile_generated(pieces: [Piece], width: Int, lines: Int) -> List<model.Page>? {
   write_file("small", model.box_file(width, lines))
