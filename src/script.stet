@@ -61,6 +61,11 @@ pub fn parse(source: Str, setup: Setup) -> List<Message> {
     every line in source.lines() { is_clear_if_heading(line) }
   }
 
+  // Dialogue is never taken for a comment, and a comment is never played.
+  claim if succeeds {
+    every line in source.lines() { is_clear_if_comment(line) }
+  }
+
   lines = source.lines()
   var reader = Reader {}, messages = List<Message>(), start = next_heading(lines, 0)
   reader.check_lines(lines)

@@ -204,6 +204,19 @@ test "a line that starts with an equals sign is a proper heading, or else is ref
   }
 }
 
+test "a line that starts with # is a proper comment, or else is refused" {
+  for line in lines_starting_with(["#"]) {
+    source = "== a\na\n{line}\r\nb"
+    text = line.trim_start()
+    is_proper = text == "#" or ["# ", "#\t", "##"].any(start => text.starts_with(start))
+    if is_proper and not line.trim().contains("\u{c}") {
+      expect parse(source, lenient_setup()) == parse("== a\na\nb", lenient_setup())
+    } else {
+      expect (line, refused_lines(source)) == (line, [3])
+    }
+  }
+}
+
 test "nothing unseen is accepted anywhere in a tag, or after a heading's ==" {
   setup = lenient_setup()
 

@@ -18,6 +18,13 @@ pub spec fn is_clear_if_heading(line: Str) -> Bool {
   not is_heading(line) or text.starts_with("== ") or text.starts_with("==\t")
 }
 
+// A line that starts with # is left out, and can't have been meant as dialogue.
+pub spec fn is_clear_if_comment(line: Str) -> Bool {
+  text = line.trim_start()
+  (first_visible(line) != '#' and not line.trim().starts_with("#"))
+    or (line.trim().starts_with("#") and text.get(1) is none | some(' ' | '\t' | '#'))
+}
+
 // Besides LF, these are all the characters at which Unicode says that a line has to end.
 pub spec fn is_one_line(text: Str) -> Bool {
   not text.contains("\u{b}")
