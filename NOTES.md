@@ -26,7 +26,8 @@ None.
 14. Every accepted `[goto]` leads to a message, and following them always reaches a choice or an end.
 15. A page has the continue mark at most once, and only if its text runs on to the next page.
 16. The continue mark never changes which story events fire, or their order.
-17. A line that starts with `=` or `＝` is a proper heading or a reported mistake, and is never played.
+17. A line that starts with `=`, `＝` or `#` is a proper heading, a proper comment or a reported
+    mistake, and is never played.
 
 ## Other rules
 - Each message starts at the box file's speed, with the portrait "none" and the color "default".

@@ -33,7 +33,10 @@ mistakes are all listed, with line and column.
     [color gold]Mira's key[color default].[sound fanfare][event give key 1]
 
 `== ID` starts a message, and needs a space or a tab before ID. Any other line that starts with `=` or
-`＝`, past any spaces and invisible characters, is a mistake. `#` starts a comment line.
+`＝`, past any spaces and invisible characters, is a mistake.
+
+A comment is a line that starts with `#` and then a space, a tab, another `#` or the line's end. Any
+other line that starts with `#` is a mistake. Later in a line, `#` is a letter, and turns no tag off.
 
 Text wraps at spaces, a line break is just a space, and a blank line starts a new page. A backslash
 shows one of `[ ] \ # = ＝` as it is.
@@ -161,6 +164,8 @@ there: a space, a `[wrap]`, a line break or a page break.
 - No line has another kind of line break inside it, so a comment can't hide the line after it.
 - A line whose first visible character is `=` or `＝` starts a message, and opens with `==` and a
   space or a tab.
+- A line whose first visible character is `#` is a comment, and a comment's `#` is followed by a
+  space, a tab, another `#` or the line's end.
 - No message ID, and no name or argument in a tag, holds a space or an invisible character.
 
 **Branches** (src/routes.stet)
@@ -225,7 +230,6 @@ splitting a script into letters reaches its end.
 Only tested:
 - That a good script, box or name is accepted, and what's said about a bad one.
 - That each message has the ID in its heading, and that no two have the same one.
-- That a heading or a comment with an unseen character before it is refused, and not played.
 - That the sizes and widths are those in the box file, and which characters make up one letter.
 - Which space or break counts where several meet, that those before options are ignored, and which
   page gets a tag at a break.

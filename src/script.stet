@@ -106,12 +106,14 @@ fn next_heading(lines: [Str], from: Int) -> Int {
   from + at
 }
 
-// Such a line is never dialogue, so it's a mistake if it doesn't open as a heading should.
-fn looks_like_heading(line: Str) -> Bool {
-  claim result == is_heading(line)
+fn first_seen(line: Str) -> Char? {
+  claim result == first_visible(line)
 
-  line.chars.first_where(c => not font.is_unseen(c)) is some('=' | '＝')
+  line.chars.first_where(c => not font.is_unseen(c))
 }
+
+// Such a line is never dialogue, so it's a mistake if it doesn't open as a heading should.
+fn looks_like_heading(line: Str) -> Bool { first_seen(line) is some('=' | '＝') }
 
 fn opens_heading(line: Str) -> Bool {
   text = line.trim_start()
@@ -132,7 +134,9 @@ fn Reader.report(edit self, place: Place, take message: Text) {
 // Reports the lines that wouldn't be read as they look.
 fn Reader.check_lines(edit self, lines: [Str]) {
   claim if @problems.is_empty() {
-    every line in lines { is_one_line(line.trim()) and is_clear_if_heading(line) }
+    every line in lines {
+      is_one_line(line.trim()) and is_clear_if_heading(line) and is_clear_if_comment(line)
+    }
   }
 
   for at, line in lines {
@@ -154,14 +158,24 @@ fn Reader.check_line_breaks(edit self, text: Str, start: Place) {
 }
 
 fn Reader.check_line_start(edit self, line: Str, start: Place) {
-  claim if @problems.is_empty() { (old @problems).is_empty() and is_clear_if_heading(line) }
+  claim if @problems.is_empty() {
+    (old @problems).is_empty() and is_clear_if_heading(line) and is_clear_if_comment(line)
+  }
 
-  // A byte-order mark or a Unicode space is a letter, so the line may have been meant as dialogue.
-  (unseen, rest) = unicode.split_prefix_where(line.trim(), font.is_unseen)
-  if not unseen.is_empty() and (looks_like_heading(line) or is_comment(rest)) {
-    @report(start, "{font.describe(unseen)} can't come before a heading or a comment")
-  } else if looks_like_heading(line) and not opens_heading(line) {
-    @report(Place { ..start, column: 1 }, explain_bad_heading(line.trim_start()))
+  text = line.trim_start()
+  if is_comment(line) and text.get(1) is some(next) and next is not ' ' | '\t' | '#' {
+    @report(start, `for a comment, add a space after #. To show one, write \#`)
+  }
+
+  is_hidden_comment = first_seen(line) == '#' and not is_comment(line)
+  if is_hidden_comment or (looks_like_heading(line) and not opens_heading(line)) {
+    // A byte-order mark or a Unicode space is a letter, so this may have been meant as dialogue.
+    (unseen, _) = unicode.split_prefix_where(text, font.is_unseen)
+    if unseen.is_empty() {
+      @report(Place { ..start, column: 1 }, explain_bad_heading(text))
+    } else {
+      @report(start, "{font.describe(unseen)} can't come before a heading or a comment")
+    }
   }
 }
 
