@@ -399,6 +399,31 @@ test "a line of dialogue isn't taken for a comment" with scenarios {
   })
 }
 
+const portraits_preview: [u8] = embed "../test/golden/portraits_preview.txt"
+
+test "a portrait that stands alone between two words goes with the next" with scenarios {
+  script = """
+    == turn
+    [portrait ann]It is so very late.
+    [pause 5] [portrait bob] [event met]
+    Goodnight.
+    == same
+    Hi. [portrait bob] Yo.
+    == touch
+    It is so very late.[portrait sad] Goodnight.
+    == break
+    Hi.
+    [portrait sad]
+
+    Bye. [portrait glad]
+    """
+  with_tool(() => {
+    expect run_on(script, ten_letter_box, "preview")
+      == CommandResult { stdout: portraits_preview.utf8_lossy() }
+    expect run_on(script, ten_letter_box, "skip -m turn -f 0").stdout == "[portrait ann]\n"
+  })
+}
+
 // Returns none if the script is refused.
 fn compile_generated(pieces: [Piece], width: Int, lines: Int) -> List<model.Page>? {
   write_file("small", model.box_file(width, lines))
