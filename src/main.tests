@@ -500,6 +500,13 @@ test "every longer mix of letters, tags and breaks matches the model" with scena
   check_every_mix([:letter(:wide), :tag(:give), :gap(:line), :gap(:page)], 7, 8, each(1, 2))
 }
 
+// Two words share a line in the wider box, and a space turns the page in the other.
+test "every mix of letters, portraits, events and gaps matches the model" with scenarios {
+  gap = each(model.Gap.wrap, model.Gap.line, model.Gap.page)
+  kinds: List<Piece> = [:letter(:wide), :tag(:cat), :tag(:give), :gap(:space), :gap(gap)]
+  check_every_mix(kinds, 6, each(6, 8), 1)
+}
+
 // These options are too wide to share a line.
 test "every mix of letters, tags and breaks matches the model when options follow it"
     with scenarios {

@@ -259,6 +259,14 @@ fn follows_break(pieces: [Piece], at: Int) -> Bool {
   pieces[letter..at].any(piece => piece.is_break())
 }
 
+// Whether this is a lone portrait or comes after one, between two words that have no break.
+fn moves_with_portrait(pieces: [Piece], blocks: [Block], at: Int) -> Bool {
+  blocks.last_where(block => block.end <= at) is some(before)
+    and blocks.first_where(block => at < block.start) is some(after)
+    and not pieces[before.end..after.start].any(piece => piece.is_break())
+    and pieces[before.end..at + 1].any(piece => piece is :tag(tag) and tag.kind == "portrait")
+}
+
 fn blocks_of(pieces: [Piece]) -> List<Block> {
   var blocks = List<Block>(), start = 0
   for run in pieces.split_where(piece => piece is :gap(_)) {
@@ -277,7 +285,7 @@ fn blocks_of(pieces: [Piece]) -> List<Block> {
     if piece is :gap(_) { continue }
     own = blocks.find_where(block => block.start <= at < block.end)
     before = blocks.find_last_where(block => block.end <= at)
-    after = if follows_break(pieces, at) {
+    after = if follows_break(pieces, at) or moves_with_portrait(pieces, blocks, at) {
       blocks.find_where(block => at < block.start)
     } else {
       none

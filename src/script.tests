@@ -40,6 +40,20 @@ test "a tag joins the word that it touches, or else the nearest on its side of a
   expect words_of("a[line][color red] b") == "page:a line:[color red]b"
 }
 
+test "the first lone portrait and all after it act as if they touched the next word" {
+  gaps = [" ", "\n", "[wrap]", "\n# c\n"]
+  (first, middle, last) = (each(gaps), each(gaps), each(gaps))
+  moved = ["[portrait x]", "[event y]", "[portrait z]", "[pause 1]"]
+  start = "a[portrait w] [sound v]"
+  expect words_of("{start}{each("", first)}{moved.join(middle)}{last}[color u][name]")
+    == words_of("{start} {moved.join("")}[color u][name]")
+}
+
+test "a lone portrait stays with the word before it if a break or no word follows" {
+  rest = each("[line]b", "[wrap] [page]b", "\n\nb", "[line][line]b", "", "[choice]b")
+  expect words_of("a [portrait x] [event y] {rest}") == words_of("a[portrait x][event y]{rest}")
+}
+
 test "a story event isn't lost when no word follows it" {
   expect words_of("a\n\n[event leave]\n\n") == "page:a[event leave]"
   expect words_of("[event leave] [event return]") == "page:[event leave][event return]"

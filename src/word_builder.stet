@@ -43,6 +43,12 @@ pub fn WordBuilder.add_gap(edit self, gap: Joint) {
   claim @items() == (old self).items()
   claim @ended() == (old self).begun() and not @has_text
 
+  // Only a break can give a portrait that stands alone to the word before it.
+  claim if not (old self).has_text and gap is :space | :wrap {
+    @unfinished.count(item => item is :portrait(_))
+      == (old @unfinished).count(item => item is :portrait(_))
+  }
+
   is_blank_line = gap is :line and @joint.starts_line
   if @has_text or is_blank_line {
     @end_word()
