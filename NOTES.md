@@ -28,6 +28,7 @@ None.
 16. The continue mark never changes which story events fire, or their order.
 17. A line that starts with `=`, `＝` or `#` is a proper heading, a proper comment or a reported
     mistake, and is never played.
+18. Moving a portrait to the next word never loses, repeats or reorders a tag.
 
 ## Other rules
 - Each message starts at the box file's speed, with the portrait "none" and the color "default".
@@ -37,6 +38,7 @@ None.
 - Several spaces count as one, even with tags among them. So do several page breaks.
 - A tag that touches a word stays on that word's page. One that stands alone goes with the word
   before it, or with the next word if it follows a line or page break and there is a next word.
+  A lone `[portrait]` and the tags after it are an exception, which README.md gives.
 - A `[line]` at the start of a message, or right after a page break or another `[line]`, leaves a
   blank line in the box. For a tag that stands alone, that blank line counts as a word.
 - Dropping a blank line makes no page break, even if its `[line]` is alone on a line of the script.

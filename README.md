@@ -57,6 +57,11 @@ invisible character, is a mistake there, though in dialogue it's a letter.
 | `[choice]` | starts an option | the skip stops at it |
 | `[goto bed]` | names the message that plays next | |
 
+Where tags stand alone between two words, the first `[portrait]` among them and every effect after it
+go with the next word, as if they touched its front. So the next speaker's face doesn't appear early.
+Effects before it stay with the word before. None of this applies if a `[line]`, a `[page]` or a blank
+line comes between the two words.
+
 `[line][line]` leaves a blank line. One that doesn't fit on its page is dropped, as if its `[line]`
 weren't written, so its tags go with the next word, or with the word before if there's no next one.
 One at the start of a message or just after a page break always stays, even on a page with no letters.

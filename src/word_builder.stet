@@ -2,7 +2,8 @@
 //
 // A tag that touches a word belongs to it. One that stands alone joins the word before it, or the
 // word after it if it follows a line or page break. So tags never take up a space, a line or a
-// page.
+// page. Between two words with no break, the first portrait that stands alone belongs to the next
+// speaker, so it and the tags after it join the word after.
 import ./dialogue { Item, Joint, Word, letters, spellings }
 
 pub type WordBuilder {
@@ -54,16 +55,22 @@ pub fn WordBuilder.add_gap(edit self, gap: Joint) {
     @end_word()
     @joint = gap
   } else {
-    if not @joint.starts_line { @join_last_word() }
+    if not @joint.starts_line { @join_last_word(tags_left_behind(@unfinished, gap)) }
     if Int(gap) > Int(@joint) { @joint = gap }
   }
+}
+
+// How many of these lone tags go to the word before. The rest wait to see what comes next.
+fn tags_left_behind(tags: [Item], gap: Joint) -> Int {
+  if gap.starts_line { return tags.size }
+  tags.find_where(tag => tag is :portrait(_)) else tags.size
 }
 
 pub fn WordBuilder.finish(take self) -> List<Word> {
   claim result.flat_map(word => word.items) == (old self).items()
   claim spellings(result) == (old self).begun()
 
-  if @has_text { @end_word() } else if not @unfinished.is_empty() { @join_last_word() }
+  if @has_text { @end_word() } else { @join_last_word(@unfinished.size) }
   @words
 }
 
@@ -75,14 +82,17 @@ fn WordBuilder.end_word(edit self) {
   @has_text = false
 }
 
-// In a message that has only tags, they become a word of their own.
-fn WordBuilder.join_last_word(edit self) {
-  proved require not @has_text
+// Moves the first `count` tags of `unfinished`. In a message that has only tags, they become a word
+// of their own.
+fn WordBuilder.join_last_word(edit self, count: Int) {
+  proved require not @has_text and 0 <= count <= @unfinished.size
   claim @ended() == (old self).ended()
-  claim @items() == (old self).items() and @unfinished.is_empty()
+  claim @items() == (old self).items() and @unfinished == (old @unfinished)[count..]
 
-  var last = @words.pop() else return @end_word()
-  last.items.append(replace(edit @unfinished, []))
+  if count == 0 { return }
+  var last = @words.pop() else Word { joint: @joint, items: [] }
+  waiting = @unfinished.split_off(count)
+  last.items.append(replace(edit @unfinished, waiting))
   @words.push(last)
 }
 

@@ -22,6 +22,8 @@ scripts = {
     "many messages": "".join(f"== m{n}\n{text}\n" for n, text in enumerate(sentences)),
     "one message on one line": "== m0\n" + " ".join(sentences),
     "one page of events": "== m0\na" + "".join(f" [pause 1][event give {n}]" for n in range(COUNT)),
+    "portraits between two words":
+        "== m0\na" + "".join(f" [portrait p{n}] [event give {n}]" for n in range(COUNT)) + " b",
 }
 
 for shape, script in scripts.items():
