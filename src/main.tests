@@ -424,6 +424,26 @@ test "a portrait that stands alone between two words goes with the next" with sc
   })
 }
 
+const compiled_quotes: [u8] = embed "../test/golden/mark_quotes.json"
+
+test "there's no mark after full-width punctuation, or punctuation in quotes" with scenarios {
+  script = """
+    == over
+    "Go." Now
+    == on
+    "Inn" is
+    == full
+    a b!") Yes
+    == wide
+    一二，[wrap]三四五六
+    """
+  box = `{"width": 6, "lines": 1, "frames_per_letter": 1, "widths": {}, "default_width": 1, `
+    + `"continue_mark": "…"}`
+  with_tool(() => {
+    expect run_on(script, box) == CommandResult { stdout: compiled_quotes.utf8_lossy() }
+  })
+}
+
 // Returns none if the script is refused.
 fn compile_generated(pieces: [Piece], width: Int, lines: Int) -> List<model.Page>? {
   write_file("small", model.box_file(width, lines))
