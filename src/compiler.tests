@@ -97,11 +97,27 @@ fn marked(body: Str, lines: Int = 1, given_name: Str = "WW") -> Text {
 }
 
 test "only the listed punctuation stands in for the mark, even with tags after it" {
-  for c in ".,;:!?…。、！？".chars {
+  for c in ".,;:!?…。、！？，；：".chars {
     expect marked("aa{c}[pause 1] [event x] bbb") == "aa{c}[pause 1][event x]|bbb"
   }
 
-  for c in "\")-，~".chars { expect marked("a.{c} bbb") == "a.{c}~|bbb" }
+  for c in "-~(“«「".chars { expect marked("a.{c} bbb") == "a.{c}~|bbb" }
+}
+
+test "closing quotes and brackets are passed over in looking for punctuation" {
+  closers = "\"'”’»)]」』）".char_list()
+  run = "{each(closers)}{each(closers)}"
+  escaped = run.replace("]", `\]`)
+  expect marked("a{each(".", "：")}{escaped} bbb").ends_with("{run}|bbb")
+  expect marked("a{escaped} bbb") == "a{run}~|bbb"
+}
+
+test "a run of closing quotes goes back past tags and [wrap], but not a space or the line's start" {
+  expect marked("a.[event x])[wrap]) bbb") == "a.[event x]))|bbb"
+  expect marked("a b.[wrap]) ccc") == "a b.)|ccc"
+  expect marked("a. ) bbb") == "a. )~|bbb"
+  expect marked("aaaa.[wrap]) bbbb", 2) == "aaaa./)~|bbbb"
+  expect marked("[name]) bbb", given_name: "a.") == "a.)~|bbb"
 }
 
 test "only a page's last line has the mark, and only if no break follows it" {

@@ -543,6 +543,18 @@ test "every mix of letters, stops and gaps gets the model's continue marks" with
   check_every_mix(kinds, 6, 8, lines, options, :tilde)
 }
 
+// The mark fits after "W)", but not after "W.)".
+test "every mix of stops, brackets and gaps gets the model's continue marks" with scenarios {
+  kinds: List<Piece> = [
+    :letter(:wide),
+    :letter(:stop),
+    :letter(:bracket),
+    :gap(:space),
+    :gap(:wrap),
+  ]
+  check_every_mix(kinds, 6, 6, 1, mark: :tilde)
+}
+
 fn check_every_mix(
   kinds: [Piece],
   max_pieces: Int,

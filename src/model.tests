@@ -7,6 +7,7 @@ pub table Letter | text: Str | width: Int {
   narrow         | "i"       | 1
   wide           | "W"       | 3
   stop           | "."       | 1
+  bracket        | ")"       | 1
   player         | "[name]"  | 6
 }
 
@@ -77,7 +78,7 @@ pub type Lines = Int where 1 <= it <= 3
 const cursor = 1
 
 pub fn box_file(width: Int, lines: Int, mark: Mark = :absent) -> Text {
-  `{"frames_per_letter": 2, "name": {"max_letters": 2}, "widths": {"i.": 1, " ~": 2, "W": 3}, `
+  `{"frames_per_letter": 2, "name": {"max_letters": 2}, "widths": {"i.)": 1, " ~": 2, "W": 3}, `
     + (if mark is :absent { "" } else { "\"continue_mark\": \"{mark.text}\", " })
     + "\"cursor_width\": {cursor}, \"width\": {width}, \"lines\": {lines}}"
 }
@@ -303,6 +304,7 @@ type Pen {
   line: Int = 0,
   x: Int = 0,
   reserved: Int = 0,           // what `x` would be with the longest name
+  written: Text = "",          // the current line's letters and spaces, with "[name]" for any name
   line_start: Int = 0,         // how many letters the script has before the current line
   last_stop: Int? = none,      // the same, for the last gap in this line where a page could end
   early_ends: List<Int> = [],  // the same, for each gap where a line ends to make room for the mark
@@ -407,7 +409,8 @@ fn write_out(
     space =
       between.filter_map(piece => if piece is :gap(gap) { gap.width } else { none }).max() else 0
     earlier = pieces[..block.start].filter(piece => piece is :letter(_))
-    wants_mark = not between.any(piece => piece.is_break()) and earlier.last() != :letter(:stop)
+    wants_mark =
+      not between.any(piece => piece.is_break()) and not pen.written.replace(")", "").ends_with(".")
     can_stop = not wants_mark or pen.reserved + mark.letters().sum(letter => letter.1) <= width
     if at == 0 or between.any(piece => piece.is_page_break()) {
       pen.turn_page()
@@ -435,7 +438,11 @@ fn write_out(
       }
     } else {
       if can_stop { pen.last_stop = earlier.size }
-      if space > 0 { pen.draw(" ", space) }
+      if space > 0 {
+        pen.draw(" ", space)
+        pen.written.add(" ")
+      }
+
       pen.reserved += space
     }
 
@@ -443,6 +450,7 @@ fn write_out(
     pen.reserved += word_width(block.pieces)
     if not block.pieces.is_empty() { pen.heights[pen.pages.size - 1] = pen.line + 1 }
     for piece in block.pieces {
+      if piece is :letter(letter) { pen.written.add(letter.text) }
       match piece {
         :letter(:player) => for letter in name.letters { pen.draw(letter.text, letter.width) }
         :letter(letter) => pen.draw(letter.text, letter.width)
@@ -473,6 +481,7 @@ fn Pen.start_line(edit self, line: Int) {
   @line = line
   @x = 0
   @reserved = 0
+  @written = ""
   @last_stop = none
 }
 
