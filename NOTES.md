@@ -73,6 +73,8 @@ None.
   that leaves its page with no letters.
 - A `continue_mark` of `null` isn't text, so it's refused. One that's wider than the box is accepted,
   and never shown.
+- A run of closing quotes and brackets reaches back past tags and `[wrap]`, but not past a space or
+  the line's start. So `nuit. »` takes the continue mark, as does a line that has only `"`.
 - If the continue mark doesn't fit after a page's last word, the fewest words move on. Where no gap
   helps, none moves and the page has no mark.
 - Room for the continue mark is decided for the longest name, so every name has it on the same pages.

@@ -114,7 +114,9 @@ its own if need be. Every other unlisted letter has the default, so listing `e` 
 
 With `"continue_mark": "…"`, a page ends with that mark if its text runs on to the next page at a
 space or a `[wrap]`, even if that's to join the options. There's none at `[line]`, `[page]`, a blank
-line or the text's end, or after one of `. , ; : ! ? … 。 、 ！ ？`, which a `[name]` never counts as.
+line or the text's end, or after one of `. , ; : ! ? … 。 、 ！ ？ ， ； ：`, which a `[name]` never counts
+as. Any run of `" ' ” ’ » ) ] 」 』 ）` at the line's end is passed over, so `night."` takes no mark, but
+`"Inn"` does.
 
 The mark is one or more letters, with no tags or escapes, and each needs a width. They're the page's
 last cues, and are ordinary letters, in the color and at the speed then in effect.

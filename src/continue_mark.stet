@@ -2,7 +2,8 @@
 import ./dialogue { Item, Word }
 import ./font { Letter }
 
-const punctuation = [".", ",", ";", ":", "!", "?", "…", "。", "、", "！", "？"]
+const punctuation = [".", ",", ";", ":", "!", "?", "…", "。", "、", "！", "？", "，", "；", "："]
+const closers = [`"`, "'", "”", "’", "»", ")", "]", "」", "』", "）"]
 
 // It has no letters if the box file gives none.
 pub type ContinueMark { pub readonly letters: List<Letter>, pub readonly width: Int }
@@ -15,19 +16,42 @@ pub fn ContinueMark.new(take letters: List<Letter>) -> ContinueMark {
 
 pub fn ContinueMark.items(self) -> List<Item> { @letters.map(letter => Item.letter(letter)) }
 
-pub spec fn goes_on(last: Word, next: Word) -> Bool {
-  next.joint is :space | :wrap and match last.items.last_where(item => item.is_drawn()) {
-    some(:letter(letter)) => not punctuation.has(letter.text)
-    some(:name) => true
-    else => false
+// Effects, closing quotes and closing brackets don't hide the punctuation before them.
+fn is_passed_over(item: Item) -> Bool {
+  if item is :letter(letter) { closers.has(letter.text) } else { not item.is_drawn() }
+}
+
+pub spec fn ends_in_punctuation(line: [Word]) -> Bool {
+  last = line.last() else return false
+  match last.items.last_where(item => not is_passed_over(item)) {
+    some(:letter(letter)) => punctuation.has(letter.text)
+    some(_) => false
+    none => last.joint is :wrap and ends_in_punctuation(line[..line.size - 1])
   }
 }
 
-// Whether a page that ends between these two words calls for the mark.
-pub fn is_called_for(last: Word, next: Word) -> Bool {
-  claim result == goes_on(last, next)
+pub spec fn goes_on(line: [Word], next: Word) -> Bool {
+  next.joint is :space | :wrap and not ends_in_punctuation(line)
+}
+
+// Whether a line ends in punctuation once this word is added, given whether it did before.
+pub fn is_punctuated_after(word: Word, was_punctuated: Bool) -> Bool {
+  item = word.items.last_where(each => not is_passed_over(each))
+    else return was_punctuated and word.joint is :wrap
+  item is :letter(letter) and punctuation.has(letter.text)
+}
+
+// Whether a page that ends between this line and the next word calls for the mark.
+pub fn is_called_for(line: [Word], next: Word) -> Bool {
+  claim result == goes_on(line, next)
 
   if next.joint.starts_line { return false }
-  item = last.items.last_where(each => each.is_drawn()) else return false
-  not (item is :letter(letter) and punctuation.has(letter.text))
+  var is_punctuated = false
+  for at, word in line {
+    invariant is_punctuated == ends_in_punctuation(line[..at])
+
+    is_punctuated = is_punctuated_after(word, is_punctuated)
+  }
+
+  not is_punctuated
 }

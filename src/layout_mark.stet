@@ -8,9 +8,9 @@ pub fn Sheet.has_mark(self, next: Sheet, box: TextBox) -> Bool {
   if box.continue_mark.letters.is_empty() or not @dropped.is_empty() { return false }
   line = @lines.last() else return false
   next_line = next.lines.first() else return false
-  line.words.last() is some(last)
+  not line.words.is_empty()
     and next_line.words.first() is some(first)
-    and continue_mark.is_called_for(last, first)
+    and continue_mark.is_called_for(line.words, first)
     and measure(line.items(box), box) + box.continue_mark.width <= box.width
 }
 
@@ -51,9 +51,10 @@ fn words_before_mark(words: [Word], count: Int, box: TextBox) -> Int {
   claim every more in result + 1..=count { lacks_room(words[..more], words[more..], box) }
   claim result == count or not lacks_room(words[..result], words[result..], box)
 
-  var best = count, used = 0
+  var best = count, used = 0, is_punctuated = false
   for at in 0..count {
     invariant used == total_width(joined(words[..at], box), box) and 1 <= best <= count
+    invariant is_punctuated == continue_mark.ends_in_punctuation(words[..at])
     invariant best == count or (best <= at and not lacks_room(words[..best], words[best..], box))
     invariant every more in 1..=at {
       lacks_room(words[..more], words[more..], box)
@@ -64,7 +65,9 @@ fn words_before_mark(words: [Word], count: Int, box: TextBox) -> Int {
     used += measure(word.items, box)
       + if at > 0 and word.joint is :space { box.space_width } else { 0 }
     has_room = used + box.continue_mark.width <= box.width
-    if has_room or not continue_mark.is_called_for(word, words[at + 1]) { best = at + 1 }
+    is_punctuated = continue_mark.is_punctuated_after(word, is_punctuated)
+    prove is_punctuated == continue_mark.ends_in_punctuation(words[..at + 1])
+    if has_room or is_punctuated or words[at + 1].joint.starts_line { best = at + 1 }
   }
 
   best

@@ -3,7 +3,7 @@ part of layout
 
 // Whether the text goes on from these words to those, with no break or punctuation between them.
 spec fn runs_on(words: [Word], next: [Word]) -> Bool {
-  words.size > 0 and next.size > 0 and continue_mark.goes_on(words[words.size - 1], next[0])
+  words.size > 0 and next.size > 0 and continue_mark.goes_on(words, next[0])
 }
 
 pub spec fn fits_with_mark(words: [Word], box: TextBox) -> Bool {

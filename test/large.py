@@ -80,3 +80,13 @@ assert event_numbers(cue for page in pages for cue in page["cues"]) == list(rang
 assert run("preview", box="marked").count('…"') == len(pages) - 1
 owed = run("skip", "--message", "m0", "--frame", "0", "--all", box="marked")
 assert owed.splitlines() == events + ["[choice]"]
+
+# A full stop is found behind a long run of quotes, at each gap of a line that has no room for the mark.
+with open("marked", "w") as file:
+    widths = {'"': 0, "a. …": 1}
+    json.dump({"width": 2, "lines": 1, "frames_per_letter": 1, "widths": widths, "continue_mark": "…"}, file)
+with open("script", "w") as file:
+    file.write("== m0\na." + '[wrap]"' * (10 * COUNT) + " a")
+
+[first, second] = json.loads(run("compile", box="marked"))["messages"][0]["pages"]
+assert "".join(cue["text"] for cue in first["cues"]) == "a." + '"' * (10 * COUNT)
