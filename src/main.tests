@@ -444,6 +444,15 @@ test "there's no mark after full-width punctuation, or punctuation in quotes" wi
   })
 }
 
+test "a mark that's wider than the box is refused" with scenarios {
+  box = `{"width": 10, "lines": 2, "frames_per_letter": 1, "widths": {"…": 11}, `
+    + `"default_width": 1, "continue_mark": "…"}`
+  with_tool(() => {
+    expect run_on("== a\nIt is late so, we go to bed\n", box)
+      == refused(1, `other: "continue_mark" is 11 wide, but the box is 10`)
+  })
+}
+
 // Returns none if the script is refused.
 fn compile_generated(pieces: [Piece], width: Int, lines: Int) -> List<model.Page>? {
   write_file("small", model.box_file(width, lines))
