@@ -48,6 +48,8 @@ pub fn parse(source: Str) -> Setup {
     result.has_room_for_names() and result.box.name_room <= result.box.width
   }
 
+  claim if succeeds { result.box.continue_mark.width <= result.box.width }
+
   file = json.decode_strict<BoxFile>(source.trim_prefix("\u{feff}")) catch e {
     fail BadBox { message: "{e}" }
   }

@@ -73,3 +73,8 @@ test mark_refusal {
   `".\t"`    => `U+0009 is in "continue_mark", but is a control character`
   `".▼"`     => `"▼" (U+25BC) is in "continue_mark", but has no width`
 }
+
+test "a continue mark's letters may fill the box, but no more" {
+  expect mark_refusal("\"{".".repeat(40)}\"") == "accepted"
+  expect mark_refusal("\"{".".repeat(41)}\"") == `"continue_mark" is 41 wide, but the box is 40`
+}
