@@ -71,8 +71,7 @@ None.
 - A circle is reported once, at one of its `[goto]`s. Messages that only lead into it aren't named.
 - When the text's last line moves to the options' page, a blank line above it stays behind, even if
   that leaves its page with no letters.
-- A `continue_mark` of `null` isn't text, so it's refused. One that's wider than the box is accepted,
-  and never shown.
+- A `continue_mark` of `null` isn't text, so it's refused.
 - A run of closing quotes and brackets reaches back past tags and `[wrap]`, but not past a space or
   the line's start. So `nuit. »` takes the continue mark, as does a line that has only `"`.
 - If the continue mark doesn't fit after a page's last word, the fewest words move on. Where no gap

@@ -119,7 +119,8 @@ as. Any run of `" ' ” ’ » ) ] 」 』 ）` at the line's end is passed over
 `"Inn"` does.
 
 The mark is one or more letters, with no tags or escapes, and each needs a width. They're the page's
-last cues, and are ordinary letters, in the color and at the speed then in effect.
+last cues, and are ordinary letters, in the color and at the speed then in effect. A mark that's wider
+than the box is a mistake.
 
 If the mark wouldn't fit, the fewest words move on that leave room for it, or leave such punctuation
 last. If no gap in the line would do, as with one very wide word, the page has no mark. A `[wrap]` in
@@ -208,6 +209,7 @@ there: a space, a `[wrap]`, a line break or a page break.
   just the text's last line moves with them, or nothing if they fill the box.
 
 **The continue mark** (src/layout_mark_rules.stet, src/compiler.stet, src/playthrough.stet)
+- The mark is no wider than the box (src/text_box.stet).
 - A page has the mark at most once, as its last cues, and only if its text runs on to the next page
   at a space or a `[wrap]`.
 - A page that runs on has the mark, with two exceptions: it ends in punctuation, or the mark wouldn't

@@ -50,7 +50,7 @@ pub fn Name.option(self) -> Text {
   if self is :unknown { "" } else { "--name {@letters.map(letter => letter.text).join("")}" }
 }
 
-// The box file's continue_mark. The longest is wider than the narrowest box.
+// The box file's continue_mark. The longest needs a box that's at least 7 wide.
 pub table Mark | text: Str {
   absent       | ""
   tilde        | "~"

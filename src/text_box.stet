@@ -62,6 +62,11 @@ pub fn parse(source: Str) -> Setup {
     fail BadBox { message: "the longest name is {name_room} wide, but the box is {file.width}" }
   }
 
+  mark = read_mark(file.continue_mark, typeface)
+  if mark.width > file.width {
+    fail BadBox { message: "\"continue_mark\" is {mark.width} wide, but the box is {file.width}" }
+  }
+
   box = TextBox {
     width: file.width,
     lines: file.lines,
@@ -69,7 +74,7 @@ pub fn parse(source: Str) -> Setup {
     space_width: space.width,
     cursor_width: file.cursor_width,
     name_room,
-    continue_mark: read_mark(file.continue_mark, typeface),
+    continue_mark: mark,
   }
 
   Setup { box, font: typeface, name_rules }
