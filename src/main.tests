@@ -453,6 +453,19 @@ test "a mark that's wider than the box is refused" with scenarios {
   })
 }
 
+test "an escaped character and its marks are one letter" with scenarios {
+  keycap = "#\u{fe0f}\u{20e3}"
+  script = "#\n#### Act one\n==\ta\n\\{keycap}\n  # a note\n\\=\u{338}\n#\t[event old]\n\\＝\n"
+    + "\\#1 #[event rank]\n"
+  box = narrow_box(`"widths": {"#\ufe0f\u20e3": 3, "#": 1, "≠": 2, "=": 1}, "default_width": 1`)
+  with_tool(() => {
+    expect cues_of(script, box) == [
+      "0:{keycap}@0,0 1: @0,3 2:≠@0,4 3: @0,6 4:＝@0,7 5: @0,8 6:#@0,9 7:1@0,10 8: @0,11 9:#@0,12 "
+        + "10:[event rank]",
+    ]
+  })
+}
+
 // Returns none if the script is refused.
 fn compile_generated(pieces: [Piece], width: Int, lines: Int) -> List<model.Page>? {
   write_file("small", model.box_file(width, lines))
