@@ -20,6 +20,39 @@ test "letters, gaps and escapes" {
   expect show("[wrap][line][page]") == "1:wrap|7:line|13:page"
 }
 
+// `text` has no space or tab, and each letter's width is its size.
+fn check_escaping(text: Str) {
+  letters = font.split_letters(text)
+    .map(letter => font.Letter { text: letter, width: font.Pixels(letter.size) })
+  setup = Setup {
+    ..small_setup(),
+    font: font.Font(Map.of(letters, letter => (letter.text, letter.width))),
+  }
+
+  escaped =
+    text.char_list().map(c => if `[]\#=＝`.contains("{c}") { "\\{c}" } else { "{c}" }).join("")
+  expect (text, split(escaped, setup).map(token => token.meaning))
+    == (text, letters.map(letter => Meaning.item(:letter(letter))))
+}
+
+// U+0600 is a mark that joins the character after it.
+test "a backslash changes no letter, in any short mix of signs and marks" {
+  parts = ["[", "\\", "=", "＝", "e", "\u{338}", "\u{200d}", "\u{600}", "🔑"]
+  (first, second) = (each(parts), each(parts))
+  for third in parts {
+    for fourth in parts { check_escaping("{first}{second}{third}{fourth}") }
+  }
+}
+
+test "a backslash doesn't split a sign from any character that joins it" {
+  sign = each("[", "]", "\\", "#", "=", "＝")
+  for code in 0..=0x10ffff {
+    c = Char.of(u32(code)) else continue
+    text = "{c}{sign}{c}"
+    if unicode.grapheme_count(text) < 3 { check_escaping(text) }
+  }
+}
+
 test "a tag reads back as it was written" {
   tag = each(
     "[name]",
