@@ -29,6 +29,7 @@ None.
 17. A line that starts with `=`, `＝` or `#` is a proper heading, a proper comment or a reported
     mistake, and is never played.
 18. Moving a portrait to the next word never loses, repeats or reorders a tag.
+19. A backslash never splits a letter from its marks.
 
 ## Other rules
 - Each message starts at the box file's speed, with the portrait "none" and the color "default".

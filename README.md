@@ -39,7 +39,7 @@ A comment is a line that starts with `#` and then a space, a tab, another `#` or
 other line that starts with `#` is a mistake. Later in a line, `#` is a letter, and turns no tag off.
 
 Text wraps at spaces, a line break is just a space, and a blank line starts a new page. A backslash
-shows one of `[ ] \ # = ＝` as it is.
+shows one of `[ ] \ # = ＝` as it is, in one letter with any marks that it has.
 In a tag or a heading, words are separated by plain spaces or tabs. Any other Unicode space, or an
 invisible character, is a mistake there, though in dialogue it's a letter.
 

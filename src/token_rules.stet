@@ -26,12 +26,16 @@ spec fn is_plain(source: [u8]) -> Bool {
   every byte in source { byte is not ' ' | '\t' | '[' | ']' | '\\' }
 }
 
+// After a backslash, only the first character may be one that needs it.
+spec fn is_escaped(source: [u8]) -> Bool { source.size > 0 and is_plain(source[1..]) }
+
+// A letter's text is what it would be without the backslash.
 spec fn is_letter(text: [u8], source: [u8]) -> Bool {
-  if is_plain(source) {
-    text == unicode.nfc_spec(source)
-  } else {
-    text.size == 1 and source == ['\\'] + text
-  }
+  if is_plain(source) { return text == unicode.nfc_spec(source) }
+  source.find('\\') is some(at)
+    and is_plain(source[..at])
+    and is_escaped(source[at + 1..])
+    and text == unicode.nfc_spec(source[..at] + source[at + 1..])
 }
 
 spec fn is_tag(source: [u8]) -> Bool {

@@ -35,7 +35,9 @@ pub fn split(line: Str, setup: Setup) -> List<Token> {
     start = scanner.offset()
     spec before = scanner.rest
     plain = scanner.eat_until_one_of(special)
-    if plain.is_empty() {
+    if eat_escape(edit scanner) is some(escaped) {
+      add_escaped(edit tokens, edit column, plain, escaped, setup)
+    } else if plain.is_empty() {
       meaning = read_special(edit scanner, setup)
       tokens.push(Token { column, meaning, source: proof_only(consumed(before, scanner.rest)) })
       column += scanner.text_since(start).char_count()
@@ -67,6 +69,44 @@ fn add_letters(edit tokens: List<Token>, edit column: Int, plain: Str, setup: Se
   if not graphemes.rest.is_empty() { panic("every character is part of a letter") }
 }
 
+// If an escape comes next, this reads it, and returns its character with the marks after it.
+fn eat_escape(edit scanner: scan.Scanner) -> Text? {
+  claim if result is some(escaped) {
+    is_escaped(escaped) and old scanner.rest == ['\\'] + escaped.bytes + scanner.rest.bytes
+  } else {
+    scanner.rest == old scanner.rest
+  }
+
+  var ahead = scan.new(try scanner.rest.strip_prefix("\\"))
+  for sign in escapable {
+    if not ahead.eat(sign) { continue }
+    plain = ahead.eat_until_one_of(special)
+    marks = plain[..unicode.first_graphemes(sign + plain, 1).size - sign.size]
+    _ = scanner.eat("\\{sign}{marks}")
+    return sign + marks
+  }
+
+  none
+}
+
+// Adds `plain`, and the escape after it. A few marks, such as U+0600, come before their character,
+// so the escaped letter may start in `plain`.
+fn add_escaped(edit tokens: List<Token>, edit column: Int, plain: Str, escaped: Str, setup: Setup) {
+  proved require is_plain(plain) and is_escaped(escaped) and are_well_read(tokens, setup)
+  claim sources(tokens) == sources(old tokens) + plain.bytes + ['\\'] + escaped.bytes
+  claim are_well_read(tokens, setup)
+
+  start = unicode.grapheme_start(plain + escaped, plain.size)
+  add_letters(edit tokens, edit column, plain[..start], setup)
+  written = plain[start..] + escaped
+  meaning = letter_meaning(unicode.nfc(written), setup)
+  spec source = plain[start..].bytes + ['\\'] + escaped.bytes
+  prove source.find('\\') == plain.size - start
+  prove is_written_as(meaning, source, setup)
+  tokens.push(Token { column, meaning, source: proof_only(source) })
+  column += written.char_count() + 1
+}
+
 fn letter_meaning(text: Str, setup: Setup) -> Meaning {
   if setup.font.letter(text) is some(letter) {
     :item(:letter(letter))
@@ -93,10 +133,6 @@ fn read_special(edit scanner: scan.Scanner, setup: Setup) -> Meaning {
   }
 
   if scanner.eat("\\") {
-    for escaped in escapable {
-      if scanner.eat(escaped) { return letter_meaning(escaped, setup) }
-    }
-
     return :mistake(`a backslash has to come before one of [ ] \ # = ＝`)
   }
 

@@ -17,6 +17,7 @@ test "letters, gaps and escapes" {
   expect show("a \t b") == "1:a|2:space|5:b"
   expect show("e\u{301}az") == "1:é|3:a|4:no z"
   expect show(`\[\]\\\#\=#`) == `1:[|3:]|5:\|7:#|9:=|11:#`
+  expect show("a\\=\u{338}\u{600}\\#b") == "1:a|2:no ≠|5:no \u{600}#|8:b"
   expect show("[wrap][line][page]") == "1:wrap|7:line|13:page"
 }
 
