@@ -165,7 +165,8 @@ there: a space, a `[wrap]`, a line break or a page break.
 
 **Reading** (src/token_rules.stet, src/script_rules.stet)
 - Each message has every letter and effect that's written between its heading and its options,
-  outside comments, once and in order, with the names, numbers and arguments that were written.
+  outside comments, once and in order, with the names, numbers and arguments that were written. So
+  moving a portrait to the next word never loses, repeats or reorders a tag.
 - Each `[choice]` gives one option, with just the label, story events and `[goto]` written in it. A
   message's own `[goto]` is the one written in it, and it has none if it has options.
 - A word ends at each space, line end, `[wrap]`, `[line]`, `[page]` and `[choice]`, and at no other tag.
@@ -212,8 +213,9 @@ there: a space, a `[wrap]`, a line break or a page break.
 - The mark is no wider than the box (src/text_box.stet).
 - A page has the mark at most once, as its last cues, and only if its text runs on to the next page
   at a space or a `[wrap]`.
-- A page that runs on has the mark, with two exceptions: it ends in punctuation, or the mark wouldn't
-  fit even after the first word of its last line. A `[name]` counts as the longest name.
+- A page that runs on has the mark, with two exceptions: its last line ends in punctuation, before any
+  closing quotes and brackets, or the mark wouldn't fit even after that line's first word. A `[name]`
+  counts as the longest name.
 - The same story events fire in the same order with any mark or none, however the player skips.
 
 **The JSON** (src/printed.stet, src/json_output.stet)
@@ -239,11 +241,12 @@ splitting a script into letters reaches its end.
 Only tested:
 - That a good script, box or name is accepted, and what's said about a bad one.
 - That each message has the ID in its heading, and that no two have the same one.
-- That the sizes and widths are those in the box file, and which characters make up one letter.
+- That the sizes and widths are those in the box file, and which characters make up one letter,
+  with or without a backslash.
 - Which space or break counts where several meet, that those before options are ignored, and which
-  page gets a tag at a break.
+  word or page gets a tag that stands alone, such as a portrait.
 - That the continue mark has the letters and widths in the box file, which letters count as
-  punctuation, and that no more words move than the mark needs.
+  punctuation or as closing quotes and brackets, and that no more words move than the mark needs.
 - That a `[goto]` has to come last, and that an option needs a label and can't have a break.
 - That the output as a whole is valid JSON, and opens with the `name_room` that was worked out.
 - The text of `preview` and `skip`, and which `[choice]`, picked option or `[goto]` a `skip` prints.
@@ -252,5 +255,6 @@ Only tested:
 `compile`, `preview`, `skip` and `skip --all` are compared with a separate model (src/model.tests) on
 generated scripts, with and without options, a continue mark, `--pick` and `--name`. `compile` is also
 compared on every mix of up to five letters, events and gaps that fits the test's box, of up to seven
-letters, events and breaks, of up to six letters, colors and breaks before options, and of up to six
-letters, full stops, spaces and line breaks with a continue mark.
+letters, events and breaks, of up to six letters, portraits, events, spaces and one other kind of gap,
+and of up to six letters, colors and breaks before options. With a continue mark, it's compared on every
+mix of up to six letters, full stops and spaces, with line breaks or with brackets and `[wrap]`.
