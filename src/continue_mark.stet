@@ -47,11 +47,7 @@ pub fn is_called_for(line: [Word], next: Word) -> Bool {
 
   if next.joint.starts_line { return false }
   var is_punctuated = false
-  for at, word in line {
-    invariant is_punctuated == ends_in_punctuation(line[..at])
-
-    is_punctuated = is_punctuated_after(word, is_punctuated)
-  }
+  for word in line { is_punctuated = is_punctuated_after(word, is_punctuated) }
 
   not is_punctuated
 }

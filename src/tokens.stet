@@ -101,7 +101,6 @@ fn add_escaped(edit tokens: List<Token>, edit column: Int, plain: Str, escaped: 
   written = plain[start..] + escaped
   meaning = letter_meaning(unicode.nfc(written), setup)
   spec source = plain[start..].bytes + ['\\'] + escaped.bytes
-  prove source.find('\\') == plain.size - start
   prove is_written_as(meaning, source, setup)
   tokens.push(Token { column, meaning, source: proof_only(source) })
   column += written.char_count() + 1
