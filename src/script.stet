@@ -1,5 +1,5 @@
 // Reads a script into messages, and finds all of its mistakes in one pass.
-part script_branches, script_rules
+part script_branches, script_headings, script_lines, script_rules
 
 import unicode
 import ./dialogue {
@@ -15,9 +15,6 @@ import ./word_builder { WordBuilder }
 
 pub data Problem { place: Place, message: Text }
 pub data BadScript { problems: List<Problem> }
-
-// Only LF ends a line here, but an editor may start a new one at any of these.
-const other_line_breaks = ["\r", "\u{b}", "\u{c}", "\u{85}", "\u{2028}", "\u{2029}"]
 
 // A token or the end of a line, with its place in the script.
 data Piece { place: Place, meaning: Meaning, is_blank_line: Bool = false }
@@ -69,7 +66,7 @@ pub fn parse(source: Str, setup: Setup) -> List<Message> {
   lines = source.lines()
   var reader = Reader {}, messages = List<Message>(), start = next_heading(lines, 0)
   reader.check_lines(lines)
-  if lines[..start].find_where(is_dialogue) is some(at) {
+  if lines[..start].find_where(line => kind_of(line).has_dialogue) is some(at) {
     reader.report(Place { line: at + 1, column: 1 }, `expected "== ID" before any dialogue`)
   }
 
@@ -78,10 +75,10 @@ pub fn parse(source: Str, setup: Setup) -> List<Message> {
   proof only_dialogue_has_items(lines[..start], setup)
   while start < lines.size {
     invariant messages.size < all.size and all[messages.size + 1..] == sections_after(lines, start)
-    invariant start == lines.size or is_heading(lines[start])
+    invariant start == lines.size or looks_like_heading(lines[start])
     invariant if reader.problems.is_empty() {
       items_in(meanings_of(all[0], setup)).size == 0
-        and every line in lines { is_clear_if_heading(line) }
+        and every line in lines[..start] { is_clear_if_heading(line) }
         and every message in messages { is_visible(message.id) }
         and every at, message in messages { is_read_from(message, all[at + 1], setup) }
     }
@@ -102,113 +99,12 @@ pub fn parse(source: Str, setup: Setup) -> List<Message> {
 fn next_heading(lines: [Str], from: Int) -> Int {
   claim is_section(lines, from, result)
 
-  at = lines[from..].find_where(looks_like_heading) else return lines.size
+  at = lines[from..].find_where(line => kind_of(line).starts_message) else return lines.size
   from + at
 }
 
-fn first_seen(line: Str) -> Char? {
-  claim result == first_visible(line)
-
-  line.chars.first_where(c => not font.is_unseen(c))
-}
-
-// Such a line is never dialogue, so it's a mistake if it doesn't open as a heading should.
-fn looks_like_heading(line: Str) -> Bool { first_seen(line) is some('=' | '＝') }
-
-fn opens_heading(line: Str) -> Bool {
-  text = line.trim_start()
-  text.starts_with("== ") or text.starts_with("==\t")
-}
-
-// Unlike Str.is_blank, this doesn't pass over a no-break space, which is a letter.
-fn is_blank(line: Str) -> Bool { line.trim().is_empty() }
-
-fn is_comment(line: Str) -> Bool { line.trim().starts_with("#") }
-
-fn is_dialogue(line: Str) -> Bool { not is_blank(line) and not is_comment(line) }
-
 fn Reader.report(edit self, place: Place, take message: Text) {
   @problems.push(Problem { place, message })
-}
-
-// Reports the lines that wouldn't be read as they look.
-fn Reader.check_lines(edit self, lines: [Str]) {
-  claim if @problems.is_empty() {
-    every line in lines {
-      is_one_line(line.trim()) and is_clear_if_heading(line) and is_clear_if_comment(line)
-    }
-  }
-
-  for at, line in lines {
-    start = Place { line: at + 1, column: line.size - line.trim_start().size + 1 }
-    @check_line_breaks(line.trim(), start)
-    @check_line_start(line, start)
-  }
-}
-
-fn Reader.check_line_breaks(edit self, text: Str, start: Place) {
-  claim if @problems.is_empty() { (old @problems).is_empty() and is_one_line(text) }
-
-  for stray in other_line_breaks {
-    if not text.contains(stray) { continue }
-    place = Place { ..start, column: start.column + text.cut_text(stray).0.char_count() }
-    @report(place, "a line has to end with LF or CR LF, and not {font.describe(stray)}")
-    @unknown_letters.add(stray)  // Giving it a width wouldn't help.
-  }
-}
-
-fn Reader.check_line_start(edit self, line: Str, start: Place) {
-  claim if @problems.is_empty() {
-    (old @problems).is_empty() and is_clear_if_heading(line) and is_clear_if_comment(line)
-  }
-
-  text = line.trim_start()
-  if is_comment(line) and text.get(1) is some(next) and next is not ' ' | '\t' | '#' {
-    @report(start, `for a comment, add a space after #. To show one, write \#`)
-  }
-
-  is_hidden_comment = first_seen(line) == '#' and not is_comment(line)
-  if is_hidden_comment or (looks_like_heading(line) and not opens_heading(line)) {
-    // A byte-order mark or a Unicode space is a letter, so this may have been meant as dialogue.
-    (unseen, _) = unicode.split_prefix_where(text, font.is_unseen)
-    if unseen.is_empty() {
-      @report(Place { ..start, column: 1 }, explain_bad_heading(text))
-    } else {
-      @report(start, "{font.describe(unseen)} can't come before a heading or a comment")
-    }
-  }
-}
-
-fn explain_bad_heading(text: Str) -> Text {
-  if font.first_unseen(text.split_in(tokens.blanks).list()) is some(unseen) {
-    return "a heading can't have {font.describe(unseen)}"
-  }
-
-  sign = if text.starts_with("=") { "=" } else { "＝" }
-  "expected \"== ID\", with a space before ID. To show {sign}, write \\{sign}"
-}
-
-fn Reader.read_id(edit self, heading: Str, place: Place) -> Text {
-  claim if @problems.is_empty() {
-    (old @problems).is_empty() and if opens_heading(heading) { is_visible(result) }
-  }
-
-  // This has been reported already. Guessing its ID saves reporting each [goto] to it as well.
-  if not opens_heading(heading) { return heading.replace("=", " ").words().last() else "" }
-
-  words =
-    heading.trim_start().trim_prefix("==").split_in(tokens.blanks).filter(word => word.size > 0)
-  id = words.join(" ")
-  if font.first_unseen(words) is some(unseen) {
-    @report(place, "a heading can't have {font.describe(unseen)}")
-  } else if words.size != 1 or font.has_control(id) {
-    @report(place, `expected "== ID", where ID is one word`)
-  } else if @ids.has(id) {
-    @report(place, "there's already a message called {id}")
-  }
-
-  @ids.add(id)
-  id
 }
 
 fn Reader.read_message(
@@ -218,22 +114,19 @@ fn Reader.read_message(
   line_number: Int,
   setup: Setup,
 ) -> Message {
+  proved require has_no_heading(body)
   claim if @problems.is_empty() {
     (old @problems).is_empty()
       and is_read_from(result, body, setup)
-      and if opens_heading(heading) { is_visible(result.id) }
+      and is_clear_if_heading(heading)
+      and is_visible(result.id)
   }
 
   place = Place { line: line_number, column: 1 }
-  id = @read_id(heading, place)
   var pieces = split_lines(body, line_number + 1, setup)
+  id = @read_heading(heading, place, pieces)
   @check_pieces(pieces)
-  if pieces.all(piece => piece.meaning is :gap(_)) {
-    // A ruled line wasn't meant to start a message.
-    if opens_heading(heading) { @report(place, "this message is empty") }
-  } else if pieces.all(piece => piece.meaning is :gap(_) | :goto(_)) {
-    @report(place, "this message has only a [goto]")
-  }
+  if has_only_goto(pieces) { @report(place, "this message has only a [goto]") }
 
   options = @read_options(pieces, setup.box)
   if pieces.find_where(piece => piece.meaning is :choice) is some(end) { pieces.truncate(end) }
@@ -246,6 +139,7 @@ fn Reader.read_message(
 }
 
 fn split_lines(lines: [Str], first_number: Int, setup: Setup) -> List<Piece> {
+  proved require has_no_heading(lines)
   claim meanings_in(result) == meanings_of(lines, setup)
 
   var pieces = List<Piece>()
@@ -255,14 +149,16 @@ fn split_lines(lines: [Str], first_number: Int, setup: Setup) -> List<Piece> {
 }
 
 fn add_line(edit pieces: List<Piece>, line: Str, number: Int, setup: Setup) {
+  proved require not looks_like_heading(line)
   claim meanings_in(pieces) == meanings_in(old pieces) + line_meanings(line, setup)
 
   end = Place { line: number, column: line.char_count() + 1 }
-  if is_blank(line) {
+  kind = kind_of(line)
+  if kind is :blank {
     pieces.push(Piece { place: end, meaning: :gap(:page), is_blank_line: true })
   }
 
-  if not is_dialogue(line) { return }
+  if not kind.has_dialogue { return }
   found = tokens.split(line, setup)
   pieces.reserve(found.size + 1)
   spec meanings = found.map(token => token.meaning)

@@ -25,6 +25,17 @@ test "a script has messages, comments and any line endings" {
   expect parse("", small_setup()).is_empty()
 }
 
+test "a line's first visible character, and what's around it, decide its kind" {
+  for line in ["", " \t"] { expect kind_of(line) == :blank }
+  for line in ["a = b # c", `\#1`, "\u{a0}"] { expect kind_of(line) == :dialogue }
+  for line in ["== a", " ==\ta"] { expect kind_of(line) == :heading }
+  for line in ["#", " # a", "##a"] { expect kind_of(line) == :comment }
+  for line in ["=====", "==a", "＝＝ a"] { expect kind_of(line) == :bad_heading }
+  expect kind_of("#1") == :bad_comment
+  expect kind_of("\u{feff}== a") == :hidden_heading
+  expect kind_of("\u{3000}# a") == :hidden_comment
+}
+
 test "gaps between words" {
   expect words_of("  a  b\nc \n") == "page:a space:b space:c"
   expect words_of("\na\n\n\nb[page]\n\nc\n\n") == "page:a page:b page:c"

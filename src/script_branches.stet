@@ -85,6 +85,11 @@ fn items_among(pieces: [Piece]) -> List<Item> {
   pieces.filter_map(piece => if piece.meaning is :item(item) { item } else { none })
 }
 
+fn has_only_goto(pieces: [Piece]) -> Bool {
+  pieces.all(piece => piece.meaning is :gap(_) | :goto(_))
+    and pieces.any(piece => piece.meaning is :goto(_))
+}
+
 fn Reader.read_goto(edit self, pieces: [Piece], is_allowed: Bool) -> Goto? {
   claim if @problems.is_empty() {
     (old @problems).is_empty()

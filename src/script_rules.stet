@@ -3,10 +3,15 @@ part of script
 
 // The lines before the first heading, and then the lines under each heading.
 pub spec fn sections(source: Str) -> [[Str]] {
-  source.lines().split_where(line => is_heading(line))
+  source.lines().split_where(line => looks_like_heading(line))
 }
 
-pub spec fn is_heading(line: Str) -> Bool { first_visible(line) is some('=' | '＝') }
+// This is also true of "=====", which `is_clear_if_heading` rules out of any accepted script.
+pub spec fn looks_like_heading(line: Str) -> Bool { first_visible(line) is some('=' | '＝') }
+
+spec fn has_no_heading(lines: [Str]) -> Bool {
+  every line in lines { not looks_like_heading(line) }
+}
 
 spec fn first_visible(line: Str) -> Char? {
   line.char_list().first_where(c => not c.is_space() and not unicode.is_default_ignorable(c))
@@ -15,7 +20,7 @@ spec fn first_visible(line: Str) -> Char? {
 // A line that a writer would take for a heading is written as one.
 pub spec fn is_clear_if_heading(line: Str) -> Bool {
   text = line.trim_start()
-  not is_heading(line) or text.starts_with("== ") or text.starts_with("==\t")
+  not looks_like_heading(line) or text.starts_with("== ") or text.starts_with("==\t")
 }
 
 // A line that starts with # is left out, and can't have been meant as dialogue.
@@ -147,12 +152,14 @@ proof fn split_pieces(pieces: [Piece], is_cut: fn(Meaning) -> Bool) {
 
 spec fn is_section(lines: [Str], from: Int, end: Int) -> Bool {
   0 <= from <= end <= lines.size
-    and end == from + (lines[from..].find_where(line => is_heading(line)) else (lines.size - from))
+    and end
+      == from
+        + (lines[from..].find_where(line => looks_like_heading(line)) else (lines.size - from))
 }
 
 spec fn sections_after(lines: [Str], heading: Int) -> [[Str]] {
   if 0 <= heading < lines.size {
-    lines[heading + 1..].split_where(line => is_heading(line))
+    lines[heading + 1..].split_where(line => looks_like_heading(line))
   } else {
     []
   }
@@ -160,12 +167,13 @@ spec fn sections_after(lines: [Str], heading: Int) -> [[Str]] {
 
 proof fn first_section(lines: [Str], from: Int, end: Int) {
   require is_section(lines, from, end)
-  claim lines[from..].split_where(line => is_heading(line))
+  claim lines[from..].split_where(line => looks_like_heading(line))
     == [lines[from..end]] + sections_after(lines, end)
 }
 
 proof fn only_dialogue_has_items(lines: [Str], setup: Setup) {
-  claim if every line in lines { not is_dialogue(line) } {
+  require has_no_heading(lines)
+  claim if every line in lines { not kind_of(line).has_dialogue } {
     items_in(meanings_of(lines, setup)).size == 0
   }
 
