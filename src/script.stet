@@ -26,8 +26,9 @@ type Reader {
   problems: List<Problem> = [],
   ids: Set<Text> = Set(),
   unknown_letters: Set<Text> = Set(),  // Each is reported only where it first appears.
+  stray_breaks: Set<Text> = Set(),     // the kinds of line break that have been reported
 }
-  claim @unknown_letters.is_empty() or not @problems.is_empty()
+  claim if @problems.is_empty() { @unknown_letters.is_empty() and @stray_breaks.is_empty() }
 
 // Every word in the result fits on a line of the box.
 pub fn parse(source: Str, setup: Setup) -> List<Message> {
@@ -178,11 +179,15 @@ fn Reader.check_pieces(edit self, pieces: [Piece]) {
 
   for piece in pieces {
     if piece.meaning is :mistake(message) { @report(piece.place, message) }
-    if piece.meaning is :unknown_letter(letter) and not @unknown_letters.has(letter) {
-      @report(piece.place, "the box file has no width for {font.describe(letter)}")
-      @unknown_letters.add(letter)
-    }
+    if piece.meaning is :unknown_letter(letter) { @report_unknown_letter(letter, piece.place) }
   }
+}
+
+fn Reader.report_unknown_letter(edit self, letter: Str, place: Place) {
+  // A stray line break has a mistake of its own, and giving it a width wouldn't help.
+  if @stray_breaks.has(letter) or @unknown_letters.has(letter) { return }
+  @report(place, "the box file has no width for {font.describe(letter)}")
+  @unknown_letters.add(letter)
 }
 
 fn Reader.read_words(edit self, take pieces: List<Piece>, box: TextBox) -> List<Word> {

@@ -74,7 +74,7 @@ fn Reader.check_line_breaks(edit self, text: Str, start: Place) {
     if not text.contains(stray) { continue }
     place = Place { ..start, column: start.column + text.cut_text(stray).0.char_count() }
     @report(place, "a line has to end with LF or CR LF, and not {font.describe(stray)}")
-    @unknown_letters.add(stray)  // Giving it a width wouldn't help.
+    @stray_breaks.add(stray)
   }
 }
 
