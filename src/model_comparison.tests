@@ -1,28 +1,103 @@
 // Runs each command on generated scripts, and compares what it prints with the slow model.
 import json
 import random
-import server/scenarios { run_command, write_file }
+import server/scenarios { CommandResult }
 import ./main { run_on, with_tool }
 import ./model { Draft, Lines, Mark, Name, Option, Piece, Width }
 
-// Returns none if the script is refused.
-fn compile_generated(pieces: [Piece], width: Int, lines: Int) -> List<model.Page>? {
-  write_file("small", model.box_file(width, lines))
-  write_file("script", model.script_file([Draft { pieces }]))
-  ran = run_command("compile script -b small")
-  expect ran.exit_code == if (Draft { pieces }).is_refused(width, lines) { 1 } else { 0 }
-  if ran.exit_code != 0 { return none }
-  json.decode_strict<model.Output>(ran.stdout).messages[0].pages
+// A script's messages, with the box and the name to run it with.
+data Job {
+  drafts: List<Draft>,
+  width: Int,
+  lines: Int,
+  name: Name = :unknown,
+  mark: Mark = :absent,
+}
+
+fn Job.expected(self) -> model.Output {
+  model.expected_output(@drafts, @width, @lines, @name, @mark)
+}
+
+fn Job.run(self, command: Str) -> CommandResult {
+  box = model.box_file(@width, @lines, @mark)
+  run_on(model.script_file(@drafts), box, "{command} {@name.option()}")
+}
+
+// The command has to succeed.
+fn Job.printed(self, command: Str) -> Text {
+  ran = @run(command)
+  expect ran.exit_code == 0 and ran.stderr == ""
+  ran.stdout
+}
+
+fn Job.compiled(self) -> model.Output { json.decode_strict<model.Output>(@printed("compile")) }
+
+fn Job.check_compile(self) {
+  (output, expected) = (@compiled(), @expected())
+
+  // Going by message first makes a failure show the draft that caused it.
+  for at, draft in @drafts {
+    expect (draft, output.messages[at]) == (draft, expected.messages[at])
+  }
+
+  expect output == expected
+}
+
+fn Job.is_refused(self) -> Bool { @drafts.any(draft => draft.is_refused(@width, @lines)) }
+
+fn Job.check_compile_or_refusal(self) {
+  if @is_refused() { expect @run("compile").exit_code == 1 } else { @check_compile() }
+}
+
+// It skips on a cue's frame and on the next, where an off-by-one would show.
+fn Job.check_skip(self, page_pick: Int, cue_pick: Int) {
+  for message in @expected().messages {
+    at = page_pick % message.pages.size
+    page = message.pages[at]
+    frames = page.cues.map(cue => cue.frame) + [page.end_frame]
+    picked = frames[cue_pick % frames.size]
+    choices = message.pages.last()?.choices else []
+    stop = if page.choices is none { "" } else { "[choice]\n" }
+    end = if message.goto is some(id) {
+      "[goto {id}]\n"
+    } else if choices.is_empty() {
+      ""
+    } else {
+      "[choice]\n"
+    }
+
+    for frame in picked..=picked + 1 {
+      command = "skip -m {message.id} -p {page.page} -f {frame}"
+      on_page = model.expected_skip([page], frame)
+      on_leaving = model.expected_skip(message.pages[at..], frame)
+      expect @printed(command) == on_page + stop
+      expect @printed("{command} --all") == on_leaving + end
+      if choices.is_empty() { continue }
+      option = (cue_pick + frame) % choices.size
+      tags = choices[option].tags().map(tag => "{tag}\n").join("")
+      expect @printed("{command} --all --pick {option + 1}") == on_leaving + tags
+      if page.choices is not none {
+        expect @printed("{command} --pick {option + 1}") == on_page + tags
+      }
+    }
+  }
+}
+
+fn Job.check_preview(self) {
+  var previews = List<Text>()
+  for at, draft in @drafts {
+    previews.push(model.expected_preview("m{at}", draft, @width, @lines, @name, @mark))
+    expect @printed("preview -m m{at}") == previews[at]
+  }
+
+  expect @printed("preview") == previews.join("\n")
 }
 
 type Words = List<model.Word> where it.size <= 24
 
 test "the output matches a simple model" (words: Words, width: Width, lines: Lines) with scenarios {
-  with_tool(() => {
-    pieces = model.pieces_of(words)
-    pages = compile_generated(pieces, width, lines) else return
-    expect pages == model.expected_pages(Draft { pieces }, width, lines)
-  })
+  job = Job { drafts: [Draft { pieces: model.pieces_of(words) }], width, lines }
+  with_tool(() => job.check_compile_or_refusal())
 }
 
 type Pieces = List<Piece> where it.size <= 60
@@ -30,12 +105,13 @@ type Pieces = List<Piece> where it.size <= 60
 // Unlike the model's words, these scripts have tags that stand alone, and several gaps in a row.
 test "any script is played whole, and no word is split" (pieces: Pieces, width: Width, lines: Lines)
     with scenarios {
+  job = Job { drafts: [Draft { pieces }], width, lines }
   with_tool(() => {
-    pages = compile_generated(pieces, width, lines) else return
-    expect pages == model.expected_pages(Draft { pieces }, width, lines)
+    job.check_compile_or_refusal()
+    if job.is_refused() { return }
 
     var played = List<(Int, model.Cue)>()
-    for page in pages {
+    for page in job.compiled().messages[0].pages {
       for cue in page.cues.filter(each => each.text != " ") { played.push((page.page, cue)) }
     }
 
@@ -131,15 +207,7 @@ fn check_every_mix(
 
   drafts =
     mixes.map(pieces => Draft { pieces, options }).filter(mix => not mix.is_refused(width, lines))
-  with_tool(() => {
-    write_file("small", model.box_file(width, lines, mark))
-    write_file("script", model.script_file(drafts))
-    output = json.decode_strict<model.Output>(run_command("compile script -b small").stdout)
-    for at, mix in drafts {
-      expect (mix, output.messages[at].pages)
-        == (mix, model.expected_pages(mix, width, lines, :unknown, mark))
-    }
-  })
+  with_tool(() => Job { drafts, width, lines, mark }.check_compile())
 }
 
 type Parts = List<model.Part> where it.size <= 20
@@ -147,8 +215,8 @@ type Messages = List<Parts> where it.size <= 4
 type Options = List<Option> where it.size <= 4
 type RoomyWidth = Int where 12 <= it <= 24
 
-// A script of several messages, with the box and the name to run it with.
-data Job {
+// What's generated to make a job that's always accepted.
+data Recipe {
   parts: Messages,
   options: Options,
   width: RoomyWidth,
@@ -159,77 +227,18 @@ data Job {
 
 // Leaves out any empty message, since the whole script would be refused for it. Each message comes
 // again with the options, or if it can't have them, with a [goto].
-fn Job.messages(self) -> List<Draft> {
+fn Recipe.job(self) -> Job {
   plain = @parts
     .map(parts => Draft { pieces: parts.flat_map(part => part.pieces()) })
     .filter(draft => draft.pieces.any(piece => piece is not :gap(_)))
 
-  plain + plain.map(draft => {
+  branching = plain.map(draft => {
     question = Draft { ..draft, options: @options }
     can_ask = not @options.is_empty() and not question.is_refused(@width, @lines)
     if can_ask { question } else { Draft { ..draft, goto: "m0" } }
   })
-}
 
-fn Job.expected(self) -> model.Output {
-  model.expected_output(@messages(), @width, @lines, @name, @mark)
-}
-
-// Returns what the command prints.
-fn Job.run(self, command: Str) -> Text {
-  write_file("small", model.box_file(@width, @lines, @mark))
-  write_file("script", model.script_file(@messages()))
-  ran = run_command("{command} script -b small {@name.option()}")
-  expect ran.exit_code == 0 and ran.stderr == ""
-  ran.stdout
-}
-
-fn Job.check_compile(self) {
-  expect json.decode_strict<model.Output>(@run("compile")) == @expected()
-}
-
-// It skips on a cue's frame and on the next, where an off-by-one would show.
-fn Job.check_skip(self, page_pick: Int, cue_pick: Int) {
-  for message in @expected().messages {
-    at = page_pick % message.pages.size
-    page = message.pages[at]
-    frames = page.cues.map(cue => cue.frame) + [page.end_frame]
-    picked = frames[cue_pick % frames.size]
-    choices = message.pages.last()?.choices else []
-    stop = if page.choices is none { "" } else { "[choice]\n" }
-    end = if message.goto is some(id) {
-      "[goto {id}]\n"
-    } else if choices.is_empty() {
-      ""
-    } else {
-      "[choice]\n"
-    }
-
-    for frame in picked..=picked + 1 {
-      command = "skip -m {message.id} -p {page.page} -f {frame}"
-      on_page = model.expected_skip([page], frame)
-      on_leaving = model.expected_skip(message.pages[at..], frame)
-      expect @run(command) == on_page + stop
-      expect @run("{command} --all") == on_leaving + end
-      if choices.is_empty() { continue }
-      option = (cue_pick + frame) % choices.size
-      tags = choices[option].tags().map(tag => "{tag}\n").join("")
-      expect @run("{command} --all --pick {option + 1}") == on_leaving + tags
-      if page.choices is not none {
-        expect @run("{command} --pick {option + 1}") == on_page + tags
-      }
-    }
-  }
-}
-
-fn Job.check_preview(self) {
-  var previews = List<Text>()
-  for at, draft in @messages() {
-    previews.push(model.expected_preview("m{at}", draft, @width, @lines, @name, @mark))
-    expect @run("preview -m m{at}") == previews[at]
-  }
-
-  expect @run("preview") == previews.join("\n")
+  Job { drafts: plain + branching, width: @width, lines: @lines, name: @name, mark: @mark }
 }
 
 test "any options are refused or laid out as in the model" (
@@ -238,27 +247,21 @@ test "any options are refused or laid out as in the model" (
   width: RoomyWidth,
   lines: Lines,
 ) with scenarios {
-  draft = Draft { pieces: model.pieces_of([word]), options }
-  with_tool(() => {
-    ran = run_on(model.script_file([draft]), model.box_file(width, lines))
-    expect ran.exit_code == if draft.is_refused(width, lines) { 1 } else { 0 }
-    if ran.exit_code != 0 { return }
-    expect json.decode_strict<model.Output>(ran.stdout)
-      == model.expected_output([draft], width, lines, :unknown)
-  })
+  job = Job { drafts: [Draft { pieces: model.pieces_of([word]), options }], width, lines }
+  with_tool(() => job.check_compile_or_refusal())
 }
 
-test "several messages match the model, with any name" (job: Job) with scenarios {
-  with_tool(() => job.check_compile())
+test "several messages match the model, with any name" (recipe: Recipe) with scenarios {
+  with_tool(() => recipe.job().check_compile())
 }
 
-test "skip matches the model, with and without --all" (job: Job, page_pick: u8, cue_pick: u8)
+test "skip matches the model, with and without --all" (recipe: Recipe, page_pick: u8, cue_pick: u8)
     with scenarios {
-  with_tool(() => job.check_skip(page_pick, cue_pick))
+  with_tool(() => recipe.job().check_skip(page_pick, cue_pick))
 }
 
-test "preview matches the model, for every message and for one" (job: Job) with scenarios {
-  with_tool(() => job.check_preview())
+test "preview matches the model, for every message and for one" (recipe: Recipe) with scenarios {
+  with_tool(() => recipe.job().check_preview())
 }
 
 fn pick<T: Copy>(edit rng: random.Rng, choices: [T]) -> T { choices[rng.below(choices.size)] }
@@ -299,7 +302,7 @@ test "every command matches the model on messages that fill their pages" with sc
   options: Options = Options(List.filled_by(rng.below(4), _ => random_option(edit rng)))
   name = Name.all[seed % 5]
   mark = each(Mark.absent, Mark.all[1 + seed / 12])
-  job = Job { parts, options, width: 12 + seed % 13, lines: 1 + seed % 3, name, mark }
+  job = Recipe { parts, options, width: 12 + seed % 13, lines: 1 + seed % 3, name, mark }.job()
   with_tool(() => {
     job.check_compile()
     job.check_preview()
@@ -324,12 +327,5 @@ test "questions of many short words get the model's continue marks" with scenari
     Draft { pieces, options }
   })
 
-  with_tool(() => {
-    ran = run_on(model.script_file(drafts), model.box_file(12, lines, mark))
-    output = json.decode_strict<model.Output>(ran.stdout)
-    for at, draft in drafts {
-      expect (draft, output.messages[at].pages)
-        == (draft, model.expected_pages(draft, 12, lines, :unknown, mark))
-    }
-  })
+  with_tool(() => Job { drafts, width: 12, lines, mark }.check_compile())
 }
