@@ -1,4 +1,4 @@
-import ./samples { small_setup }
+import ./samples { pages_of, small_setup }
 import ./script
 
 // Lists each page's cues as FRAME:ITEM, and then its end frame.
@@ -8,11 +8,6 @@ fn timing(body: Str, width: Int = 20) -> Text {
       (page.cues.map(cue => "{cue.frame}:{cue.item.written()}") + ["{page.end_frame}"]).join("|")
     })
     .join(" // ")
-}
-
-fn pages_of(body: Str, width: Int) -> List<Page> {
-  setup = small_setup(width)
-  compile(script.parse("== test\n{body}", setup)[0].words, [], setup.box, PlayerName.unknown())
 }
 
 test "letters, spaces and the name each take the speed's frames" {

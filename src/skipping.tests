@@ -1,17 +1,4 @@
-import ./compiler
-import ./player_name { PlayerName }
-import ./samples { small_setup }
-import ./script
-
-fn pages_of(body: Str) -> List<Page> {
-  setup = small_setup()
-  compiler.compile(
-    script.parse("== test\n{body}", setup)[0].words,
-    [],
-    setup.box,
-    PlayerName.unknown(),
-  )
-}
+import ./samples { pages_of }
 
 fn shown(cues: [Cue]) -> Text { cues.map(cue => cue.item.written()).join("") }
 
