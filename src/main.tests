@@ -1,5 +1,5 @@
 // These tests run the real main on a simulated machine.
-import json
+import json { Json }
 import server/scenarios { CommandResult, run_command, start_command, write_file }
 import ./model
 
@@ -12,6 +12,44 @@ pub fn with_tool(scene: fn()) {
 
 fn refused(exit_code: u8, message: Str) -> CommandResult {
   CommandResult { exit_code, stderr: "{message}\n" }
+}
+
+// What a test writes to a box file. By default, a line holds ten letters of any kind.
+data BoxFile is Json {
+  width: Int = 10,
+  lines: Int = 2,
+  frames_per_letter: Int = 1,
+  widths: Map<Text, Int> = Map(),
+  default_width: Int? = 1,
+  cursor_width: Int? = none,
+  name: NameEntry? = none,
+  continue_mark: Text? = none,
+}
+
+data NameEntry is Json { max_letters: Int, letters: Text? = none }
+
+const alphabet = "abcdefghijklmnopqrstuvwxyzABCDEFGHIJKLMNOPQRSTUVWXYZ"
+
+pub fn run_on_files(script: Str, box: Str, command: Str) -> CommandResult {
+  write_file("script", script)
+  write_file("other", box)
+  run_command("{command} script -b other")
+}
+
+fn run_on(script: Str, box: BoxFile = BoxFile {}, command: Str = "compile") -> CommandResult {
+  run_on_files(script, json.encode(box), command)
+}
+
+// Lists each page's cues as FRAME:CUE, with @LINE,X after one that's drawn.
+fn cues_of(script: Str, box: BoxFile = BoxFile {}) -> List<Text> {
+  json.decode_strict<model.Output>(run_on(script, box).stdout).messages[0].pages.map(page => {
+    page.cues
+      .map(cue => {
+        place = if cue.line is some(line) and cue.x is some(x) { "@{line},{x}" } else { "" }
+        "{cue.frame}:{cue.written()}{place}"
+      })
+      .join(" ")
+  })
 }
 
 const compiled: [u8] = embed "../test/golden/every_tag.json"
@@ -32,9 +70,8 @@ test "a mistake in a file is reported with its place, and nothing is compiled" w
       script:4:10: the box file has no width for "~" (U+007E)
       """)
 
-    write_file("flat", `{"width": 9, "lines": 0, "frames_per_letter": 1, "widths": {}}`)
-    expect run_command("compile village -b flat")
-      == refused(1, `flat: "lines": must be 1 to 2147483647`)
+    expect run_on(village.utf8_lossy(), BoxFile { lines: 0 })
+      == refused(1, `other: "lines": must be 1 to 2147483647`)
   })
 }
 
@@ -94,10 +131,7 @@ test "a name is spelled out a letter at a time, if a player could choose it" wit
       == refused(2, "dialogue: a name has from 1 to 6 letters")
     expect skip_gift("-f 0 --name ''") == refused(2, "dialogue: a name has from 1 to 6 letters")
     expect skip_gift("-f 0 --name R2") == refused(2, `dialogue: a name can't have "2" (U+0032)`)
-
-    write_file("nameless", `{"width": 9, "lines": 1, "frames_per_letter": 1, "widths": {" a": 1}}`)
-    write_file("script", "== a\na")
-    expect run_command("compile script -b nameless --name a")
+    expect run_on("== a\na", command: "compile --name a")
       == refused(2, `dialogue: --name needs a "name" in the box file`)
   })
 }
@@ -119,37 +153,29 @@ test "preview draws every message, or the one that's named" with scenarios {
   })
 }
 
-const lenient_box =
-  `{"width": 40, "lines": 2, "frames_per_letter": 1, "widths": {" ": 2}, "default_width": 4}`
-
-pub fn run_on(script: Str, box: Str, command: Str = "compile") -> CommandResult {
-  write_file("script", script)
-  write_file("other", box)
-  run_command("{command} script -b other")
-}
-
 test "a Unicode space or an invisible character is refused in a tag or a heading" with scenarios {
   with_tool(() => {
-    expect run_on("== gift\nHere.[event give\u{3000}key 1]\n", lenient_box)
+    expect run_on("== gift\nHere.[event give\u{3000}key 1]\n")
       == refused(1, "script:2:6: a tag can't have \"\u{3000}\" (U+3000)")
-    expect run_on("== gift\u{a0}\nHere.\n", lenient_box)
+    expect run_on("== gift\u{a0}\nHere.\n")
       == refused(1, "script:1:1: a heading can't have \"\u{a0}\" (U+00A0)")
-    expect run_on("== gift\n[portrait elder\u{200b}]Here.\n", lenient_box, "preview")
+    expect run_on("== gift\n[portrait elder\u{200b}]Here.\n", command: "preview")
       == refused(1, "script:2:1: a tag can't have \"\u{200b}\" (U+200B)")
   })
-}
-
-fn narrow_box(fields: Str) -> Text {
-  `{"width": 24, "lines": 2, "frames_per_letter": 1, ` + fields + "}"
 }
 
 test "a letter that shares a character with a listed one doesn't get the default width"
     with scenarios {
   // The two marks join ﾝ, so this key lists ﾝﾞﾟ and not ﾝ.
-  joined = narrow_box(`"widths": {" ": 2, "ｶﾀﾜｦﾝﾞﾟ": 8}, "default_width": 4`)
-  apart = `"widths": {" ": 2, "ｶ": 8, "ﾞ": 4}, "default_width": 8`
-  any_name = narrow_box(apart + `, "name": {"max_letters": 3}`)
-  voiced_name = narrow_box(apart + `, "name": {"max_letters": 3, "letters": "ｶﾞ"}`)
+  joined = BoxFile { width: 24, widths: Map.of_pairs([(" ", 2), ("ｶﾀﾜｦﾝﾞﾟ", 8)]), default_width: 4 }
+  apart = BoxFile {
+    ..joined,
+    widths: Map.of_pairs([(" ", 2), ("ｶ", 8), ("ﾞ", 4)]),
+    default_width: 8,
+  }
+
+  any_name = BoxFile { ..apart, name: NameEntry { max_letters: 3 } }
+  voiced_name = BoxFile { ..apart, name: NameEntry { max_letters: 3, letters: "ｶﾞ" } }
   with_tool(() => {
     expect run_on("== a\nﾝﾝﾝﾝﾝﾝ\n", joined)
       == refused(1, `script:2:1: the box file has no width for "ﾝ" (U+FF9D)`)
@@ -160,20 +186,13 @@ test "a letter that shares a character with a listed one doesn't get the default
   })
 }
 
-// Lists each page's cues as FRAME:CUE, with @LINE,X after one that's drawn.
-fn cues_of(script: Str, box: Str) -> List<Text> {
-  json.decode_strict<model.Output>(run_on(script, box).stdout).messages[0].pages.map(page => {
-    page.cues
-      .map(cue => {
-        place = if cue.line is some(line) and cue.x is some(x) { "@{line},{x}" } else { "" }
-        "{cue.frame}:{cue.written()}{place}"
-      })
-      .join(" ")
-  })
-}
-
 test "listing such a letter mends it, and other letters keep the default" with scenarios {
-  box = narrow_box(`"widths": {" ": 2, "ｶ": 8, "ﾞ": 4, "ｶﾞ": 12, "e": 3}, "default_width": 7`)
+  box = BoxFile {
+    width: 24,
+    widths: Map.of_pairs([(" ", 2), ("ｶ", 8), ("ﾞ", 4), ("ｶﾞ", 12), ("e", 3)]),
+    default_width: 7,
+  }
+
   with_tool(() => {
     expect cues_of("== a\nｶﾞｶ {each("é", "e\u{301}")}\u{3000}あ[event give\tkey]\n", box)
       == ["0:ｶﾞ@0,0 1:ｶ@0,12 2:é@1,0 3:\u{3000}@1,7 4:あ@1,14 5:[event give key]"]
@@ -183,21 +202,20 @@ test "listing such a letter mends it, and other letters keep the default" with s
 test "a blank line that doesn't fit on its page is dropped, but not its tags" with scenarios {
   with_tool(() => {
     script = "== a\na[line]b[line][event x][line][line]c[line]d[line][color red][line][event y]\n"
-    expect cues_of(script, lenient_box)
+    expect cues_of(script)
       == ["0:a@0,0 1:b@1,0", "0:[event x] 0:c@0,0 1:d@1,0 2:[color red] 2:[event y]"]
     expect run_command("skip script -b other -m a -p 2 -f 0")
       == CommandResult { stdout: "[event x]\n[color red]\n[event y]\n" }
 
-    expect cues_of("== a\na[line]b[line][line]c", lenient_box) == ["0:a@0,0 1:b@1,0", "0:c@0,0"]
-    expect cues_of("== a\na[line]b\n[line]\n[line]\n[line]\nc", lenient_box)
-      == ["0:a@0,0 1:b@1,0", "0:c@0,0"]
+    expect cues_of("== a\na[line]b[line][line]c") == ["0:a@0,0 1:b@1,0", "0:c@0,0"]
+    expect cues_of("== a\na[line]b\n[line]\n[line]\n[line]\nc") == ["0:a@0,0 1:b@1,0", "0:c@0,0"]
   })
 }
 
 test "a page is only empty where the writer asked for it" with scenarios {
   with_tool(() => {
     script = "== a\nHi[line]there[line][line][page]you[line][line][line]go[page][line][page]on\n"
-    boxes = run_on(script, lenient_box, "preview").stdout
+    boxes = run_on(script, BoxFile { width: 40, default_width: 4 }, "preview").stdout
       .lines()
       .filter(line => { line.starts_with("a, page") or line.starts_with("│") })
 
@@ -214,27 +232,30 @@ test "a page is only empty where the writer asked for it" with scenarios {
       "│ on │ 8/40",
     ]
 
-    expect cues_of("== a\n[line][line][line]a", lenient_box) == ["", "0:a@0,0"]
+    expect cues_of("== a\n[line][line][line]a") == ["", "0:a@0,0"]
   })
 }
 
 test "a message's own [goto] is printed by each command, and isn't followed" with scenarios {
   script = "== bed\nZ[event night][goto bye]\n== bye\n[event heal]"
   with_tool(() => {
-    expect run_on(script, lenient_box).stdout.lines().filter(line => line.contains(`"id"`))
+    expect run_on(script).stdout.lines().filter(line => line.contains(`"id"`))
       == [`  {"id":"bed","goto":"bye","pages":[`, `  {"id":"bye","pages":[`]
-    expect run_on(script, lenient_box, "preview -m bed").stdout
+    expect run_on(script, command: "preview -m bed").stdout
       .ends_with("0-1  [event night]\nThen: [goto bye]\n")
-    expect run_on(script, lenient_box, "skip -m bed -f 0").stdout == "[event night]\n"
-    expect run_on(script, lenient_box, "skip -m bed -f 0 --all").stdout
-      == "[event night]\n[goto bye]\n"
+    expect run_on(script, command: "skip -m bed -f 0").stdout == "[event night]\n"
+    expect run_on(script, command: "skip -m bed -f 0 --all").stdout == "[event night]\n[goto bye]\n"
   })
 }
 
-const inn_box = """
-  \{"width": 48, "lines": 2, "frames_per_letter": 2, "cursor_width": 6, "name": \{"max_letters": 4},
-    "widths": \{" ": 2, "abcdefghijklmnopqrstuvwxyzABCDEFGHIJKLMNOPQRSTUVWXYZ5.,?!": 4}}
-  """
+const inn_box = BoxFile {
+  width: 48,
+  frames_per_letter: 2,
+  widths: Map.of_pairs([(" ", 2), ("{alphabet}5.,?!", 4)]),
+  default_width: none,
+  cursor_width: 6,
+  name: NameEntry { max_letters: 4 },
+}
 
 const compiled_choice: [u8] = embed "../test/golden/choice.json"
 
@@ -266,7 +287,7 @@ test "preview draws the options, and says what each pick does" with scenarios {
   with_tool(() => {
     expect run_on(inn.utf8_lossy(), inn_box, "preview")
       == CommandResult { stdout: inn_preview.utf8_lossy() }
-    expect run_on(named, inn_box.replace(`"lines": 2`, `"lines": 3`), "preview --name Al")
+    expect run_on(named, BoxFile { ..inn_box, lines: 3 }, "preview --name Al")
       == CommandResult { stdout: named_preview.utf8_lossy() }
   })
 }
@@ -297,15 +318,14 @@ test "--pick is refused if the skip reaches no such option" with scenarios {
   })
 }
 
-fn marked_box(width: Int, lines: Int, mark: Str = "…", more: Str = "") -> Text {
-  """
-    \{"width": {width}, "lines": {lines}, "frames_per_letter": 2, "continue_mark": "{mark}", {more}
-      "widths": \{"abcdefghijklmnopqrstuvwxyzABCDEFGHIJKLMNOPQRSTUVWXYZ5?": 5, ".,!": 2, " ": 3, "…": 6}}
-    """
+const marked_box = BoxFile {
+  width: 40,
+  lines: 1,
+  frames_per_letter: 2,
+  widths: Map.of_pairs([("{alphabet}5?", 5), (".,!", 2), (" ", 3), ("…", 6)]),
+  default_width: none,
+  continue_mark: "…",
 }
-
-const with_name = `"name": {"max_letters": 4, "letters": "Jr."},`
-const with_cursor = `"cursor_width": 4,`
 
 const compiled_mark: [u8] = embed "../test/golden/mark.json"
 const mark_speeds: [u8] = embed "../test/golden/mark_speeds_preview.txt"
@@ -315,8 +335,8 @@ test "the continue mark follows a page's tags, in the color and speed that they 
   key = "== a\nA [color gold]key[color default][event give key][pause 10] awaits\n"
   spell = "== a\n[speed 5]Abra[wrap]cada[speed 0][wrap]bra!\n"
   with_tool(() => {
-    expect run_on(key, marked_box(40, 1)) == CommandResult { stdout: compiled_mark.utf8_lossy() }
-    expect run_on(spell, marked_box(30, 1, "..."), "preview")
+    expect run_on(key, marked_box) == CommandResult { stdout: compiled_mark.utf8_lossy() }
+    expect run_on(spell, BoxFile { ..marked_box, width: 30, continue_mark: "..." }, "preview")
       == CommandResult { stdout: mark_speeds.utf8_lossy() }
   })
 }
@@ -330,10 +350,11 @@ test "there's no mark at a break, at the text's end or after punctuation, which 
   breaks = "== inn\nA room is 5G a night. So, traveler, stay[line]here\n\nand rest[goto bye]\n"
     + "== bye\nBye\n"
   named = "== a\nWell met, old [name] returns\n"
+  name = NameEntry { max_letters: 4, letters: "Jr." }
   with_tool(() => {
-    expect run_on(breaks, marked_box(50, 1), "preview")
+    expect run_on(breaks, BoxFile { ..marked_box, width: 50 }, "preview")
       == CommandResult { stdout: mark_breaks.utf8_lossy() }
-    expect run_on(named, marked_box(50, 2, more: with_name), "preview --name Jr.")
+    expect run_on(named, BoxFile { ..marked_box, width: 50, lines: 2, name }, "preview --name Jr.")
       == CommandResult { stdout: mark_name.utf8_lossy() }
   })
 }
@@ -343,7 +364,7 @@ test "a page has the mark if its sentence goes on above the options" with scenar
     + "== broken\nWill you[line]stay?\n[choice]Yes\n[choice]No\n"
     + "== filled\nI want\n[choice]a room\n[choice]a meal\n"
   with_tool(() => {
-    expect run_on(script, marked_box(50, 2, more: with_cursor), "preview")
+    expect run_on(script, BoxFile { ..marked_box, width: 50, lines: 2, cursor_width: 4 }, "preview")
       == CommandResult { stdout: mark_options.utf8_lossy() }
   })
 }
@@ -351,22 +372,22 @@ test "a page has the mark if its sentence goes on above the options" with scenar
 test "a skip during the mark doesn't owe the events before it" with scenarios {
   script = "== a\nA key[event give key] awaits[portrait glad][event done]\n"
   with_tool(() => {
-    expect run_on(script, marked_box(40, 1, "..."), "skip -m a -p 1 -f 11 --all")
-      == CommandResult { stdout: "[portrait glad]\n[event done]\n" }
+    expect run_on(
+      script,
+      BoxFile { ..marked_box, continue_mark: "..." },
+      "skip -m a -p 1 -f 11 --all",
+    ) == CommandResult { stdout: "[portrait glad]\n[event done]\n" }
   })
 }
 
 test "a bad mark is a mistake in the box file" with scenarios {
   with_tool(() => {
-    expect run_on("== a\nHi\n", marked_box(40, 1, "▼"))
+    expect run_on("== a\nHi\n", BoxFile { ..marked_box, continue_mark: "▼" })
       == refused(1, `other: "▼" (U+25BC) is in "continue_mark", but has no width`)
-    expect run_on("== a\nHi\n", marked_box(40, 1, ""))
+    expect run_on("== a\nHi\n", BoxFile { ..marked_box, continue_mark: "" })
       == refused(1, `other: "continue_mark" can't be empty`)
   })
 }
-
-const ten_letter_box =
-  `{"width": 10, "lines": 2, "frames_per_letter": 1, "widths": {}, "default_width": 1}`
 
 test "a ruled line or a mistyped heading is refused" with scenarios {
   expected = `expected "== ID", with a space before ID`
@@ -379,21 +400,20 @@ test "a ruled line or a mistyped heading is refused" with scenarios {
   )
 
   with_tool(() => {
-    expect run_on("== a\nHi.\n{line}\nTake it.[event give key]\n", ten_letter_box)
+    expect run_on("== a\nHi.\n{line}\nTake it.[event give key]\n")
       == refused(1, "script:3:1: {mistake}")
   })
 }
 
 test "a backslash shows either equals sign, anywhere in a line" with scenarios {
   with_tool(() => {
-    expect cues_of("== a\n\\＝a\\＝\n\\=\n", ten_letter_box)
-      == ["0:＝@0,0 1:a@0,1 2:＝@0,2 3: @0,3 4:=@0,4"]
+    expect cues_of("== a\n\\＝a\\＝\n\\=\n") == ["0:＝@0,0 1:a@0,1 2:＝@0,2 3: @0,3 4:=@0,4"]
   })
 }
 
 test "a line of dialogue isn't taken for a comment" with scenarios {
   with_tool(() => {
-    expect run_on("== a\nYou are\n#1 now.[event rank]\n", ten_letter_box)
+    expect run_on("== a\nYou are\n#1 now.[event rank]\n")
       == refused(1, `script:3:1: for a comment, add a space after #. To show one, write \#`)
   })
 }
@@ -417,9 +437,9 @@ test "a portrait that stands alone between two words goes with the next" with sc
     Bye. [portrait glad]
     """
   with_tool(() => {
-    expect run_on(script, ten_letter_box, "preview")
+    expect run_on(script, command: "preview")
       == CommandResult { stdout: portraits_preview.utf8_lossy() }
-    expect run_on(script, ten_letter_box, "skip -m turn -f 0").stdout == "[portrait ann]\n"
+    expect run_on(script, command: "skip -m turn -f 0").stdout == "[portrait ann]\n"
   })
 }
 
@@ -436,16 +456,14 @@ test "there's no mark after full-width punctuation, or punctuation in quotes" wi
     == wide
     一二，[wrap]三四五六
     """
-  box = `{"width": 6, "lines": 1, "frames_per_letter": 1, "widths": {}, "default_width": 1, `
-    + `"continue_mark": "…"}`
+  box = BoxFile { width: 6, lines: 1, continue_mark: "…" }
   with_tool(() => {
     expect run_on(script, box) == CommandResult { stdout: compiled_quotes.utf8_lossy() }
   })
 }
 
 test "a mark that's wider than the box is refused" with scenarios {
-  box = `{"width": 10, "lines": 2, "frames_per_letter": 1, "widths": {"…": 11}, `
-    + `"default_width": 1, "continue_mark": "…"}`
+  box = BoxFile { widths: Map.of_pairs([("…", 11)]), continue_mark: "…" }
   with_tool(() => {
     expect run_on("== a\nIt is late so, we go to bed\n", box)
       == refused(1, `other: "continue_mark" is 11 wide, but the box is 10`)
@@ -456,7 +474,7 @@ test "an escaped character and its marks are one letter" with scenarios {
   keycap = "#\u{fe0f}\u{20e3}"
   script = "#\n#### Act one\n==\ta\n\\{keycap}\n  # a note\n\\=\u{338}\n#\t[event old]\n\\＝\n"
     + "\\#1 #[event rank]\n"
-  box = narrow_box(`"widths": {"#\ufe0f\u20e3": 3, "#": 1, "≠": 2, "=": 1}, "default_width": 1`)
+  box = BoxFile { width: 24, widths: Map.of_pairs([(keycap, 3), ("#", 1), ("≠", 2), ("=", 1)]) }
   with_tool(() => {
     expect cues_of(script, box) == [
       "0:{keycap}@0,0 1: @0,3 2:≠@0,4 3: @0,6 4:＝@0,7 5: @0,8 6:#@0,9 7:1@0,10 8: @0,11 9:#@0,12 "

@@ -2,7 +2,7 @@
 import json
 import random
 import server/scenarios { CommandResult }
-import ./main { run_on, with_tool }
+import ./main { run_on_files, with_tool }
 import ./model { Draft, Lines, Mark, Name, Option, Piece, Width }
 
 // A script's messages, with the box and the name to run it with.
@@ -20,7 +20,7 @@ fn Job.expected(self) -> model.Output {
 
 fn Job.run(self, command: Str) -> CommandResult {
   box = model.box_file(@width, @lines, @mark)
-  run_on(model.script_file(@drafts), box, "{command} {@name.option()}")
+  run_on_files(model.script_file(@drafts), box, "{command} {@name.option()}")
 }
 
 // The command has to succeed.
