@@ -1,4 +1,5 @@
-// These tests run the real main on a simulated machine.
+// Examples, by topic, that run the real main on a simulated machine. model_comparison.tests runs it
+// on generated scripts.
 import json { Json }
 import server/scenarios { CommandResult, run_command, start_command, write_file }
 import ./model
@@ -40,6 +41,8 @@ fn run_on(script: Str, box: BoxFile = BoxFile {}, command: Str = "compile") -> C
   run_on_files(script, json.encode(box), command)
 }
 
+fn skip_gift(options: Str) -> CommandResult { run_command("skip village -b box -m gift {options}") }
+
 // Lists each page's cues as FRAME:CUE, with @LINE,X after one that's drawn.
 fn cues_of(script: Str, box: BoxFile = BoxFile {}) -> List<Text> {
   json.decode_strict<model.Output>(run_on(script, box).stdout).messages[0].pages.map(page => {
@@ -52,6 +55,8 @@ fn cues_of(script: Str, box: BoxFile = BoxFile {}) -> List<Text> {
   })
 }
 
+// ---- The command line and its files ----
+
 const compiled: [u8] = embed "../test/golden/every_tag.json"
 const every_tag: [u8] = embed "../test/golden/every_tag.txt"
 
@@ -59,6 +64,23 @@ test "compile prints every kind of cue" with scenarios {
   with_tool(() => {
     write_file("script", every_tag)
     expect run_command("compile script -b box") == CommandResult { stdout: compiled.utf8_lossy() }
+  })
+}
+
+const village_preview: [u8] = embed "../test/golden/village_preview.txt"
+
+test "preview draws every message, or the one that's named" with scenarios {
+  everything = village_preview.utf8_lossy()
+  with_tool(() => {
+    expect run_command("preview village -b box") == CommandResult { stdout: everything }
+    hello = run_command("preview village -b box -m hello").stdout
+    expect hello.starts_with("hello, page 1 of 1\n") and everything.ends_with(hello)
+    expect run_command("preview village -b box -m bye")
+      == refused(2, "dialogue: there's no message called bye")
+
+    write_file("script", "== quiet\n[pause 5]")
+    expect run_command("preview script -b box").stdout
+      .ends_with("5  waits for the player\nA skip owes nothing.\n")
   })
 }
 
@@ -91,65 +113,21 @@ test "a reader that goes away ends the tool with 141" with scenarios {
   })
 }
 
-fn skip_gift(options: Str) -> CommandResult { run_command("skip village -b box -m gift {options}") }
+// ---- Headings, comments and escapes ----
 
-// On the first page, "Ah, [name]. The road is" takes 18 × 2 + 20 frames, and "dark, so take Mira's
-// key" takes 24 × 2. So the color goes back at frame 104, and the key is given at 106.
-test "skip lists what's owed on the page, or in the whole message" with scenarios {
-  key = "[event give key 1]\n"
-  second_page = "[portrait elder_sad]\n[event start_quest find_mira]\n"
+test "a ruled line or a mistyped heading is refused" with scenarios {
+  expected = `expected "== ID", with a space before ID`
+  (line, mistake) = each(
+    ("=====", "{expected}. To show =, write \\="),
+    ("= b", "{expected}. To show =, write \\="),
+    ("==b", "{expected}. To show =, write \\="),
+    ("＝＝ b", "{expected}. To show ＝, write \\＝"),
+    ("=\u{200b}= b", "a heading can't have \"\u{200b}\" (U+200B)"),
+  )
+
   with_tool(() => {
-    expect skip_gift("-f 0") == CommandResult { stdout: "[portrait elder]\n[color default]\n{key}" }
-    expect skip_gift("-f 104") == CommandResult { stdout: "[color default]\n{key}" }
-    expect skip_gift("-f 106") == CommandResult { stdout: key }
-    expect skip_gift("-f 107") == CommandResult {}
-    expect skip_gift("-p 2 -f 0") == CommandResult { stdout: second_page }
-    expect skip_gift("-f 0 --all")
-      == CommandResult { stdout: "[color default]\n{key}{second_page}" }
-    expect skip_gift("-f 999 --all") == CommandResult { stdout: second_page }
-    expect skip_gift("-p 2 -f 999 --all") == CommandResult {}
-  })
-}
-
-test "skip refuses a moment that doesn't exist" with scenarios {
-  with_tool(() => {
-    expect skip_gift("-p 3 -f 0") == refused(2, "dialogue: gift has only 2 pages")
-    expect skip_gift("-p 0 -f 0").exit_code == 2
-    expect skip_gift("-f -1").exit_code == 2
-    expect run_command("skip village -b box -m bye -f 0")
-      == refused(2, "dialogue: there's no message called bye")
-  })
-}
-
-test "a name is spelled out a letter at a time, if a player could choose it" with scenarios {
-  with_tool(() => {
-    // Three letters take four frames more than the one cue for an unknown name.
-    expect skip_gift("-f 110 --name Zoe\u{301}") == CommandResult { stdout: "[event give key 1]\n" }
-    expect skip_gift("-f 111 --name Zoé") == CommandResult {}
-    expect skip_gift("-f 0 --name WWWWWW").exit_code == 0
-    expect skip_gift("-f 0 --name iiiiiii")
-      == refused(2, "dialogue: a name has from 1 to 6 letters")
-    expect skip_gift("-f 0 --name ''") == refused(2, "dialogue: a name has from 1 to 6 letters")
-    expect skip_gift("-f 0 --name R2") == refused(2, `dialogue: a name can't have "2" (U+0032)`)
-    expect run_on("== a\na", command: "compile --name a")
-      == refused(2, `dialogue: --name needs a "name" in the box file`)
-  })
-}
-
-const village_preview: [u8] = embed "../test/golden/village_preview.txt"
-
-test "preview draws every message, or the one that's named" with scenarios {
-  everything = village_preview.utf8_lossy()
-  with_tool(() => {
-    expect run_command("preview village -b box") == CommandResult { stdout: everything }
-    hello = run_command("preview village -b box -m hello").stdout
-    expect hello.starts_with("hello, page 1 of 1\n") and everything.ends_with(hello)
-    expect run_command("preview village -b box -m bye")
-      == refused(2, "dialogue: there's no message called bye")
-
-    write_file("script", "== quiet\n[pause 5]")
-    expect run_command("preview script -b box").stdout
-      .ends_with("5  waits for the player\nA skip owes nothing.\n")
+    expect run_on("== a\nHi.\n{line}\nTake it.[event give key]\n")
+      == refused(1, "script:3:1: {mistake}")
   })
 }
 
@@ -163,6 +141,34 @@ test "a Unicode space or an invisible character is refused in a tag or a heading
       == refused(1, "script:2:1: a tag can't have \"\u{200b}\" (U+200B)")
   })
 }
+
+test "a line of dialogue isn't taken for a comment" with scenarios {
+  with_tool(() => {
+    expect run_on("== a\nYou are\n#1 now.[event rank]\n")
+      == refused(1, `script:3:1: for a comment, add a space after #. To show one, write \#`)
+  })
+}
+
+test "a backslash shows either equals sign, anywhere in a line" with scenarios {
+  with_tool(() => {
+    expect cues_of("== a\n\\＝a\\＝\n\\=\n") == ["0:＝@0,0 1:a@0,1 2:＝@0,2 3: @0,3 4:=@0,4"]
+  })
+}
+
+test "an escaped character and its marks are one letter" with scenarios {
+  keycap = "#\u{fe0f}\u{20e3}"
+  script = "#\n#### Act one\n==\ta\n\\{keycap}\n  # a note\n\\=\u{338}\n#\t[event old]\n\\＝\n"
+    + "\\#1 #[event rank]\n"
+  box = BoxFile { width: 24, widths: Map.of_pairs([(keycap, 3), ("#", 1), ("≠", 2), ("=", 1)]) }
+  with_tool(() => {
+    expect cues_of(script, box) == [
+      "0:{keycap}@0,0 1: @0,3 2:≠@0,4 3: @0,6 4:＝@0,7 5: @0,8 6:#@0,9 7:1@0,10 8: @0,11 9:#@0,12 "
+        + "10:[event rank]",
+    ]
+  })
+}
+
+// ---- Widths and the player's name ----
 
 test "a letter that shares a character with a listed one doesn't get the default width"
     with scenarios {
@@ -198,6 +204,23 @@ test "listing such a letter mends it, and other letters keep the default" with s
       == ["0:ｶﾞ@0,0 1:ｶ@0,12 2:é@1,0 3:\u{3000}@1,7 4:あ@1,14 5:[event give key]"]
   })
 }
+
+test "a name is spelled out a letter at a time, if a player could choose it" with scenarios {
+  with_tool(() => {
+    // Three letters take four frames more than the one cue for an unknown name.
+    expect skip_gift("-f 110 --name Zoe\u{301}") == CommandResult { stdout: "[event give key 1]\n" }
+    expect skip_gift("-f 111 --name Zoé") == CommandResult {}
+    expect skip_gift("-f 0 --name WWWWWW").exit_code == 0
+    expect skip_gift("-f 0 --name iiiiiii")
+      == refused(2, "dialogue: a name has from 1 to 6 letters")
+    expect skip_gift("-f 0 --name ''") == refused(2, "dialogue: a name has from 1 to 6 letters")
+    expect skip_gift("-f 0 --name R2") == refused(2, `dialogue: a name can't have "2" (U+0032)`)
+    expect run_on("== a\na", command: "compile --name a")
+      == refused(2, `dialogue: --name needs a "name" in the box file`)
+  })
+}
+
+// ---- Blank lines and tags that stand alone ----
 
 test "a blank line that doesn't fit on its page is dropped, but not its tags" with scenarios {
   with_tool(() => {
@@ -236,17 +259,32 @@ test "a page is only empty where the writer asked for it" with scenarios {
   })
 }
 
-test "a message's own [goto] is printed by each command, and isn't followed" with scenarios {
-  script = "== bed\nZ[event night][goto bye]\n== bye\n[event heal]"
+const portraits_preview: [u8] = embed "../test/golden/portraits_preview.txt"
+
+test "a portrait that stands alone between two words goes with the next" with scenarios {
+  script = """
+    == turn
+    [portrait ann]It is so very late.
+    [pause 5] [portrait bob] [event met]
+    Goodnight.
+    == same
+    Hi. [portrait bob] Yo.
+    == touch
+    It is so very late.[portrait sad] Goodnight.
+    == break
+    Hi.
+    [portrait sad]
+
+    Bye. [portrait glad]
+    """
   with_tool(() => {
-    expect run_on(script).stdout.lines().filter(line => line.contains(`"id"`))
-      == [`  {"id":"bed","goto":"bye","pages":[`, `  {"id":"bye","pages":[`]
-    expect run_on(script, command: "preview -m bed").stdout
-      .ends_with("0-1  [event night]\nThen: [goto bye]\n")
-    expect run_on(script, command: "skip -m bed -f 0").stdout == "[event night]\n"
-    expect run_on(script, command: "skip -m bed -f 0 --all").stdout == "[event night]\n[goto bye]\n"
+    expect run_on(script, command: "preview")
+      == CommandResult { stdout: portraits_preview.utf8_lossy() }
+    expect run_on(script, command: "skip -m turn -f 0").stdout == "[portrait ann]\n"
   })
 }
+
+// ---- Options and [goto] ----
 
 const inn_box = BoxFile {
   width: 48,
@@ -267,16 +305,6 @@ test "compile lists the options apart from their page's cues" with scenarios {
   })
 }
 
-test "a missing message or a circle is refused, even behind an option" with scenarios {
-  circle = "== ping\nA[goto pong]\n== pong\nB[goto ping]\n"
-  with_tool(() => {
-    expect run_on("== inn\nStay?\n[choice]Yes[goto bedroom]\n[choice]No\n== bed\nZ\n", inn_box)
-      == refused(1, "script:3:12: there's no message called bedroom")
-    expect run_on("== inn\nStay?\n[choice]Yes[goto ping]\n[choice]No[goto inn]\n{circle}", inn_box)
-      == refused(1, "script:6:2: this [goto] traps the player in a circle of messages: ping, pong")
-  })
-}
-
 const inn: [u8] = embed "../test/golden/inn.txt"
 const inn_preview: [u8] = embed "../test/golden/inn_preview.txt"
 const named_preview: [u8] = embed "../test/golden/named_preview.txt"
@@ -292,31 +320,29 @@ test "preview draws the options, and says what each pick does" with scenarios {
   })
 }
 
-fn skip_inn(options: Str) -> CommandResult { run_on(inn.utf8_lossy(), inn_box, "skip {options}") }
-
-test "a skip stops at the options, and only --pick plays one" with scenarios {
-  owed = "[event met]\n[color gold]\n[event asked]\n"
+test "a message's own [goto] is printed by each command, and isn't followed" with scenarios {
+  script = "== bed\nZ[event night][goto bye]\n== bye\n[event heal]"
   with_tool(() => {
-    expect skip_inn("-m inn -p 1 -f 1") == CommandResult { stdout: "[event met]\n" }
-    expect skip_inn("-m inn -p 1 -f 1 --all") == CommandResult { stdout: "{owed}[choice]\n" }
-    expect skip_inn("-m inn -p 1 -f 1 --all --pick 2") == CommandResult { stdout: owed }
-    expect skip_inn("-m inn -p 2 -f 99") == CommandResult { stdout: "[choice]\n" }
-    expect skip_inn("-m inn -p 2 -f 1 --pick 1")
-      == CommandResult { stdout: "[event asked]\n[event pay 5]\n[event heal]\n[goto bed]\n" }
+    expect run_on(script).stdout.lines().filter(line => line.contains(`"id"`))
+      == [`  {"id":"bed","goto":"bye","pages":[`, `  {"id":"bye","pages":[`]
+    expect run_on(script, command: "preview -m bed").stdout
+      .ends_with("0-1  [event night]\nThen: [goto bye]\n")
+    expect run_on(script, command: "skip -m bed -f 0").stdout == "[event night]\n"
+    expect run_on(script, command: "skip -m bed -f 0 --all").stdout == "[event night]\n[goto bye]\n"
   })
 }
 
-test "--pick is refused if the skip reaches no such option" with scenarios {
+test "a missing message or a circle is refused, even behind an option" with scenarios {
+  circle = "== ping\nA[goto pong]\n== pong\nB[goto ping]\n"
   with_tool(() => {
-    for moment in ["-m inn -p 1 -f 0", "-m menu -p 1 -f 0", "-m bed -f 0 --all"] {
-      expect skip_inn("{moment} --pick 1") == refused(2, "dialogue: this skip reaches no option 1")
-    }
-
-    expect skip_inn("-m inn -p 2 -f 0 --pick 3")
-      == refused(2, "dialogue: this skip reaches no option 3")
-    expect skip_inn("-m inn -p 2 -f 0 --pick 0").exit_code == 2
+    expect run_on("== inn\nStay?\n[choice]Yes[goto bedroom]\n[choice]No\n== bed\nZ\n", inn_box)
+      == refused(1, "script:3:12: there's no message called bedroom")
+    expect run_on("== inn\nStay?\n[choice]Yes[goto ping]\n[choice]No[goto inn]\n{circle}", inn_box)
+      == refused(1, "script:6:2: this [goto] traps the player in a circle of messages: ping, pong")
   })
 }
+
+// ---- The continue mark ----
 
 const marked_box = BoxFile {
   width: 40,
@@ -359,90 +385,6 @@ test "there's no mark at a break, at the text's end or after punctuation, which 
   })
 }
 
-test "a page has the mark if its sentence goes on above the options" with scenarios {
-  script = "== moved\nWill you stay here?\n[choice]Yes[event pay 5]\n[choice]No\n"
-    + "== broken\nWill you[line]stay?\n[choice]Yes\n[choice]No\n"
-    + "== filled\nI want\n[choice]a room\n[choice]a meal\n"
-  with_tool(() => {
-    expect run_on(script, BoxFile { ..marked_box, width: 50, lines: 2, cursor_width: 4 }, "preview")
-      == CommandResult { stdout: mark_options.utf8_lossy() }
-  })
-}
-
-test "a skip during the mark doesn't owe the events before it" with scenarios {
-  script = "== a\nA key[event give key] awaits[portrait glad][event done]\n"
-  with_tool(() => {
-    expect run_on(
-      script,
-      BoxFile { ..marked_box, continue_mark: "..." },
-      "skip -m a -p 1 -f 11 --all",
-    ) == CommandResult { stdout: "[portrait glad]\n[event done]\n" }
-  })
-}
-
-test "a bad mark is a mistake in the box file" with scenarios {
-  with_tool(() => {
-    expect run_on("== a\nHi\n", BoxFile { ..marked_box, continue_mark: "▼" })
-      == refused(1, `other: "▼" (U+25BC) is in "continue_mark", but has no width`)
-    expect run_on("== a\nHi\n", BoxFile { ..marked_box, continue_mark: "" })
-      == refused(1, `other: "continue_mark" can't be empty`)
-  })
-}
-
-test "a ruled line or a mistyped heading is refused" with scenarios {
-  expected = `expected "== ID", with a space before ID`
-  (line, mistake) = each(
-    ("=====", "{expected}. To show =, write \\="),
-    ("= b", "{expected}. To show =, write \\="),
-    ("==b", "{expected}. To show =, write \\="),
-    ("＝＝ b", "{expected}. To show ＝, write \\＝"),
-    ("=\u{200b}= b", "a heading can't have \"\u{200b}\" (U+200B)"),
-  )
-
-  with_tool(() => {
-    expect run_on("== a\nHi.\n{line}\nTake it.[event give key]\n")
-      == refused(1, "script:3:1: {mistake}")
-  })
-}
-
-test "a backslash shows either equals sign, anywhere in a line" with scenarios {
-  with_tool(() => {
-    expect cues_of("== a\n\\＝a\\＝\n\\=\n") == ["0:＝@0,0 1:a@0,1 2:＝@0,2 3: @0,3 4:=@0,4"]
-  })
-}
-
-test "a line of dialogue isn't taken for a comment" with scenarios {
-  with_tool(() => {
-    expect run_on("== a\nYou are\n#1 now.[event rank]\n")
-      == refused(1, `script:3:1: for a comment, add a space after #. To show one, write \#`)
-  })
-}
-
-const portraits_preview: [u8] = embed "../test/golden/portraits_preview.txt"
-
-test "a portrait that stands alone between two words goes with the next" with scenarios {
-  script = """
-    == turn
-    [portrait ann]It is so very late.
-    [pause 5] [portrait bob] [event met]
-    Goodnight.
-    == same
-    Hi. [portrait bob] Yo.
-    == touch
-    It is so very late.[portrait sad] Goodnight.
-    == break
-    Hi.
-    [portrait sad]
-
-    Bye. [portrait glad]
-    """
-  with_tool(() => {
-    expect run_on(script, command: "preview")
-      == CommandResult { stdout: portraits_preview.utf8_lossy() }
-    expect run_on(script, command: "skip -m turn -f 0").stdout == "[portrait ann]\n"
-  })
-}
-
 const compiled_quotes: [u8] = embed "../test/golden/mark_quotes.json"
 
 test "there's no mark after full-width punctuation, or punctuation in quotes" with scenarios {
@@ -462,6 +404,25 @@ test "there's no mark after full-width punctuation, or punctuation in quotes" wi
   })
 }
 
+test "a page has the mark if its sentence goes on above the options" with scenarios {
+  script = "== moved\nWill you stay here?\n[choice]Yes[event pay 5]\n[choice]No\n"
+    + "== broken\nWill you[line]stay?\n[choice]Yes\n[choice]No\n"
+    + "== filled\nI want\n[choice]a room\n[choice]a meal\n"
+  with_tool(() => {
+    expect run_on(script, BoxFile { ..marked_box, width: 50, lines: 2, cursor_width: 4 }, "preview")
+      == CommandResult { stdout: mark_options.utf8_lossy() }
+  })
+}
+
+test "a bad mark is a mistake in the box file" with scenarios {
+  with_tool(() => {
+    expect run_on("== a\nHi\n", BoxFile { ..marked_box, continue_mark: "▼" })
+      == refused(1, `other: "▼" (U+25BC) is in "continue_mark", but has no width`)
+    expect run_on("== a\nHi\n", BoxFile { ..marked_box, continue_mark: "" })
+      == refused(1, `other: "continue_mark" can't be empty`)
+  })
+}
+
 test "a mark that's wider than the box is refused" with scenarios {
   box = BoxFile { widths: Map.of_pairs([("…", 11)]), continue_mark: "…" }
   with_tool(() => {
@@ -470,15 +431,69 @@ test "a mark that's wider than the box is refused" with scenarios {
   })
 }
 
-test "an escaped character and its marks are one letter" with scenarios {
-  keycap = "#\u{fe0f}\u{20e3}"
-  script = "#\n#### Act one\n==\ta\n\\{keycap}\n  # a note\n\\=\u{338}\n#\t[event old]\n\\＝\n"
-    + "\\#1 #[event rank]\n"
-  box = BoxFile { width: 24, widths: Map.of_pairs([(keycap, 3), ("#", 1), ("≠", 2), ("=", 1)]) }
+// ---- Skipping ----
+
+// On the first page, "Ah, [name]. The road is" takes 18 × 2 + 20 frames, and "dark, so take Mira's
+// key" takes 24 × 2. So the color goes back at frame 104, and the key is given at 106.
+test "skip lists what's owed on the page, or in the whole message" with scenarios {
+  key = "[event give key 1]\n"
+  second_page = "[portrait elder_sad]\n[event start_quest find_mira]\n"
   with_tool(() => {
-    expect cues_of(script, box) == [
-      "0:{keycap}@0,0 1: @0,3 2:≠@0,4 3: @0,6 4:＝@0,7 5: @0,8 6:#@0,9 7:1@0,10 8: @0,11 9:#@0,12 "
-        + "10:[event rank]",
-    ]
+    expect skip_gift("-f 0") == CommandResult { stdout: "[portrait elder]\n[color default]\n{key}" }
+    expect skip_gift("-f 104") == CommandResult { stdout: "[color default]\n{key}" }
+    expect skip_gift("-f 106") == CommandResult { stdout: key }
+    expect skip_gift("-f 107") == CommandResult {}
+    expect skip_gift("-p 2 -f 0") == CommandResult { stdout: second_page }
+    expect skip_gift("-f 0 --all")
+      == CommandResult { stdout: "[color default]\n{key}{second_page}" }
+    expect skip_gift("-f 999 --all") == CommandResult { stdout: second_page }
+    expect skip_gift("-p 2 -f 999 --all") == CommandResult {}
+  })
+}
+
+test "skip refuses a moment that doesn't exist" with scenarios {
+  with_tool(() => {
+    expect skip_gift("-p 3 -f 0") == refused(2, "dialogue: gift has only 2 pages")
+    expect skip_gift("-p 0 -f 0").exit_code == 2
+    expect skip_gift("-f -1").exit_code == 2
+    expect run_command("skip village -b box -m bye -f 0")
+      == refused(2, "dialogue: there's no message called bye")
+  })
+}
+
+fn skip_inn(options: Str) -> CommandResult { run_on(inn.utf8_lossy(), inn_box, "skip {options}") }
+
+test "a skip stops at the options, and only --pick plays one" with scenarios {
+  owed = "[event met]\n[color gold]\n[event asked]\n"
+  with_tool(() => {
+    expect skip_inn("-m inn -p 1 -f 1") == CommandResult { stdout: "[event met]\n" }
+    expect skip_inn("-m inn -p 1 -f 1 --all") == CommandResult { stdout: "{owed}[choice]\n" }
+    expect skip_inn("-m inn -p 1 -f 1 --all --pick 2") == CommandResult { stdout: owed }
+    expect skip_inn("-m inn -p 2 -f 99") == CommandResult { stdout: "[choice]\n" }
+    expect skip_inn("-m inn -p 2 -f 1 --pick 1")
+      == CommandResult { stdout: "[event asked]\n[event pay 5]\n[event heal]\n[goto bed]\n" }
+  })
+}
+
+test "--pick is refused if the skip reaches no such option" with scenarios {
+  with_tool(() => {
+    for moment in ["-m inn -p 1 -f 0", "-m menu -p 1 -f 0", "-m bed -f 0 --all"] {
+      expect skip_inn("{moment} --pick 1") == refused(2, "dialogue: this skip reaches no option 1")
+    }
+
+    expect skip_inn("-m inn -p 2 -f 0 --pick 3")
+      == refused(2, "dialogue: this skip reaches no option 3")
+    expect skip_inn("-m inn -p 2 -f 0 --pick 0").exit_code == 2
+  })
+}
+
+test "a skip during the mark doesn't owe the events before it" with scenarios {
+  script = "== a\nA key[event give key] awaits[portrait glad][event done]\n"
+  with_tool(() => {
+    expect run_on(
+      script,
+      BoxFile { ..marked_box, continue_mark: "..." },
+      "skip -m a -p 1 -f 11 --all",
+    ) == CommandResult { stdout: "[portrait glad]\n[event done]\n" }
   })
 }
