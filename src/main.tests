@@ -168,6 +168,13 @@ test "an escaped character and its marks are one letter" with scenarios {
   })
 }
 
+test "two messages can't share an ID" with scenarios {
+  with_tool(() => {
+    expect run_on("== gift\nHi.\n== b\nYo.\n== gift\nBye.\n")
+      == refused(1, "script:5:1: there's already a message called gift")
+  })
+}
+
 // ---- Widths and the player's name ----
 
 test "a letter that shares a character with a listed one doesn't get the default width"
@@ -217,6 +224,26 @@ test "a name is spelled out a letter at a time, if a player could choose it" wit
     expect skip_gift("-f 0 --name R2") == refused(2, `dialogue: a name can't have "2" (U+0032)`)
     expect run_on("== a\na", command: "compile --name a")
       == refused(2, `dialogue: --name needs a "name" in the box file`)
+  })
+}
+
+const name_box = BoxFile {
+  lines: 1,
+  frames_per_letter: 2,
+  widths: Map.of_pairs([("W", 2)]),
+  name: NameEntry { max_letters: 3 },
+}
+
+const instant_name: [u8] = embed "../test/golden/instant_name.json"
+
+test "[name] takes the room of the longest name, and no name may be longer" with scenarios {
+  with_tool(() => {
+    expect run_on("== a\n[speed 0]Well, [name]![speed default] Go\n", name_box)
+      == CommandResult { stdout: instant_name.utf8_lossy() }
+    expect run_on("== a\nHi, [name]-sama\n", name_box, "compile --name Al")
+      == refused(1, "script:2:5: this word is 11 wide, but the box is 10. Split it with [wrap]")
+    expect run_on("== a\n[name]!\n", name_box, "preview --name Anna")
+      == refused(2, "dialogue: a name has from 1 to 3 letters")
   })
 }
 
@@ -342,6 +369,17 @@ test "a missing message or a circle is refused, even behind an option" with scen
   })
 }
 
+const late_text: [u8] = embed "../test/golden/late_text_preview.txt"
+
+test "text after the last option joins it, events and all" with scenarios {
+  script =
+    "\u{feff}== a\r\nHi.\r\n== b\r\nStay?\r\n[choice]Y\r\n[choice]N\r\n\r\nBye.[event leave]\r\n"
+  with_tool(() => {
+    expect run_on(script, BoxFile { frames_per_letter: 2 }, "preview -m b")
+      == CommandResult { stdout: late_text.utf8_lossy() }
+  })
+}
+
 // ---- The continue mark ----
 
 const marked_box = BoxFile {
@@ -404,6 +442,24 @@ test "there's no mark after full-width punctuation, or punctuation in quotes" wi
   })
 }
 
+const mark_french: [u8] = embed "../test/golden/mark_french_preview.txt"
+
+test "a quote after a space takes the mark, which fits a full line if it has no width"
+    with scenarios {
+  box = BoxFile {
+    width: 7,
+    lines: 1,
+    frames_per_letter: 2,
+    widths: Map.of_pairs([("…", 0)]),
+    continue_mark: "…",
+  }
+
+  with_tool(() => {
+    expect run_on("== a\nnuit. » Et\n", box, "preview")
+      == CommandResult { stdout: mark_french.utf8_lossy() }
+  })
+}
+
 test "a page has the mark if its sentence goes on above the options" with scenarios {
   script = "== moved\nWill you stay here?\n[choice]Yes[event pay 5]\n[choice]No\n"
     + "== broken\nWill you[line]stay?\n[choice]Yes\n[choice]No\n"
@@ -448,6 +504,19 @@ test "skip lists what's owed on the page, or in the whole message" with scenario
       == CommandResult { stdout: "[color default]\n{key}{second_page}" }
     expect skip_gift("-f 999 --all") == CommandResult { stdout: second_page }
     expect skip_gift("-p 2 -f 999 --all") == CommandResult {}
+  })
+}
+
+test "a skip drops pauses and sounds, and owes only the last portrait and color" with scenarios {
+  box = BoxFile { frames_per_letter: 2 }
+  changes = "== a\n[event met]H[event give key][portrait sad][color red]i[pause 9][sound bell]"
+    + "[portrait glad]![color gold][page]Bye.[event left]\n"
+  leaving = "== a\nHi.[event met][page]Bye.[sound door][event left][goto b]\n== b\nZ[event slept]\n"
+  with_tool(() => {
+    expect run_on(changes, box, "skip -m a -p 1 -f 2")
+      == CommandResult { stdout: "[event give key]\n[portrait glad]\n[color gold]\n" }
+    expect run_on(leaving, box, "skip -m a -p 1 -f 7 --all")
+      == CommandResult { stdout: "[event left]\n[goto b]\n" }
   })
 }
 
