@@ -131,7 +131,7 @@ spec fn drops_only_overflow(sheet: Sheet, box: TextBox) -> Bool {
   }
 }
 
-spec fn are_laid_out(sheets: [Sheet], free: Int, box: TextBox) -> Bool {
+spec fn are_laid_out(sheets: [Sheet], option_lines: Int, box: TextBox) -> Bool {
   are_well_wrapped(all_lines(sheets), box)
     and are_well_paged(sheets, box)
     and open_with_letters(sheets)
@@ -140,22 +140,22 @@ spec fn are_laid_out(sheets: [Sheet], free: Int, box: TextBox) -> Bool {
       1 <= sheet.lines.size <= box.lines
         and every line in sheet.lines { fits(line.words, box) }
         and drops_only_overflow(sheet, box)
-        and fills_upper_lines(sheet, free, box)
+        and fills_upper_lines(sheet, option_lines, box)
     }
 }
 
 // The last line so far ends where it should, given the `rest` of the message.
-spec fn can_go_on(sheets: [Sheet], rest: [Word], free: Int, box: TextBox) -> Bool {
+spec fn can_go_on(sheets: [Sheet], rest: [Word], option_lines: Int, box: TextBox) -> Bool {
   sheet = sheets.last() else return true
   line = (sheet.lines + sheet.dropped).last() else return false
   if sheet.dropped.size > 0 { return is_full_with_mark(line.words, rest, box) }
-  ends_well(line.words, rest, sheet.lines.size - 1, free, box)
-    and (rest.size > 0 or can_lose_last_line(sheet, free, box))
+  ends_well(line.words, rest, sheet.lines.size - 1, option_lines, box)
+    and (rest.size > 0 or can_lose_last_line(sheet, option_lines, box))
 }
 
-// `free` is how many lines the options will need, which decides where the last page turns.
-pub fn lay_out(words: [Word], free: Int, box: TextBox) -> List<Sheet> {
-  require 0 <= free <= box.lines
+// `option_lines` is how many lines the options will need, which decides where the last page turns.
+pub fn lay_out(words: [Word], option_lines: Int, box: TextBox) -> List<Sheet> {
+  require 0 <= option_lines <= box.lines
   require every word in words { word.items.sum(item => width(item, box)) <= box.width }
 
   // Each word is on one line, whole, and they're all there in order.
@@ -174,25 +174,26 @@ pub fn lay_out(words: [Word], free: Int, box: TextBox) -> List<Sheet> {
   // There's room for the mark wherever a page will end, and other lines are as full as ever.
   claim leave_room_for_marks(result, box)
   claim if result.last() is some(last) {
-    last.dropped.size > 0 or can_lose_last_line(last, free, box)
+    last.dropped.size > 0 or can_lose_last_line(last, option_lines, box)
   }
 
-  claim every sheet in result { fills_upper_lines(sheet, free, box) }
+  claim every sheet in result { fills_upper_lines(sheet, option_lines, box) }
 
   var sheets = List<Sheet>(), start = 0
   while start < words.size {
     invariant all_lines(sheets).flat_map(line => line.words) == words[..start]
-    invariant are_laid_out(sheets, free, box) and can_go_on(sheets, words[start..], free, box)
+    invariant are_laid_out(sheets, option_lines, box)
+      and can_go_on(sheets, words[start..], option_lines, box)
 
     rest = words[start..]
     row = next_row(sheets, rest[0], box)
-    count = words_on_row(rest, row, free, box)
+    count = words_that_fit_with_mark(rest, row, option_lines, box)
     add_line(
       edit sheets,
       Line { words: rest[..count] },
       row,
       proof_only(rest[count..]),
-      proof_only(free),
+      proof_only(option_lines),
       proof_only(box),
     )
     start += count
@@ -202,13 +203,13 @@ pub fn lay_out(words: [Word], free: Int, box: TextBox) -> List<Sheet> {
 }
 
 // Only the last page of the text may change, and only by losing its last line to a new one.
-spec fn makes_room(sheets: [Sheet], text: [Sheet], free: Int, box: TextBox) -> Bool {
+spec fn makes_room(sheets: [Sheet], text: [Sheet], option_lines: Int, box: TextBox) -> Bool {
   end = text.size - 1
-  if end < 0 or text[end].lines.size + free <= box.lines { return sheets == text }
+  if end < 0 or text[end].lines.size + option_lines <= box.lines { return sheets == text }
   sheets.size == end + 2
     and sheets[..end] == text[..end]
     and sheets[end].lines + sheets[end + 1].lines == text[end].lines
-    and sheets[end + 1].lines.size == if free == box.lines { 0 } else { 1 }
+    and sheets[end + 1].lines.size == if option_lines == box.lines { 0 } else { 1 }
 }
 
 spec fn end_with_letters(sheets: [Sheet]) -> Bool {
@@ -232,13 +233,16 @@ proof fn last_word_is_on_last_line(sheets: [Sheet], words: [Word], box: TextBox)
   prove has_letters(line)
 }
 
-// Lays out the words so that the last sheet has `free` lines to spare, for a message's options.
-pub fn lay_out_above(words: [Word], free: Int, box: TextBox) -> List<Sheet> {
-  require 0 <= free <= box.lines
-  require free == 0 or (words.last() is some(word) and word.items.any(item => item.is_drawn()))
+// Lays out the words so that the last sheet has `option_lines` lines to spare, for a message's
+// options.
+pub fn lay_out_above(words: [Word], option_lines: Int, box: TextBox) -> List<Sheet> {
+  require 0 <= option_lines <= box.lines
+  require option_lines == 0
+    or (words.last() is some(word) and word.items.any(item => item.is_drawn()))
 
-  claim makes_room(result, lay_out(words, free, box), free, box)
-  claim free == 0 or (result.last() is some(last) and last.lines.size + free <= box.lines)
+  claim makes_room(result, lay_out(words, option_lines, box), option_lines, box)
+  claim option_lines == 0
+    or (result.last() is some(last) and last.lines.size + option_lines <= box.lines)
   claim leave_room_for_marks(result, box)
 
   // Making room loses no word, spills nothing, and empties no page of the text.
@@ -251,7 +255,7 @@ pub fn lay_out_above(words: [Word], free: Int, box: TextBox) -> List<Sheet> {
     if sheet.lines.first() is some(line) {
       at == 0 or follows_page_break(line) or has_letters(line)
     } else {
-      free == box.lines
+      option_lines == box.lines
         and 0 < at
         and at == result.size - 1
         and result[at - 1].dropped.size == 0
@@ -259,18 +263,20 @@ pub fn lay_out_above(words: [Word], free: Int, box: TextBox) -> List<Sheet> {
     }
   }
 
-  var sheets = lay_out(words, free, box)
-  prove if free > 0 { end_with_letters(sheets) } by {
+  var sheets = lay_out(words, option_lines, box)
+  prove if option_lines > 0 { end_with_letters(sheets) } by {
     last_word_is_on_last_line(sheets, words, box)
   }
 
-  if sheets.is_empty() or sheets[sheets.size - 1].lines.size + free <= box.lines { return sheets }
+  if sheets.is_empty() or sheets[sheets.size - 1].lines.size + option_lines <= box.lines {
+    return sheets
+  }
 
   // The last line moves too, to keep the question in view, unless the options fill the box.
   spec text = sheets
   spec end = sheets.size - 1
   edit lines = sheets[sheets.size - 1].lines
-  moved = if free < box.lines { lines.split_off(lines.size - 1) } else { List<Line>() }
+  moved = if option_lines < box.lines { lines.split_off(lines.size - 1) } else { List<Line>() }
   sheets.push(Sheet { lines: moved, dropped: [] })
   prove sheets == text[..end] + [sheets[end], sheets[end + 1]]
   prove all_lines(sheets) == all_lines(text)
@@ -278,7 +284,7 @@ pub fn lay_out_above(words: [Word], free: Int, box: TextBox) -> List<Sheet> {
 }
 
 // Returns how many of these words go on a line that starts with the first of them.
-fn words_on_line(words: [Word], box: TextBox) -> Int {
+fn words_that_fit(words: [Word], box: TextBox) -> Int {
   proved require words.size > 0 and total_width(words[0].items, box) <= box.width
   claim 1 <= result <= words.size and fits(words[..result], box)
 
@@ -314,14 +320,15 @@ fn add_line(
   take line: Line,
   row: Int,
   rest: ProofOnly<List<Word>>,
-  free: ProofOnly<Int>,
+  option_lines: ProofOnly<Int>,
   box: ProofOnly<TextBox>,
 ) {
   proved require is_one_line(line.words, box) and row == next_row(sheets, line.words[0], box)
-  proved require free >= 0 and ends_well(line.words, rest, row, free, box)
-  proved require are_laid_out(sheets, free, box) and can_go_on(sheets, line.words + rest, free, box)
+  proved require option_lines >= 0 and ends_well(line.words, rest, row, option_lines, box)
+  proved require are_laid_out(sheets, option_lines, box)
+    and can_go_on(sheets, line.words + rest, option_lines, box)
   claim all_lines(sheets) == all_lines(old sheets) + [old line]
-  claim are_laid_out(sheets, free, box) and can_go_on(sheets, rest, free, box)
+  claim are_laid_out(sheets, option_lines, box) and can_go_on(sheets, rest, option_lines, box)
 
   if row > 0 {
     sheets[sheets.size - 1].lines.push(line)

@@ -14,18 +14,18 @@ pub fn Sheet.has_mark(self, next: Sheet, box: TextBox) -> Bool {
     and measure(line.items(box), box) + box.continue_mark.width <= box.width
 }
 
-// Like `words_on_line`, but if that line would end its page, this leaves room for the mark.
+// Like `words_that_fit`, but if that line would end its page, this leaves room for the mark.
 // `row` is the line's place on the page, from 0.
-fn words_on_row(words: [Word], row: Int, free: Int, box: TextBox) -> Int {
+fn words_that_fit_with_mark(words: [Word], row: Int, option_lines: Int, box: TextBox) -> Int {
   proved require words.size > 0 and 0 <= row < box.lines
   proved require every word in words { total_width(word.items, box) <= box.width }
   claim 1 <= result <= words.size and is_one_line(words[..result], box)
-  claim ends_well(words[..result], words[result..], row, free, box)
+  claim ends_well(words[..result], words[result..], row, option_lines, box)
 
-  count = words_on_line(words, box)
+  count = words_that_fit(words, box)
   if box.continue_mark.width > 0
       and count < words.size
-      and ends_page(row, words[count..], free, box) {
+      and ends_page(row, words[count..], option_lines, box) {
     fewer = words_before_mark(words, count, box)
     proof fewer_words_fit(words[..count], fewer, box)
     fewer
@@ -35,12 +35,20 @@ fn words_on_row(words: [Word], row: Int, free: Int, box: TextBox) -> Int {
 }
 
 // A line ends its page if it's at the bottom, or if just one follows, which moves to the options.
-fn ends_page(row: Int, rest: [Word], free: Int, box: TextBox) -> Bool {
+fn ends_page(row: Int, rest: [Word], option_lines: Int, box: TextBox) -> Bool {
   proved require rest.size > 0 and total_width(rest[0].items, box) <= box.width
-  claim result == is_last_row(row, rest, free, box)
+  claim result == is_last_row(row, rest, option_lines, box)
 
-  row + 1 == box.lines
-    or (free < box.lines < row + 2 + free and words_on_line(rest, box) == rest.size)
+  lines_used = row + 1
+  lines_used == box.lines
+    or (options_take_last_line(lines_used + 1, option_lines, box)
+      and words_that_fit(rest, box) == rest.size)
+}
+
+// Options that don't fit under a page's text start a new page. The text's last line goes with them,
+// unless they fill the box.
+fn options_take_last_line(text_lines: Int, option_lines: Int, box: TextBox) -> Bool {
+  option_lines < box.lines and text_lines + option_lines > box.lines
 }
 
 // Returns the most words, up to `count`, after which the mark either fits or isn't called for.

@@ -35,10 +35,17 @@ spec fn leave_room_for_marks(sheets: [Sheet], box: TextBox) -> Bool {
   }
 }
 
+// Whether the text's last line, if it's on this row, moves to the options' page. It does if they
+// need more rows than there are under it, but not the whole box.
+spec fn would_move_to_options(row: Int, option_lines: Int, box: TextBox) -> Bool {
+  rows_under = box.lines - (row + 1)
+  rows_under < option_lines < box.lines
+}
+
 // If the options will take this sheet's last line, the one above it is ready to end the page.
-spec fn can_lose_last_line(sheet: Sheet, free: Int, box: TextBox) -> Bool {
+spec fn can_lose_last_line(sheet: Sheet, option_lines: Int, box: TextBox) -> Bool {
   count = sheet.lines.size
-  if count >= 2 and free < box.lines < count + free {
+  if count >= 2 and would_move_to_options(count - 1, option_lines, box) {
     leaves_room(sheet.lines[count - 2].words, sheet.lines[count - 1].words, box)
   } else {
     true
@@ -46,14 +53,14 @@ spec fn can_lose_last_line(sheet: Sheet, free: Int, box: TextBox) -> Bool {
 }
 
 // Whether it's the bottom row, or the options would take away a line that's under it.
-spec fn may_be_last_row(row: Int, free: Int, box: TextBox) -> Bool {
-  row + 1 == box.lines or free < box.lines < row + 2 + free
+spec fn may_be_last_row(row: Int, option_lines: Int, box: TextBox) -> Bool {
+  row + 1 == box.lines or would_move_to_options(row + 1, option_lines, box)
 }
 
 // The mark takes no room from any other row.
-spec fn fills_upper_lines(sheet: Sheet, free: Int, box: TextBox) -> Bool {
+spec fn fills_upper_lines(sheet: Sheet, option_lines: Int, box: TextBox) -> Bool {
   every at in 1..sheet.lines.size {
-    may_be_last_row(at - 1, free, box)
+    may_be_last_row(at - 1, option_lines, box)
       or is_full(sheet.lines[at - 1].words, sheet.lines[at].words, box)
   }
 }
@@ -72,15 +79,16 @@ spec fn is_one_line(words: [Word], box: TextBox) -> Bool {
     and every at in 1..words.size { words[at].joint is :wrap | :space }
 }
 
-spec fn is_last_row(row: Int, rest: [Word], free: Int, box: TextBox) -> Bool {
-  row + 1 == box.lines or (free < box.lines < row + 2 + free and is_one_line(rest, box))
+spec fn is_last_row(row: Int, rest: [Word], option_lines: Int, box: TextBox) -> Bool {
+  row + 1 == box.lines
+    or (would_move_to_options(row + 1, option_lines, box) and is_one_line(rest, box))
 }
 
 // Whether a line on this row may end between `words` and the `rest` of the message.
-spec fn ends_well(words: [Word], rest: [Word], row: Int, free: Int, box: TextBox) -> Bool {
+spec fn ends_well(words: [Word], rest: [Word], row: Int, option_lines: Int, box: TextBox) -> Bool {
   is_full_with_mark(words, rest, box)
-    and (leaves_room(words, rest, box) or not is_last_row(row, rest, free, box))
-    and (is_full(words, rest, box) or may_be_last_row(row, free, box))
+    and (leaves_room(words, rest, box) or not is_last_row(row, rest, option_lines, box))
+    and (is_full(words, rest, box) or may_be_last_row(row, option_lines, box))
 }
 
 pub spec fn is_marked(sheet: Sheet, next: Sheet, box: TextBox) -> Bool {
