@@ -14,6 +14,11 @@ pub fn ContinueMark.new(take letters: List<Letter>) -> ContinueMark {
   ContinueMark { letters, width }
 }
 
+pub fn ContinueMark.is_given(self) -> Bool { not @letters.is_empty() }
+
+// A box file may give a mark whose letters are 0 wide. It's shown, but no word has to move for it.
+pub fn ContinueMark.takes_room(self) -> Bool { @width > 0 }
+
 pub fn ContinueMark.items(self) -> List<Item> { @letters.map(letter => Item.letter(letter)) }
 
 // Effects, closing quotes and closing brackets don't hide the punctuation before them.
@@ -39,15 +44,4 @@ pub fn is_punctuated_after(word: Word, was_punctuated: Bool) -> Bool {
   item = word.items.last_where(each => not is_passed_over(each))
     else return was_punctuated and word.joint is :wrap
   item is :letter(letter) and punctuation.has(letter.text)
-}
-
-// Whether a page that ends between this line and the next word calls for the mark.
-pub fn is_called_for(line: [Word], next: Word) -> Bool {
-  claim result == goes_on(line, next)
-
-  if next.joint.starts_line { return false }
-  var is_punctuated = false
-  for word in line { is_punctuated = is_punctuated_after(word, is_punctuated) }
-
-  not is_punctuated
 }

@@ -283,6 +283,11 @@ pub fn lay_out_above(words: [Word], option_lines: Int, box: TextBox) -> List<She
   sheets
 }
 
+// A word's width, with that of any space before it. A line never starts with a space.
+fn room_for_word(word: Word, box: TextBox, is_first: Bool) -> Int {
+  measure(word.items, box) + if not is_first and word.joint is :space { box.space_width } else { 0 }
+}
+
 // Returns how many of these words go on a line that starts with the first of them.
 fn words_that_fit(words: [Word], box: TextBox) -> Int {
   proved require words.size > 0 and total_width(words[0].items, box) <= box.width
@@ -295,13 +300,13 @@ fn words_that_fit(words: [Word], box: TextBox) -> Int {
     or not fits(words[..result + 1], box)
   claim (result == words.size) == is_one_line(words, box)
 
-  var used = measure(words[0].items, box)
+  var used = room_for_word(words[0], box, is_first: true)
   for at in 1..words.size {
     invariant used == total_width(joined(words[..at], box), box) and used <= box.width
 
     word = words[at]
     if word.joint.starts_line { return at }
-    used += measure(word.items, box) + if word.joint is :space { box.space_width } else { 0 }
+    used += room_for_word(word, box, is_first: false)
     proof fewer_words_fit(words, at + 1, box)
     if used > box.width { return at }
   }

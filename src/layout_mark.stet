@@ -1,17 +1,48 @@
 // Decides which pages have the continue mark, and leaves room for it.
 part of layout
 
-// Whether the continue mark goes at the end of this sheet. It's left out if it would spill.
+// All that the mark needs to know about the words on a line.
+data LineEnd { is_empty: Bool = true, width: Int = 0, is_punctuated: Bool = false }
+
+type MarkDecision = not_needed | shown | no_room
+
+fn LineEnd.after(self, word: Word, box: TextBox) -> LineEnd {
+  LineEnd {
+    is_empty: false,
+    width: @width + room_for_word(word, box, is_first: @is_empty),
+    is_punctuated: continue_mark.is_punctuated_after(word, @is_punctuated),
+  }
+}
+
+// What becomes of the mark if the page turns between this line and the next word.
+fn LineEnd.decide_mark(self, next: Word, box: TextBox) -> MarkDecision {
+  if next.joint.starts_line or @is_punctuated { return :not_needed }
+  if @width + box.continue_mark.width <= box.width { :shown } else { :no_room }
+}
+
+// Whether the continue mark goes at the end of this sheet.
 pub fn Sheet.has_mark(self, next: Sheet, box: TextBox) -> Bool {
   claim result == (box.continue_mark.letters.size > 0 and is_marked(self, next, box))
 
-  if box.continue_mark.letters.is_empty() or not @dropped.is_empty() { return false }
+  if not box.continue_mark.is_given() or not @dropped.is_empty() { return false }
   line = @lines.last() else return false
   next_line = next.lines.first() else return false
   not line.words.is_empty()
     and next_line.words.first() is some(first)
-    and continue_mark.is_called_for(line.words, first)
-    and measure(line.items(box), box) + box.continue_mark.width <= box.width
+    and end_of(line.words, box).decide_mark(first, box) is :shown
+}
+
+fn end_of(words: [Word], box: TextBox) -> LineEnd {
+  claim is_end_of(result, words, box)
+
+  var end = LineEnd {}
+  for at, word in words {
+    invariant is_end_of(end, words[..at], box)
+
+    end = end.after(word, box)
+  }
+
+  end
 }
 
 // Like `words_that_fit`, but if that line would end its page, this leaves room for the mark.
@@ -23,7 +54,7 @@ fn words_that_fit_with_mark(words: [Word], row: Int, option_lines: Int, box: Tex
   claim ends_well(words[..result], words[result..], row, option_lines, box)
 
   count = words_that_fit(words, box)
-  if box.continue_mark.width > 0
+  if box.continue_mark.takes_room()
       and count < words.size
       and ends_page(row, words[count..], option_lines, box) {
     fewer = words_before_mark(words, count, box)
@@ -59,24 +90,22 @@ fn words_before_mark(words: [Word], count: Int, box: TextBox) -> Int {
   claim every more in result + 1..=count { lacks_room(words[..more], words[more..], box) }
   claim result == count or not lacks_room(words[..result], words[result..], box)
 
-  var best = count, used = 0, is_punctuated = false
+  var best = count, end = LineEnd {}
   for at in 0..count {
-    invariant used == total_width(joined(words[..at], box), box) and 1 <= best <= count
-    invariant is_punctuated == continue_mark.ends_in_punctuation(words[..at])
+    invariant is_end_of(end, words[..at], box) and 1 <= best <= count
     invariant best == count or (best <= at and not lacks_room(words[..best], words[best..], box))
     invariant every more in 1..=at {
       lacks_room(words[..more], words[more..], box)
         or (more <= best <= at and not lacks_room(words[..best], words[best..], box))
     }
 
-    word = words[at]
-    used += measure(word.items, box)
-      + if at > 0 and word.joint is :space { box.space_width } else { 0 }
-    has_room = used + box.continue_mark.width <= box.width
-    is_punctuated = continue_mark.is_punctuated_after(word, is_punctuated)
-    prove is_punctuated == continue_mark.ends_in_punctuation(words[..at + 1])
-    if has_room or is_punctuated or words[at + 1].joint.starts_line { best = at + 1 }
+    end = end.after(words[at], box)
+    prove is_end_of(end, words[..at + 1], box)
+    can_end_here = end.decide_mark(words[at + 1], box) is not :no_room
+    prove can_end_here == not lacks_room(words[..at + 1], words[at + 1..], box)
+    if can_end_here { best = at + 1 }
   }
 
+  prove joined(words[..1], box) == words[0].items
   best
 }

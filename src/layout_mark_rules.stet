@@ -10,6 +10,12 @@ pub spec fn fits_with_mark(words: [Word], box: TextBox) -> Bool {
   total_width(joined(words, box), box) + box.continue_mark.width <= box.width
 }
 
+spec fn is_end_of(end: LineEnd, words: [Word], box: TextBox) -> Bool {
+  end.is_empty == (words.size == 0)
+    and end.width == total_width(joined(words, box), box)
+    and end.is_punctuated == continue_mark.ends_in_punctuation(words)
+}
+
 spec fn lacks_room(words: [Word], next: [Word], box: TextBox) -> Bool {
   runs_on(words, next) and not fits_with_mark(words, box)
 }
