@@ -1,4 +1,6 @@
 // Turns a message's words and options into timed pages.
+part compiler_proofs, compiler_rules
+
 import ./dialogue { Item, Option, Word, effects, letters }
 import ./layout {
   Line, Sheet, all_lines, follows_page_break, has_letters, joined, tags_on, total_width,
@@ -18,9 +20,8 @@ pub fn compile(words: [Word], options: [Option], box: TextBox, name: PlayerName)
   // Each line shows exactly the words that layout gave it, so no word changes lines partway.
   // Layout isn't told the name, so every name has the same lines and pages.
   spec sheets = layout.lay_out_above(words, menu.line_count(options, box), box)
-  claim result.size == sheets.size and every at, page in result {
-    shows(page, sheets[at], opening_tags(sheets, at), ending(sheets, at, box), box, name)
-  }
+  claim result.size == sheets.size
+    and every at, page in result { shows_sheet(page, sheets, at, box, name) }
 
   // The player never has to dismiss an empty page, unless the writer asked for it.
   claim every at in 1..result.size {
@@ -60,19 +61,11 @@ pub fn compile(words: [Word], options: [Option], box: TextBox, name: PlayerName)
   var pages = List<Page>(), speed: Frames = box.frames_per_letter
   laid_out = layout.lay_out_above(words, menu.line_count(options, box), box)
   for at, sheet in laid_out {
-    invariant pages.size == at and every done, page in pages {
-      shows(
-        page,
-        laid_out[done],
-        opening_tags(laid_out, done),
-        ending(laid_out, done, box),
-        box,
-        name,
-      )
-    }
+    invariant pages.size == at
+      and every done, page in pages { shows_sheet(page, laid_out, done, box, name) }
 
     invariant pages.flat_map(page => effects(items_of(page.cues)))
-        + (if at < laid_out.size { opening_tags(laid_out, at) } else { [] })
+        + (if at < laid_out.size { tags_due_before(laid_out, at) } else { [] })
       == tags_on(all_lines(laid_out[..at]))
 
     invariant every done, page in pages {
@@ -92,8 +85,9 @@ pub fn compile(words: [Word], options: [Option], box: TextBox, name: PlayerName)
     prove tags_on(all_lines(laid_out[..at + 1]))
       == tags_on(all_lines(laid_out[..at])) + tags_on(sheet.lines) + tags_on(sheet.dropped)
 
-    opening = if at > 0 { laid_out[at - 1].dropped_tags() } else { List<Item>() }
-    closing = closing_items(laid_out, at, box)
+    opening = tags_before(laid_out, at)
+    closing = tags_after(laid_out, at) + mark_after(laid_out, at, box)
+    proof tags_take_no_room(tags_after(laid_out, at), box)
     proof tags_take_no_room(opening, box)
     var page = compile_page(sheet, opening, closing, box, name, edit speed)
     if at == laid_out.size - 1 {
@@ -107,106 +101,24 @@ pub fn compile(words: [Word], options: [Option], box: TextBox, name: PlayerName)
   pages
 }
 
-fn closing_items(sheets: [Sheet], at: Int, box: TextBox) -> List<Item> {
+// The tags of blank lines that didn't fit on a page are played before the next page's words.
+fn tags_before(sheets: [Sheet], at: Int) -> List<Item> {
+  if at > 0 { sheets[at - 1].dropped_tags() } else { [] }
+}
+
+// The last page has no next one, so it plays those tags after its own words.
+fn tags_after(sheets: [Sheet], at: Int) -> List<Item> {
+  if at == sheets.size - 1 { sheets[at].dropped_tags() } else { [] }
+}
+
+fn mark_after(sheets: [Sheet], at: Int, box: TextBox) -> List<Item> {
   proved require 0 <= at < sheets.size
     and every line in sheets[at].lines { layout.fits(line.words, box) }
-  claim result == ending(sheets, at, box) and has_room_for(sheets[at], result, box)
-  claim effects(result) == closing_tags(sheets, at)
+  claim result == mark_due_after(sheets, at, box) and has_room_for(sheets[at], result, box)
+  claim effects(result).size == 0
 
-  proof tags_take_no_room(sheets[at].dropped_tags(), box)
-  next = sheets.get(at + 1) else return sheets[at].dropped_tags()
+  next = sheets.get(at + 1) else return []
   if sheets[at].has_mark(next, box) { box.continue_mark.items() } else { [] }
-}
-
-// A dropped line's tags go with the next word, or with the word before if there's no next one.
-spec fn opening_tags(sheets: [Sheet], at: Int) -> [Item] {
-  if 0 < at <= sheets.size { tags_on(sheets[at - 1].dropped) } else { [] }
-}
-
-spec fn closing_tags(sheets: [Sheet], at: Int) -> [Item] {
-  if 0 <= at and at == sheets.size - 1 { tags_on(sheets[at].dropped) } else { [] }
-}
-
-// A page's words are followed by one continue mark, or by none.
-spec fn ending(sheets: [Sheet], at: Int, box: TextBox) -> [Item] {
-  if 0 <= at < sheets.size - 1 and layout.is_marked(sheets[at], sheets[at + 1], box) {
-    box.continue_mark.letters.map(letter => Item.letter(letter))
-  } else {
-    closing_tags(sheets, at)
-  }
-}
-
-spec fn has_room_for(sheet: Sheet, closing: [Item], box: TextBox) -> Bool {
-  last = sheet.lines.last() else return true
-  total_width(joined(last.words, box), box) + total_width(closing, box) <= box.width
-}
-
-spec fn surrounded(line: [Item], at: Int, count: Int, opening: [Item], closing: [Item]) -> [Item] {
-  (if at == 0 { opening } else { [] }) + line + if at == count - 1 { closing } else { [] }
-}
-
-spec fn shows(
-  page: Page,
-  sheet: Sheet,
-  opening: [Item],
-  closing: [Item],
-  box: TextBox,
-  name: PlayerName,
-) -> Bool {
-  every cue in page.cues { 0 <= cue.line < sheet.lines.size } and every at, line in sheet.lines {
-    items_of(page.cues.filter(cue => cue.line == at))
-      == surrounded(spelled(joined(line.words, box), name), at, sheet.lines.size, opening, closing)
-  }
-}
-
-spec fn offers(page: Page, options: [Option], top: Int, box: TextBox, name: PlayerName) -> Bool {
-  opaque
-
-  menu.are_shown(page.choices, options, page.end_frame, box, name)
-    and menu.are_arranged(page.choices, top, menu.fit_one_line(options, box), box)
-    and menu.are_clear(page.choices, top, box)
-    and every cue in page.cues { cue.line < top }
-}
-
-spec fn opens_with_letters(sheet: Sheet) -> Bool {
-  sheet.lines.size > 0 and has_letters(sheet.lines[0])
-}
-
-spec fn has_text(page: Page) -> Bool {
-  any cue in page.cues { cue.item.is_drawn() }
-}
-
-spec fn are_tags(items: [Item], box: TextBox) -> Bool {
-  effects(items) == items and total_width(items, box) == 0
-}
-
-proof fn tags_take_no_room(items: [Item], box: TextBox) {
-  require every item in items { not item.is_drawn() }
-  claim are_tags(items, box)
-}
-
-proof fn spelling_keeps_letters(line: [Item], name: PlayerName) {
-  claim letters(spelled(line, name)).size >= letters(line).size
-
-  if line.size > 0 { spelling_keeps_letters(line[..line.size - 1], name) }
-}
-
-proof fn letters_are_shown(
-  page: Page,
-  sheet: Sheet,
-  opening: [Item],
-  closing: [Item],
-  box: TextBox,
-  name: PlayerName,
-) {
-  require shows(page, sheet, opening, closing, box, name)
-  claim if opens_with_letters(sheet) { has_text(page) }
-
-  if sheet.lines.size == 0 { return }
-  spelling_keeps_letters(joined(sheet.lines[0].words, box), name)
-  prove if has_letters(sheet.lines[0]) {
-    letters(items_of(page.cues.filter(cue => cue.line == 0))).size > 0
-  }
 }
 
 // `opening` has tags to play before the page's first word, and `closing` has tags or the continue
