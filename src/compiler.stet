@@ -58,47 +58,71 @@ pub fn compile(words: [Word], options: [Option], box: TextBox, name: PlayerName)
   claim result.flat_map(page => effects(items_of(page.cues)))
     == words.flat_map(word => effects(word.items))
 
-  var pages = List<Page>(), speed: Frames = box.frames_per_letter
   laid_out = layout.lay_out_above(words, menu.line_count(options, box), box)
-  for at, sheet in laid_out {
-    invariant pages.size == at
-      and every done, page in pages { shows_sheet(page, laid_out, done, box, name) }
+  var pages = compile_text(laid_out, box, name)
+  spec text = pages
+  if laid_out.last() is some(sheet) {
+    edit page = pages[pages.size - 1]
+    page.choices = menu.place(options, sheet.lines.size, page.end_frame, box, name)
+  }
 
-    invariant pages.flat_map(page => effects(items_of(page.cues)))
-        + (if at < laid_out.size { tags_due_before(laid_out, at) } else { [] })
-      == tags_on(all_lines(laid_out[..at]))
+  proof options_keep_the_text(pages, text)
+  pages
+}
 
-    invariant every done, page in pages {
-      if opens_with_letters(laid_out[done]) { has_text(page) }
-    }
+// Makes a page of each sheet. The speed carries over from one to the next.
+fn compile_text(sheets: [Sheet], box: TextBox, name: PlayerName) -> List<Page> {
+  proved require name.fits(box) and every at in 0..sheets.size { can_show(sheets, at, box) }
+  claim result.size == sheets.size and are_pages_for(result, sheets, box, name)
+  claim result.flat_map(page => effects(items_of(page.cues))) == tags_on(all_lines(sheets))
 
-    invariant every done, page in pages {
-      if done == laid_out.size - 1 {
-        offers(page, options, laid_out[done].lines.size, box, name)
-      } else {
-        page.choices.size == 0
-      }
-    }
-
+  var pages = List<Page>(), speed: Frames = box.frames_per_letter
+  for at in 0..sheets.size {
+    invariant pages.size == at and are_pages_for(pages, sheets, box, name)
     invariant speed == speed_after(all_items(pages), box.frames_per_letter)
+    invariant pages.flat_map(page => effects(items_of(page.cues)))
+        + (if at < sheets.size { tags_due_before(sheets, at) } else { [] })
+      == tags_on(all_lines(sheets[..at]))
 
-    prove tags_on(all_lines(laid_out[..at + 1]))
-      == tags_on(all_lines(laid_out[..at])) + tags_on(sheet.lines) + tags_on(sheet.dropped)
+    prove tags_on(all_lines(sheets[..at + 1]))
+      == tags_on(all_lines(sheets[..at])) + tags_on(sheets[at].lines) + tags_on(sheets[at].dropped)
 
-    opening = tags_before(laid_out, at)
-    closing = tags_after(laid_out, at) + mark_after(laid_out, at, box)
-    proof tags_take_no_room(tags_after(laid_out, at), box)
-    proof tags_take_no_room(opening, box)
-    var page = compile_page(sheet, opening, closing, box, name, edit speed)
-    if at == laid_out.size - 1 {
-      page.choices = menu.place(options, sheet.lines.size, page.end_frame, box, name)
-    }
-
-    pages.push(page)
-    proof letters_are_shown(pages[at], sheet, opening, closing, box, name)
+    pages.push(compile_page(sheets, at, box, name, edit speed))
   }
 
   pages
+}
+
+fn compile_page(
+  sheets: [Sheet],
+  at: Int,
+  box: TextBox,
+  name: PlayerName,
+  edit speed: Frames,
+) -> Page {
+  proved require name.fits(box) and can_show(sheets, at, box)
+  claim is_page_for(result, sheets, at, box, name) and is_timed(result, old speed)
+  claim speed == speed_after(items_of(result.cues), old speed)
+  claim effects(items_of(result.cues))
+    == tags_due_before(sheets, at) + tags_on(sheets[at].lines) + tags_due_after(sheets, at)
+
+  opening = tags_before(sheets, at)
+  closing = tags_after(sheets, at) + mark_after(sheets, at, box)
+  proof tags_take_no_room(opening, box)
+  proof tags_take_no_room(tags_after(sheets, at), box)
+
+  var lines = spell_lines(sheets[at], box, name)
+  spec bare = lines
+  surround(edit lines, opening, closing)
+  prove every row in 0..lines.size {
+    total_width(lines[row], box)
+      == total_width(bare[row], box)
+        + if row == lines.size - 1 { total_width(closing, box) } else { 0 }
+  }
+
+  page = timeline.time_page(lines, box, edit speed)
+  proof letters_are_shown(page, sheets[at], opening, closing, box, name)
+  page
 }
 
 // The tags of blank lines that didn't fit on a page are played before the next page's words.
@@ -121,53 +145,19 @@ fn mark_after(sheets: [Sheet], at: Int, box: TextBox) -> List<Item> {
   if sheets[at].has_mark(next, box) { box.continue_mark.items() } else { [] }
 }
 
-// `opening` has tags to play before the page's first word, and `closing` has tags or the continue
-// mark, to play after its last.
-fn compile_page(
-  sheet: Sheet,
-  opening: [Item],
-  closing: [Item],
-  box: TextBox,
-  name: PlayerName,
-  edit speed: Frames,
-) -> Page {
-  proved require name.fits(box) and sheet.lines.size <= box.lines
-  proved require sheet.lines.size > 0 or opening.size + closing.size == 0
-  proved require every line in sheet.lines { layout.fits(line.words, box) }
-  proved require are_tags(opening, box) and has_room_for(sheet, closing, box)
-
-  claim shows(result, sheet, opening, closing, box, name)
-    and every cue in result.cues { is_inside(cue, box) }
-  claim is_packed(result.cues, box) and has_no_overlap(result.cues, box)
-  claim is_timed(result, old speed) and waits_out_pauses(result)
-  claim speed == speed_after(items_of(result.cues), old speed)
-  claim effects(items_of(result.cues)) == opening + tags_on(sheet.lines) + effects(closing)
-  claim result.choices.size == 0
+// Returns each line's items, with the name spelled out.
+fn spell_lines(sheet: Sheet, box: TextBox, name: PlayerName) -> List<List<Item>> {
+  proved require name.fits(box)
+  claim are_spelled_from(result, sheet.lines, box, name)
 
   var lines = List<List<Item>>()
   for at, line in sheet.lines {
-    invariant lines.size == at and every done in 0..at {
-      lines[done] == spelled(joined(sheet.lines[done].words, box), name)
-    }
-
-    invariant every done in 0..at {
-      total_width(lines[done], box) <= total_width(joined(sheet.lines[done].words, box), box)
-    }
-
-    invariant effects(lines.flat_map(each => each)) == tags_on(sheet.lines[..at])
+    invariant are_spelled_from(lines, sheet.lines[..at], box, name)
 
     lines.push(name.spell_in(line.items(box), box))
   }
 
-  spec bare = lines
-  surround(edit lines, opening, closing)
-  prove every at in 0..lines.size {
-    total_width(lines[at], box)
-      == total_width(bare[at], box)
-        + if at == lines.size - 1 { total_width(closing, box) } else { 0 }
-  }
-
-  timeline.time_page(lines, box, edit speed)
+  lines
 }
 
 fn surround(edit lines: List<List<Item>>, opening: [Item], closing: [Item]) {

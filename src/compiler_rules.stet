@@ -25,6 +25,48 @@ spec fn shows_sheet(page: Page, sheets: [Sheet], at: Int, box: TextBox, name: Pl
   0 <= at < sheets.size and shows(page, sheets[at], tags_due_before(sheets, at), closing, box, name)
 }
 
+// All that holds of a page before any options are put on it, apart from its speed.
+spec fn is_page_for(page: Page, sheets: [Sheet], at: Int, box: TextBox, name: PlayerName) -> Bool {
+  shows_sheet(page, sheets, at, box, name)
+    and (not opens_with_letters(sheets[at]) or has_text(page))
+    and every cue in page.cues { is_inside(cue, box) }
+    and is_packed(page.cues, box)
+    and has_no_overlap(page.cues, box)
+    and waits_out_pauses(page)
+    and page.choices.size == 0
+}
+
+spec fn are_pages_for(pages: [Page], sheets: [Sheet], box: TextBox, name: PlayerName) -> Bool {
+  every at, page in pages {
+    is_page_for(page, sheets, at, box, name)
+      and is_timed(page, speed_after(all_items(pages[..at]), box.frames_per_letter))
+  }
+}
+
+// The sheet fits in the box, and has a line for any tags that are due.
+spec fn can_show(sheets: [Sheet], at: Int, box: TextBox) -> Bool {
+  sheet = sheets.get(at) else return false
+  sheet.lines.size <= box.lines
+    and every line in sheet.lines { layout.fits(line.words, box) }
+    and (sheet.lines.size > 0
+      or (tags_due_before(sheets, at) + tags_due_after(sheets, at)).size == 0)
+}
+
+// Spelling the name makes no line wider, and keeps its tags.
+spec fn are_spelled_from(
+  rows: [List<Item>],
+  lines: [Line],
+  box: TextBox,
+  name: PlayerName,
+) -> Bool {
+  rows.size == lines.size
+    and effects(rows.flat_map(row => row)) == tags_on(lines)
+    and every at, line in lines {
+      rows[at] == spelled(joined(line.words, box), name)
+        and total_width(rows[at], box) <= total_width(joined(line.words, box), box)
+    }
+}
+
 spec fn has_room_for(sheet: Sheet, closing: [Item], box: TextBox) -> Bool {
   last = sheet.lines.last() else return true
   total_width(joined(last.words, box), box) + total_width(closing, box) <= box.width
