@@ -10,7 +10,7 @@ import ./preview
 import ./script
 import ./skipping
 import ./text_box { Setup, TextBox }
-import ./timeline { Choice, Page }
+import ./timeline { Page }
 
 // Turns game dialogue into timed text boxes.
 type Command =
@@ -77,7 +77,7 @@ fn run(command: Command) {
   match command {
     :compile(source) => print_json(load(source))
     :preview(source, options) => print_preview(load(source), options)
-    :skip(source, skip) => print_owed(load(source), skip)
+    :skip(source, skip) => print_skip(load(source), skip)
   } catch io.Error(e) {
     fail Failure { exit: :lost_output, message: "dialogue: the output is incomplete: {e}" }
   }
@@ -153,28 +153,22 @@ fn print_preview(project: Project, options: Preview) {
   })
 }
 
-fn print_owed(project: Project, skip: Skip) {
+fn print_skip(project: Project, skip: Skip) {
   message = project.find(skip.message)
   pages = project.pages(message)
-  page = pages.get(skip.page - 1)
-    else fail bad_request("{message.id} has only {pages.size.with_noun("page", "pages")}")
-
-  owed = if skip.all {
-    skipping.owed_on_leaving(page, skip.frame, pages[skip.page..])
-  } else {
-    skipping.owed(page, skip.frame).map(cue => cue.item)
+  request = skipping.Request {
+    page: skip.page,
+    frame: skip.frame,
+    leaves: skip.all,
+    pick: skip.pick,
   }
 
-  var lines = owed.map(item => item.written())
-  stops_on = if skip.all { pages[pages.size - 1] } else { page }
-  lines.append(answer(stops_on.choices, skip.pick))
-  if skip.all and message.goto is some(goto) { lines.push(goto.written()) }
-  io.with_stdout(add => for line in lines { add("{line}\n") })
-}
+  lines = skipping.answer(request, pages, message.goto) catch e {
+    fail bad_request(match e {
+      :no_such_page => "{message.id} has only {pages.size.with_noun("page", "pages")}"
+      :no_such_option(number) => "this skip reaches no option {number}"
+    })
+  }
 
-// A skip stops at the options that it reaches, and never picks one itself.
-fn answer(reached: [Choice], pick: Ordinal?) -> List<Text> {
-  number = pick else return if reached.is_empty() { [] } else { ["[choice]"] }
-  choice = reached.get(number - 1) else fail bad_request("this skip reaches no option {number}")
-  choice.written_tags()
+  io.with_stdout(add => for line in lines { add("{line}\n") })
 }

@@ -76,7 +76,7 @@ fn schedule(page: Page) -> Text {
 fn picks(page: Page) -> Text {
   var out = ""
   for at, choice in page.choices {
-    tags = choice.written_tags().join("")
+    tags = skipping.played_by_pick(choice).join("")
     out.add("Pick {at + 1}: {if tags.is_empty() { "nothing" } else { tags }}\n")
   }
 

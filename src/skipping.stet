@@ -1,10 +1,10 @@
-// Works out what a game still has to do when the player skips.
+// Works out what a game still has to do when the player skips, and where the skip stops.
 //
 // A skip at a frame takes the place of that frame: the cues before it have played, and no others.
 part skipping_proofs
 
-import ./dialogue { Item }
-import ./timeline { Cue, Page, is_in_order, items_of }
+import ./dialogue { Goto, Item }
+import ./timeline { Choice, Cue, Page, is_in_order, items_of }
 
 // Whether two runs fire the same story events in the same order, and leave the same portrait and
 // color in effect.
@@ -23,6 +23,44 @@ pub spec fn played_before(page: Page, frame: Int) -> [Cue] {
 }
 
 pub spec fn is_instant(cue: Cue) -> Bool { cue.item is :event(_) | :portrait(_) | :color(_) }
+
+// The player skips at this frame of this page, to finish it or to leave the whole message, and may
+// then pick an option. Pages and options count from 1.
+pub data Request { page: Int, frame: Int, leaves: Bool = false, pick: Int? = none }
+
+pub type BadRequest = no_such_page | no_such_option(Int)
+
+// Lists what's owed and then what comes next, as a script would write them. `pages` and `goto` are
+// the message's.
+pub fn answer(request: Request, pages: [Page], goto: Goto?) -> List<Text> {
+  page = pages.get(request.page - 1) else fail BadRequest.no_such_page
+  items = if request.leaves {
+    owed_on_leaving(page, request.frame, pages[request.page..])
+  } else {
+    owed(page, request.frame).map(cue => cue.item)
+  }
+
+  var tags = items.map(item => item.written())
+  stops_on = if request.leaves { pages[pages.size - 1] } else { page }
+  tags.append(stop_or_pick(stops_on.choices, request.pick))
+
+  // Finishing a page doesn't end the message, even if it's the last.
+  if request.leaves and goto is some(next) { tags.push(next.written()) }
+  tags
+}
+
+// A skip stops at the options that it reaches, and never picks one itself.
+fn stop_or_pick(reached: [Choice], pick: Int?) -> List<Text> {
+  number = pick else return if reached.is_empty() { [] } else { ["[choice]"] }
+  choice = reached.get(number - 1) else fail BadRequest.no_such_option(number)
+  played_by_pick(choice)
+}
+
+pub fn played_by_pick(choice: Choice) -> List<Text> {
+  var tags = choice.events.map(cue => cue.item.written())
+  if choice.goto is some(goto) { tags.push(goto.written()) }
+  tags
+}
 
 // Returns what's owed to a player who skips to the end of the page.
 pub fn owed(page: Page, frame: Int) -> List<Cue> {

@@ -9,13 +9,6 @@ pub data Cue { frame: Int, line: Int, x: Int, item: Item }
 // An option as it's shown. `line` and `x` are its cursor's.
 pub data Choice { line: Int, x: Int, label: List<Cue>, events: List<Cue>, goto: Goto? }
 
-// The tags that picking this option plays.
-pub fn Choice.written_tags(self) -> List<Text> {
-  var tags = @events.map(cue => cue.item.written())
-  if @goto is some(goto) { tags.push(goto.written()) }
-  tags
-}
-
 // At `end_frame` the page is complete, and waits for the player.
 pub type Page {
   pub readonly cues: List<Cue> = [],
