@@ -6,13 +6,14 @@ part game_proofs
 import ./compiler
 import ./dialogue { Item, Option, color_after, effects, portrait_after }
 import ./menu
+import ./outcome { letters_are_ignored, only_effects_matter, outcomes_join, same_outcome }
 import ./player_name { PlayerName }
-import ./playthrough { Action, letters_are_ignored, only_effects_matter }
+import ./playthrough { Action }
 import ./printed {
   PrintedChoice, PrintedCue, PrintedPage, printed_choice, printed_cues, printed_page, printed_pages,
 }
 import ./script { items_in, meanings_of, parts_of, sections }
-import ./skipping { outcomes_join, played_before, same_outcome }
+import ./skipping { played_before }
 import ./text_box { Setup, TextBox }
 import ./timeline { Choice, Cue, Page, all_items, items_of }
 import ./tokens { Meaning }

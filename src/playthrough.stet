@@ -4,8 +4,9 @@
 import ./compiler
 import ./continue_mark { ContinueMark }
 import ./dialogue { Item, Option, Word, effects }
+import ./outcome { only_effects_matter, outcomes_join, same_outcome }
 import ./player_name { PlayerName }
-import ./skipping { played_before, same_outcome }
+import ./skipping
 import ./text_box { TextBox }
 import ./timeline { Page, all_items, items_of }
 
@@ -62,7 +63,7 @@ fn play_pages(pages: [Page], actions: [Action]) -> List<Item> {
     if action.leaves {
       rest = played.map(cue => cue.item)
         + skipping.owed_on_leaving(page, action.skips_at, pages[at + 1..])
-      proof skipping.outcomes_join(
+      proof outcomes_join(
         done,
         all_items(pages[..at]),
         rest,
@@ -72,41 +73,9 @@ fn play_pages(pages: [Page], actions: [Action]) -> List<Item> {
     }
 
     on_page = (played + skipping.owed(page, action.skips_at)).map(cue => cue.item)
-    proof skipping.outcomes_join(done, all_items(pages[..at]), on_page, items_of(page.cues))
+    proof outcomes_join(done, all_items(pages[..at]), on_page, items_of(page.cues))
     done.append(on_page)
   }
 
   done
-}
-
-pub proof fn only_effects_matter(pages: [Page], words: [Word]) {
-  require pages.flat_map(page => effects(items_of(page.cues)))
-    == words.flat_map(word => effects(word.items))
-  claim same_outcome(all_items(pages), words.flat_map(word => word.items))
-
-  effects_of_pages(pages)
-  effects_of_words(words)
-  letters_are_ignored(all_items(pages))
-  letters_are_ignored(words.flat_map(word => word.items))  // Both sides come down to their effects.
-}
-
-proof fn effects_of_pages(pages: [Page]) {
-  claim effects(all_items(pages)) == pages.flat_map(page => effects(items_of(page.cues)))
-}
-
-proof fn effects_of_words(words: [Word]) {
-  claim effects(words.flat_map(word => word.items)) == words.flat_map(word => effects(word.items))
-}
-
-pub proof fn letters_are_ignored(items: [Item]) {
-  claim same_outcome(effects(items), items)
-
-  filter_of_effects(items, item => item is :event(_))
-  filter_of_effects(items, item => item is :portrait(_))
-  filter_of_effects(items, item => item is :color(_))
-}
-
-proof fn filter_of_effects(items: [Item], is_wanted: fn(Item) -> Bool) {
-  require every item in items { not (item.is_drawn() and is_wanted(item)) }
-  claim effects(items).filter(is_wanted) == items.filter(is_wanted)
 }

@@ -4,19 +4,8 @@
 part skipping_proofs
 
 import ./dialogue { Goto, Item }
-import ./timeline { Choice, Cue, Page, is_in_order, items_of }
-
-// Whether two runs fire the same story events in the same order, and leave the same portrait and
-// color in effect.
-pub spec fn same_outcome(a: [Item], b: [Item]) -> Bool {
-  events(a) == events(b)
-    and portraits(a).last() == portraits(b).last()
-    and colors(a).last() == colors(b).last()
-}
-
-pub spec fn events(items: [Item]) -> [Item] { items.filter(item => item is :event(_)) }
-pub spec fn portraits(items: [Item]) -> [Item] { items.filter(item => item is :portrait(_)) }
-pub spec fn colors(items: [Item]) -> [Item] { items.filter(item => item is :color(_)) }
+import ./outcome { outcomes_join, same_outcome }
+import ./timeline { Choice, Cue, Page, all_items, is_in_order, items_of }
 
 pub spec fn played_before(page: Page, frame: Int) -> [Cue] {
   page.cues.filter(cue => cue.frame < frame)
@@ -78,7 +67,7 @@ pub fn owed(page: Page, frame: Int) -> List<Cue> {
 pub fn owed_on_leaving(page: Page, frame: Int, later: [Page]) -> List<Item> {
   claim same_outcome(
     items_of(played_before(page, frame)) + result,
-    items_of(page.cues) + later.flat_map(each => items_of(each.cues)),
+    items_of(page.cues) + all_items(later),
   )
 
   claim every item in result { item is :event(_) | :portrait(_) | :color(_) }

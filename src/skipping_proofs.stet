@@ -1,3 +1,4 @@
+// Why the cues that a skip keeps leave the same outcome as all of them. None of this runs.
 part of skipping
 
 // Plays `cues` up to the frame, and `kept` from there on.
@@ -50,11 +51,6 @@ proof fn filters_commute(cues: [Cue], f: fn(Cue) -> Bool, g: fn(Cue) -> Bool) {
   claim cues.filter(f).filter(g) == cues.filter(g).filter(f)
 }
 
-pub proof fn outcomes_join(a: [Item], b: [Item], c: [Item], d: [Item]) {
-  require same_outcome(a, b), same_outcome(c, d)
-  claim same_outcome(a + c, b + d)
-}
-
 spec fn is_lasting_part(kept: [Cue], cues: [Cue]) -> Bool {
   kept.filter(cue => cue.item is :event(_)) == cues.filter(cue => cue.item is :event(_))
     and kept.filter(cue => cue.item is :portrait(_))
@@ -76,7 +72,7 @@ proof fn lasting_keeps_outcome(kept: [Cue], cues: [Cue]) {
 }
 
 proof fn items_of_pages(pages: [Page]) {
-  claim items_of(pages.flat_map(page => page.cues)) == pages.flat_map(page => items_of(page.cues))
+  claim items_of(pages.flat_map(page => page.cues)) == all_items(pages)
 }
 
 proof fn leaving_keeps_outcome(page: Page, frame: Int, later: [Page], on_page: [Cue], kept: [Cue]) {
@@ -84,11 +80,11 @@ proof fn leaving_keeps_outcome(page: Page, frame: Int, later: [Page], on_page: [
   require is_lasting_part(kept, on_page + later.flat_map(each => each.cues))
   claim same_outcome(
     items_of(played_before(page, frame)) + items_of(kept),
-    items_of(page.cues) + later.flat_map(each => items_of(each.cues)),
+    items_of(page.cues) + all_items(later),
   )
 
   spec played = items_of(played_before(page, frame))
-  spec rest = later.flat_map(each => items_of(each.cues))
+  spec rest = all_items(later)
   items_of_pages(later)
   lasting_keeps_outcome(kept, on_page + later.flat_map(each => each.cues))
   prove items_of(played_before(page, frame) + on_page) == played + items_of(on_page)
