@@ -6,8 +6,9 @@ import ./layout {
   Line, Sheet, all_lines, follows_page_break, has_letters, joined, tags_on, total_width,
 }
 import ./menu
+import ./numbers { Frames }
 import ./player_name { PlayerName, spelled }
-import ./text_box { Frames, TextBox }
+import ./text_box { TextBox }
 import ./timeline {
   Page, all_items, has_no_overlap, is_inside, is_packed, is_timed, items_of, speed_after,
   waits_out_pauses,

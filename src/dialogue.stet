@@ -1,7 +1,7 @@
 // What a script says, before it's laid out or timed.
 import unicode
 import ./font { Letter }
-import ./text_box { Frames }
+import ./numbers { Frames }
 
 // Something that happens in the story, such as handing over an item. The game gives it its meaning.
 pub data Event { name: Text, arguments: List<Text> }

@@ -1,10 +1,7 @@
 // The letters that a game can draw, and how wide each one is.
 import unicode
-
-// A number that an author writes has to fit in the 32-bit integers that game engines use.
-pub const max_number = 2_147_483_647
-
-pub type Pixels = Int where 0 <= it <= max_number
+import ./characters
+import ./numbers { Pixels }
 
 // One character as a reader sees it, such as a letter with its accents.
 pub data Letter { text: Text, width: Pixels }
@@ -51,14 +48,14 @@ pub spec fn Font.is_part_of(self, whole: Font) -> Bool {
 // Returns none if the font can't draw this letter.
 pub fn Font.letter(self, text: Str) -> Letter? {
   claim if result is some(letter) { letter.text == text and letter.width <= @widest() }
-  claim result?.width == if has_control(text) { none } else { @width_of(text) }
+  claim result?.width == if characters.has_control(text) { none } else { @width_of(text) }
 
   // A letter that isn't listed only has a width if it has no character in common with one that is.
   claim if result is not none and not @widths.has(text) {
     every listed, _ in @widths { are_unrelated(listed, text) }
   }
 
-  if has_control(text) { return none }
+  if characters.has_control(text) { return none }
   if @widths.get(text) is some(width) { return Letter { text, width } }
   if text.chars.any(c => @characters.has(c)) { return none }
   Letter { text, width: try @default_width }
@@ -71,30 +68,7 @@ pub fn Font.widest(self) -> Pixels {
   max(@widths.values().max() else 0, @default_width else 0)
 }
 
-pub fn has_control(text: Str) -> Bool {
-  text.chars.any(c => c is '\u{0}'..='\u{1f}' | '\u{7f}'..='\u{9f}')
-}
-
-// A space of any kind, or an invisible character such as a byte-order mark.
-pub fn is_unseen(c: Char) -> Bool { c.is_space() or unicode.is_default_ignorable(c) }
-
-pub fn first_unseen(words: [Str]) -> Text? {
-  for word in words {
-    if word.char_list().first_where(is_unseen) is some(c) { return "{c}" }
-  }
-
-  none
-}
-
-// Names a letter in a message. Its code points tell apart letters that look alike or are invisible.
-pub fn describe(letter: Str) -> Text {
-  codes = letter.char_list().map(c => "U+{Int(c).hex(4).upper_ascii()}").join(" ")
-  if letter.chars.any(c => c.is_unsafe_to_print()) { codes } else { "\"{letter}\" ({codes})" }
-}
-
 expect split_letters("ae\u{301}🇫🇷") == ["a", "é", "🇫🇷"]
-expect describe("é") == "\"é\" (U+00E9)"
-expect describe("\u{7}") == "U+0007"
 
 test "the default width covers unlisted letters, but no control characters" {
   font = Font(Map.of_pairs([("i", 2)]), default_width: 8)

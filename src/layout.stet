@@ -3,7 +3,8 @@ part layout_mark, layout_mark_rules
 
 import ./continue_mark
 import ./dialogue { Item, Word, effects, letters }
-import ./font { Letter, Pixels }
+import ./font { Letter }
+import ./numbers { Pixels }
 import ./text_box { TextBox }
 
 pub data Line { words: List<Word> }

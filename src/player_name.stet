@@ -1,4 +1,5 @@
 // Spells out a name that a player chose, in the room that layout left for the longest one.
+import ./characters
 import ./dialogue { Item, effects }
 import ./font { Font }
 import ./layout { total_width }
@@ -46,7 +47,7 @@ pub fn PlayerName.parse(text: Str, rules: NameRules, box: TextBox) -> PlayerName
     invariant total_width(items, box) <= at * rules.font.widest()
 
     letter = rules.font.letter(each)
-      else fail BadName { message: "a name can't have {font.describe(each)}" }
+      else fail BadName { message: "a name can't have {characters.describe(each)}" }
 
     items.push(:letter(letter))
   }

@@ -1,8 +1,8 @@
 // What a game reads in the JSON.
 import json { Json }
 import ./dialogue { Event, Item, color_after, portrait_after }
+import ./numbers { Frames }
 import ./skipping
-import ./text_box { Frames }
 import ./timeline { Choice, Cue, Page, all_items, items_of }
 
 pub type Kind = letter | name | pause | speed | sound | portrait | color | event

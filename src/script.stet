@@ -2,6 +2,7 @@
 part script_branches, script_headings, script_lines, script_rules
 
 import unicode
+import ./characters
 import ./dialogue {
   Goto, Item, Message, Option, Place, Word, effects, is_visible, letters, spellings,
 }
@@ -186,7 +187,7 @@ fn Reader.check_pieces(edit self, pieces: [Piece]) {
 fn Reader.report_unknown_letter(edit self, letter: Str, place: Place) {
   // A stray line break has a mistake of its own, and giving it a width wouldn't help.
   if @stray_breaks.has(letter) or @unknown_letters.has(letter) { return }
-  @report(place, "the box file has no width for {font.describe(letter)}")
+  @report(place, "the box file has no width for {characters.describe(letter)}")
   @unknown_letters.add(letter)
 }
 

@@ -158,7 +158,7 @@ test "a stray line break is a mistake in a heading, a word or a tag too" {
   ending = each("\r", "\u{b}", "\u{c}", "\u{85}", "\u{2028}", "\u{2029}")
   expect refused_lines("=={ending}a\na{ending}b\n[event give{ending}key]") == [1, 2, 3]
   expect problems_in("== a\n  é{ending}b")
-    == ["2:4: a line has to end with LF or CR LF, and not {font.describe(ending)}"]
+    == ["2:4: a line has to end with LF or CR LF, and not {characters.describe(ending)}"]
 }
 
 test "a heading or a comment isn't played because something unseen comes before it" {

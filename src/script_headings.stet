@@ -13,12 +13,12 @@ fn Reader.read_heading(edit self, line: Str, place: Place, body: [Piece]) -> Tex
   id = if kind is :heading { words.join(" ") } else { guess_id(line) }
   if kind is :hidden_heading {
     @report(start_of_text(line, place.line), explain_hidden_line(line))
-  } else if font.first_unseen(words) is some(unseen) {
-    @report(place, "a heading can't have {font.describe(unseen)}")
+  } else if characters.first_unseen(words) is some(unseen) {
+    @report(place, "a heading can't have {characters.describe(unseen)}")
   } else if kind is not :heading {
     sign = if text.starts_with("=") { "=" } else { "＝" }
     @report(place, "expected \"== ID\", with a space before ID. To show {sign}, write \\{sign}")
-  } else if words.size != 1 or font.has_control(id) {
+  } else if words.size != 1 or characters.has_control(id) {
     @report(place, `expected "== ID", where ID is one word`)
   } else if @ids.has(id) {
     @report(place, "there's already a message called {id}")

@@ -45,7 +45,7 @@ fn kind_of(line: Str) -> LineKind {
 fn first_seen(line: Str) -> Char? {
   claim result == first_visible(line)
 
-  line.chars.first_where(c => not font.is_unseen(c))
+  line.chars.first_where(c => not characters.is_unseen(c))
 }
 
 // Reports stray line breaks and mistyped comments. Headings are left to `read_heading`.
@@ -73,7 +73,7 @@ fn Reader.check_line_breaks(edit self, text: Str, start: Place) {
   for stray in other_line_breaks {
     if not text.contains(stray) { continue }
     place = Place { ..start, column: start.column + text.cut_text(stray).0.char_count() }
-    @report(place, "a line has to end with LF or CR LF, and not {font.describe(stray)}")
+    @report(place, "a line has to end with LF or CR LF, and not {characters.describe(stray)}")
     @stray_breaks.add(stray)
   }
 }
@@ -93,6 +93,6 @@ fn Reader.check_comment(edit self, line: Str, start: Place) {
 
 // A byte-order mark or a Unicode space is a letter, so the line may have been meant as dialogue.
 fn explain_hidden_line(line: Str) -> Text {
-  (unseen, _) = unicode.split_prefix_where(line.trim_start(), font.is_unseen)
-  "{font.describe(unseen)} can't come before a heading or a comment"
+  (unseen, _) = unicode.split_prefix_where(line.trim_start(), characters.is_unseen)
+  "{characters.describe(unseen)} can't come before a heading or a comment"
 }

@@ -1,10 +1,9 @@
 // The box that dialogue is shown in, and the JSON file that describes it.
 import json { Json }
+import ./characters
 import ./continue_mark { ContinueMark }
-import ./font { Font, Letter, Pixels, max_number }
-
-pub type Frames = Int where 0 <= it <= max_number
-pub type Count = Int where 1 <= it <= max_number
+import ./font { Font, Letter }
+import ./numbers { Count, Frames, Pixels }
 
 // The measurements that layout and timing depend on.
 pub data TextBox {
@@ -87,7 +86,7 @@ fn widths_by_letter(groups: Map<Text, Pixels>) -> Map<Text, Pixels> {
   for group, width in groups {
     for letter in font.split_letters(group) {
       if widths.get_or_insert(letter, width) != width {
-        fail BadBox { message: "{font.describe(letter)} has two widths" }
+        fail BadBox { message: "{characters.describe(letter)} has two widths" }
       }
     }
   }
@@ -107,8 +106,9 @@ fn rules_for(entry: NameEntry, typeface: Font) -> NameRules {
 
   var widths = Map<Text, Pixels>()
   for text in font.split_letters(allowed) {
-    letter = typeface.letter(text)
-      else fail BadBox { message: "{font.describe(text)} is allowed in a name, but has no width" }
+    letter = typeface.letter(text) else fail BadBox {
+      message: "{characters.describe(text)} is allowed in a name, but has no width",
+    }
 
     widths[text] = letter.width
   }
@@ -124,8 +124,8 @@ fn read_mark(entry: Text??, typeface: Font) -> ContinueMark {
   var letters = List<Letter>()
   for text in font.split_letters(mark) {
     letter = typeface.letter(text) else {
-      reason = if font.has_control(text) { "is a control character" } else { "has no width" }
-      fail BadBox { message: "{font.describe(text)} is in \"continue_mark\", but {reason}" }
+      reason = if characters.has_control(text) { "is a control character" } else { "has no width" }
+      fail BadBox { message: "{characters.describe(text)} is in \"continue_mark\", but {reason}" }
     }
 
     letters.push(letter)

@@ -1,7 +1,8 @@
 // Gives each item on a page its frame and its position.
 import ./dialogue { Goto, Item }
 import ./layout { total_width }
-import ./text_box { Frames, TextBox }
+import ./numbers { Frames }
+import ./text_box { TextBox }
 
 // Frames, lines and x all count from 0 on each page. Cues that share a frame run in list order.
 pub data Cue { frame: Int, line: Int, x: Int, item: Item }

@@ -3,9 +3,10 @@ part token_rules
 
 import scan
 import unicode
+import ./characters
 import ./dialogue { Event, Item, Joint, is_visible }
-import ./font { max_number }
-import ./text_box { Frames, Setup }
+import ./numbers { Frames, max_number }
+import ./text_box { Setup }
 
 pub type Meaning =
   | item(Item)
@@ -145,11 +146,11 @@ fn tag_meaning(tag: Str, setup: Setup) -> Meaning {
   claim if result is :goto(id) { is_visible(id) }
 
   words = tag.words().list()
-  if font.first_unseen(words) is some(unseen) {
-    return :mistake("a tag can't have {font.describe(unseen)}")
+  if characters.first_unseen(words) is some(unseen) {
+    return :mistake("a tag can't have {characters.describe(unseen)}")
   }
 
-  if words.any(font.has_control) { return :mistake("this tag has a control character") }
+  if words.any(characters.has_control) { return :mistake("this tag has a control character") }
 
   match words {
     ["name"] if setup.name_rules is none => :mistake(`[name] needs a "name" in the box file`)

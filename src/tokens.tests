@@ -1,3 +1,4 @@
+import ./font
 import ./samples { small_setup }
 
 fn show(line: Str, setup: Setup = small_setup()) -> Text {
@@ -24,7 +25,7 @@ test "letters, gaps and escapes" {
 // `text` has no space or tab, and each letter's width is its size.
 fn check_escaping(text: Str) {
   letters = font.split_letters(text)
-    .map(letter => font.Letter { text: letter, width: font.Pixels(letter.size) })
+    .map(letter => font.Letter { text: letter, width: numbers.Pixels(letter.size) })
   setup = Setup {
     ..small_setup(),
     font: font.Font(Map.of(letters, letter => (letter.text, letter.width))),
