@@ -1,5 +1,5 @@
 // Finds the [goto]s that lead nowhere, and those that would trap the player.
-part routes_proofs
+part routes_proofs, routes_rules
 
 import ./dialogue { Goto, Message }
 
