@@ -70,6 +70,9 @@ fn start_of_text(line: Str, number: Int) -> Place {
 fn Reader.check_line_breaks(edit self, text: Str, start: Place) {
   claim if @problems.is_empty() { (old @problems).is_empty() and is_one_line(text) }
 
+  // One pass rules out most lines, since each of those breaks ends in one of these bytes.
+  if not text.bytes.any(byte => byte is 0x0b..=0x0d | 0x85 | 0xa8 | 0xa9) { return }
+
   for stray in other_line_breaks {
     if not text.contains(stray) { continue }
     place = Place { ..start, column: start.column + text.cut_text(stray).0.char_count() }
