@@ -1,36 +1,136 @@
 # dialogue
 
-Turns game dialogue with pause, speed and sound tags into timed text boxes, and lists what must
-still happen when the player skips.
+In many games, dialogue appears in a box letter by letter, while tags in the text change the speed,
+swap a portrait or hand over an item. This command turns such dialogue into timed pages. It also
+works out what must still happen when the player skips, so that nobody misses an item by hurrying.
 
-Build it with `stet build`, which writes tmp/main. Then:
+It has three commands:
+- A **writer** uses `preview` to see where the lines and pages break, and how they're timed.
+- A **game programmer** uses `compile` to make the JSON that the game plays.
+- A **tester**, or either of those, uses `skip` to see what the game owes a player who skips at a
+  given moment.
 
-    tmp/main compile examples/village.txt --box examples/box.json
-    tmp/main preview examples/village.txt --box examples/box.json --message gift --name Zoé
-    tmp/main skip examples/village.txt --box examples/box.json --message gift --page 1 --frame 40
+## An example
 
-`compile` prints JSON for the game. `preview` draws each page for the writer, with its timing.
-`skip` lists what's owed at one moment, and with `--all`, what's owed for leaving the whole message.
-The `skip` above prints:
+Run `stet build` in this folder. It writes the program to tmp/main.
 
-    [color default]
-    [event give key 1]
+The program reads two files. The first is a script, which holds messages. This one has a single
+message called `gift`, with tags in square brackets. An `[event]` is a story event, such as handing
+over a key, and the game decides what it means.
+
+    $ cat examples/key.txt
+    # The elder hands over the key.
+    == gift
+    [portrait elder]Wait.[pause 20] Take this key.[sound chime][event give key]
+    Unlock the gate.[event start_quest]
+
+The second file describes the box. This box is 96 pixels wide and two lines high, and shows a new
+letter every two frames. Its letters are 8 pixels wide, apart from a few narrow ones.
+
+    $ cat examples/small_box.json
+    {"width": 96, "lines": 2, "frames_per_letter": 2, "widths": {"il. ": 4}, "default_width": 8}
+
+`preview` shows that the message takes two pages. Beside each line are the pixels that it uses.
+Under each page are its cues, which are the letters and effects with the frames that they play on.
+
+    $ tmp/main preview examples/key.txt --box examples/small_box.json
+    gift, page 1 of 2
+    ┌────────────┐
+    │ Wait. Take │ 68/96
+    │ this key.  │ 60/96
+    └────────────┘
+       frames  cue
+            0  [portrait elder]
+          0-8  "Wait."
+           10  [pause 20]
+        30-38  " Take"
+        40-56  "this key."
+           58  [sound chime]
+           58  [event give key]
+           58  waits for the player
+    a skip at  owes
+            0  [portrait elder]
+         0-58  [event give key]
+
+    gift, page 2 of 2
+    ┌────────────┐
+    │ Unlock the │ 72/96
+    │ gate.      │ 36/96
+    └────────────┘
+       frames  cue
+         0-18  "Unlock the"
+        20-28  "gate."
+           30  [event start_quest]
+           30  waits for the player
+    a skip at  owes
+         0-30  [event start_quest]
+
+Suppose that the player skips at frame 15, during the pause. The game fills in the rest of the page
+at once. The portrait is up already and the chime is dropped, but the player must still get the key.
+
+    $ tmp/main skip examples/key.txt --box examples/small_box.json --message gift --page 1 --frame 15
+    [event give key]
+
+With `--all`, the player leaves the whole message, so the second page's event is owed too.
+
+    $ tmp/main skip examples/key.txt --box examples/small_box.json --message gift --page 1 --frame 15 --all
+    [event give key]
+    [event start_quest]
+
+`compile` prints the same pages as JSON, with all that a game needs to play or skip them. These are
+its first lines.
+
+    $ tmp/main compile examples/key.txt --box examples/small_box.json | head -n 6
+    {"name_room":0,"messages":[
+      {"id":"gift","pages":[
+        {"page":1,"end_frame":58,"portrait":"none","color":"default","cues":[
+          {"frame":0,"type":"portrait","name":"elder"},
+          {"frame":0,"type":"letter","text":"W","line":0,"x":0,"color":"default"},
+          {"frame":2,"type":"letter","text":"a","line":0,"x":8,"color":"default"},
+
+There's a longer example, with colors and the player's name, in examples/village.txt and
+examples/box.json.
+
+## What you can rely on
+
+SPEC.md makes three promises. Each is proved for every script, box and name that the program accepts.
+
+1. **A word never jumps to the next line while it's being revealed.** Each word is shown whole on one
+   line, and the lines and pages are the same for every player name.
+2. **Story events fire exactly once and in order, whether or not the player skips.** An option's
+   events fire only if the player picks it.
+3. **Skipping drops pauses and sounds, but leaves the same portrait and color in effect.**
+
+The last two are proved for a game that follows the steps under [The output](#the-output), and for the
+lists that `skip` works out.
+
+Other things are only tested. They include the wording of mistakes, the text that `preview` and `skip`
+print, and that a good script is accepted. [What's proved](#whats-proved) and
+[What's only tested](#whats-only-tested) give the full lists, after the reference.
+
+## The command line
+
+Every command takes a script and `--box FILE`. It also takes `--name NAME`, which spells out that
+player name instead of leaving it to the game. `preview` shows every message, unless `--message ID`
+names one.
+
+`skip` needs `--message ID` and `--frame N`, which is the first frame that doesn't play. So a skip at
+frame 0 owes all of the page's story events. `--page N` counts from 1, and is 1 if it's left out. A
+skip finishes that page, or with `--all`, leaves the whole message.
 
 A skip stops at a message's options. If it reaches them, on their page or with `--all`, `skip` prints
 `[choice]` last. `--pick N`, counted from 1, prints that option's events and `[goto]` instead, and
 exits with 2 if the skip reaches no such option. With `--all`, a message's own `[goto]` is printed
 last, and isn't followed.
 
-The exit code is 1 for a mistake in the script or the box file, 2 for a wrong option or a file that
-can't be read as UTF-8, and 3 if output was lost, or 141 if that was to a closed pipe. A script's
-mistakes are all listed, with line and column.
+| Exit code | What it means |
+|-|-|
+| 1 | The script or the box file has a mistake. A script's are all listed, with line and column. |
+| 2 | An option is wrong, or a file can't be read as UTF-8. |
+| 3 | Output was lost. |
+| 141 | Output was lost to a closed pipe. |
 
 ## The script
-
-    # The elder hands over the key.
-    == gift
-    [portrait elder]Ah, [name].[pause 20] The road is dark, so take
-    [color gold]Mira's key[color default].[sound fanfare][event give key 1]
 
 `== ID` starts a message, and needs a space or a tab before ID. Any other line that starts with `=` or
 `＝`, past any spaces and invisible characters, is a mistake.
@@ -92,6 +192,8 @@ them. Options that fill the box get a page to themselves. All this is decided fo
 
 ## The box file
 
+The box file is JSON. It gives the size of the box, the usual speed and the width of each letter.
+
     {
       "width": 132, "lines": 2, "frames_per_letter": 2,
       "widths": { "il.": 2, " ": 3, "abc": 5, "MW": 8 },
@@ -128,10 +230,12 @@ that word mends it.
 
 ## The output
 
-It has `name_room`, in pixels, and `messages`, each with an `id` and `pages`. A page has its number
-in `page`, the `portrait` and `color` that it opens with, its `cues`, the `end_frame` at which it
-waits for the player, and `owed_on_skip`. Frames, lines and x count from 0 on each page. A letter's
-`text` is in Unicode's composed form (NFC), however the two files spell it.
+This section is for the programmer whose game plays the JSON from `compile`.
+
+The JSON has `name_room`, in pixels, and `messages`, each with an `id` and `pages`. A page has its
+number in `page`, the `portrait` and `color` that it opens with, its `cues`, the `end_frame` at
+which it waits for the player, and `owed_on_skip`. Frames, lines and x count from 0 on each page. A
+letter's `text` is in Unicode's composed form (NFC), however the two files spell it.
 
     {"frame":84,"type":"color","name":"gold"},
     {"frame":84,"type":"letter","text":"M","line":1,"x":59,"color":"gold"},
@@ -157,6 +261,20 @@ them is in the page's `cues` or `owed_on_skip`.
   That includes the cursors and labels of later options on the line. `--name` does this for one name,
   and outside a label, reveals it a letter at a time.
 
+## Limits
+
+The program gives no warning of any of these.
+
+- Text after the last option joins that option, events and all, even after a blank line. Put it in a
+  message of its own, and lead there with `[goto]`.
+- Full-width brackets are letters, so `［event k］` fires nothing.
+- A script's line end is a space, in Japanese too. To avoid the space, keep the text on one line of
+  the script, and use `[wrap]` or `[line]`.
+- A choice whose options all lead back to it is accepted, though the player can never leave it.
+- With `default_width` and no `letters`, one letter of a name may hold any number of marks. It still
+  counts as one letter's width, so a game that draws each mark separately may spill out of the box.
+- French `nuit. »` and German `Nein.“` take the continue mark, though the sentence has ended.
+
 ## What's proved
 
 These hold for every script, box and name that's accepted. The rules on layout and the continue mark
@@ -177,7 +295,7 @@ there: a space, a `[wrap]`, a line break or a page break.
   space, a tab, another `#` or the line's end.
 - No message ID, and no name or argument in a tag, holds a space or an invisible character.
 
-**Branches** (src/routes.stet)
+**Branches** (src/routes_rules.stet)
 - Every `[goto]` names a message, and following messages' own always reaches a choice or an end.
 
 **Widths** (src/font.stet)
@@ -224,7 +342,7 @@ there: a space, a `[wrap]`, a line break or a page break.
 - A page opens with the portrait and color that the earlier pages left, however they were skipped.
   Each letter has the last color that was set before it.
 
-**Skipping** (src/game.stet, src/playthrough.stet)
+**Skipping** (src/skipping.stet, src/playthrough.stet, src/game.stet)
 - In a game that follows the steps under "The output", a message's own story events fire exactly once
   and in order, and its last portrait and color are left in effect, however the player skips pages
   or leaves the message. The same goes for the lists that `skip` and `skip --all` work out.
@@ -232,29 +350,35 @@ there: a space, a `[wrap]`, a line break or a page break.
   game just the events and the `[goto]` that are written in that option.
 - A skip owes no pause and no sound.
 
-## What isn't
+## What's only tested
 
-Checked at run time, where the proofs rely on them: that each word fits on a line, and that options
-fit in the box and follow a letter, all of which is also checked as the script is read, and that
-splitting a script into letters reaches its end.
+Tests check these things, and no proof covers them:
+- A good script, box or name is accepted, and a bad one gets the right mistake.
+- Each message has the ID in its heading, and no two have the same one.
+- The sizes and widths are those in the box file, and the right characters make up one letter, with
+  or without a backslash.
+- The right space or break counts where several meet, and those before options are ignored.
+- A tag that stands alone, such as a portrait, goes to the right word and page.
+- The continue mark has the letters and widths in the box file, the right letters count as punctuation
+  or as closing quotes and brackets, and no more words move than the mark needs.
+- A `[goto]` has to come last, and an option needs a label and can't have a break.
+- The output as a whole is valid JSON, and opens with the `name_room` that was worked out.
+- `preview` and `skip` print the right text, including a skip's `[choice]`, picked option or `[goto]`.
+- The command joins the proved steps, finds the message and page that were asked for, and prints. That
+  code is src/main.stet, and `answer` in src/skipping.stet.
 
-Only tested:
-- That a good script, box or name is accepted, and what's said about a bad one.
-- That each message has the ID in its heading, and that no two have the same one.
-- That the sizes and widths are those in the box file, and which characters make up one letter,
-  with or without a backslash.
-- Which space or break counts where several meet, that those before options are ignored, and which
-  word or page gets a tag that stands alone, such as a portrait.
-- That the continue mark has the letters and widths in the box file, which letters count as
-  punctuation or as closing quotes and brackets, and that no more words move than the mark needs.
-- That a `[goto]` has to come last, and that an option needs a label and can't have a break.
-- That the output as a whole is valid JSON, and opens with the `name_room` that was worked out.
-- The text of `preview` and `skip`, and which `[choice]`, picked option or `[goto]` a `skip` prints.
-- src/main.stet, which joins the proved steps, picks the message and page, and prints.
+The proofs also rely on a few facts that are checked as the program runs. Each word has to fit on a
+line, and options have to fit in the box and follow a letter, all of which is also checked as the
+script is read. Splitting a script into letters has to reach its end.
 
-`compile`, `preview`, `skip` and `skip --all` are compared with a separate model (src/model.tests) on
-generated scripts, with and without options, a continue mark, `--pick` and `--name`. `compile` is also
-compared on every mix of up to five letters, events and gaps that fits the test's box, of up to seven
-letters, events and breaks, of up to six letters, portraits, events, spaces and one other kind of gap,
-and of up to six letters, colors and breaks before options. With a continue mark, it's compared on every
-mix of up to six letters, full stops and spaces, with line breaks or with brackets and `[wrap]`.
+src/main.tests has examples of each command, and test/readme.py runs the example on this page.
+
+src/model_comparison.tests compares `compile`, `preview`, `skip` and `skip --all` with a separate, slow
+model (src/model.tests). It uses generated scripts, with and without options, a continue mark, `--pick`
+and `--name`. It also compares `compile` on every mix of these that fits the test's box:
+- up to five letters, events and gaps
+- up to seven letters, events and breaks
+- up to six letters, portraits, events, spaces and one other kind of gap
+- up to six letters, colors and breaks, before options
+- with a continue mark, up to six letters, full stops and spaces, with line breaks or with brackets
+  and `[wrap]`
