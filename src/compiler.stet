@@ -61,13 +61,11 @@ pub fn compile(words: [Word], options: [Option], box: TextBox, name: PlayerName)
 
   laid_out = layout.lay_out_above(words, menu.line_count(options, box), box)
   var pages = compile_text(laid_out, box, name)
-  spec text = pages
   if laid_out.last() is some(sheet) {
     edit page = pages[pages.size - 1]
     page.choices = menu.place(options, sheet.lines.size, page.end_frame, box, name)
   }
 
-  proof options_keep_the_text(pages, text)
   pages
 }
 

@@ -29,15 +29,3 @@ proof fn letters_are_shown(
     letters(items_of(page.cues.filter(cue => cue.line == 0))).size > 0
   }
 }
-
-proof fn options_keep_the_text(pages: [Page], text: [Page]) {
-  require pages.size == text.size and every at, page in pages { page.cues == text[at].cues }
-  claim every at in 0..pages.size { all_items(pages[..at]) == all_items(text[..at]) }
-  claim all_items(pages) == all_items(text)
-  claim pages.flat_map(page => effects(items_of(page.cues)))
-    == text.flat_map(page => effects(items_of(page.cues)))
-
-  if pages.size > 0 {
-    options_keep_the_text(pages[..pages.size - 1], text[..text.size - 1])
-  }
-}

@@ -82,6 +82,7 @@ fn in_a_row(items: [Item], frame: Int, line: Int, left: Int, box: TextBox) -> Li
 
   var cues = List<Cue>(), x = left
   for item in items {
+    // Every cue so far is to the left of x, so the next can't overlap one.
     invariant every cue in cues {
       cue.line == line and left <= cue.x and right_edge(cue, box) <= x
     }

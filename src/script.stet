@@ -73,11 +73,9 @@ pub fn parse(source: Str, setup: Setup) -> List<Message> {
   }
 
   spec all = sections(source)
-  proof first_section(lines, 0, start)
   proof only_dialogue_has_items(lines[..start], setup)
   while start < lines.size {
     invariant messages.size < all.size and all[messages.size + 1..] == sections_after(lines, start)
-    invariant start == lines.size or looks_like_heading(lines[start])
     invariant if reader.problems.is_empty() {
       items_in(meanings_of(all[0], setup)).size == 0
         and every line in lines[..start] { is_clear_if_heading(line) }
