@@ -343,6 +343,13 @@ fn add_line(
   } else {
     sheets.push(Sheet { lines: [line], dropped: [] })
   }
+
+  // Taking the parts of `are_laid_out` one at a time keeps the prover's search short.
+  prove all_lines(sheets) == all_lines(old sheets) + [old line]
+  prove are_well_wrapped(all_lines(sheets), box)
+  prove are_well_paged(sheets, box)
+  prove open_with_letters(sheets)
+  prove leave_room_for_marks(sheets, box)
 }
 
 fn Line.starts_page(self) -> Bool { @words.first()?.joint == :page }
